@@ -1,0 +1,88 @@
+// Who works when, and what they've asked for.
+import unicode
+import ./clock { Minute, Span, minutes_per_day }
+import ./sheet { Row }
+
+pub data Agent {
+  name: Text,
+  languages: List<Text>,
+  shift: Span,
+  pinned: List<Span> = [],     // in order
+  prayers: List<Minute> = [],  // in order
+}
+
+pub fn parse(text: Str) -> List<Agent> {
+  var agents = List<Agent>(), names = Set<Text>()
+  for row in sheet.rows(text, ["agent", "languages", "start", "end", "pinned", "prayers"]) {
+    agent = parse_agent(row)
+
+    // Someone who was listed twice could be counted toward two queues at once.
+    if not names.add(unicode.name_key(agent.name)) {
+      fail row.mistake("{agent.name} is already on the roster")
+    }
+
+    agents.push(agent)
+  }
+
+  agents
+}
+
+fn parse_agent(row: Row) -> Agent {
+  name = row.cell("agent")
+  if name.is_empty() { fail row.mistake("the agent has no name") }
+
+  languages: List<Text> = row.items("languages").map(language => "{language}")
+  if languages.is_empty() { fail row.mistake("{name} has no language") }
+
+  shift = parse_span(row, row.cell("start"), row.cell("end"), earliest: 0)
+  Agent {
+    name,
+    languages,
+    shift,
+    pinned: parse_pinned(row, shift),
+    prayers: parse_prayers(row, shift),
+  }
+}
+
+// Reads the first span with these times that starts at `earliest` or later.
+fn parse_span(row: Row, from: Str, to: Str, earliest: clock.TimeOfDay) -> Span {
+  start = clock.next_at(row.parse_time(from), earliest)
+  minutes = (row.parse_time(to) - start).floor_mod(minutes_per_day)
+  if minutes == 0 {
+    fail row.mistake("{from}-{to} starts and ends at the same time")
+  }
+
+  end = Minute.of(start + minutes) else fail row.mistake("{from}-{to} is outside the shift")
+  Span { start, end }
+}
+
+fn parse_pinned(row: Row, shift: Span) -> List<Span> {
+  var pinned = List<Span>()
+  for item in row.items("pinned") {
+    (from, some(to)) = item.cut('-')
+      else fail row.mistake("expected a pinned break such as 13:00-13:30, but got \"{item}\"")
+    pin = parse_span(row, from.trim(), to.trim(), earliest: shift.start)
+    if not shift.encloses(pin) { fail row.mistake("{pin} is outside the shift") }
+    pinned.push(pin)
+  }
+
+  pinned.sort_by(pin => pin.start)
+  for i in 1..pinned.size {
+    if pinned[i].start < pinned[i - 1].end {
+      fail row.mistake("the pinned breaks {pinned[i - 1]} and {pinned[i]} overlap")
+    }
+  }
+
+  pinned
+}
+
+// A team often shares one list of the day's prayers, so times outside the shift are left out
+// instead of being refused.
+fn parse_prayers(row: Row, shift: Span) -> List<Minute> {
+  var prayers = List<Minute>()
+  for item in row.items("prayers") {
+    prayers.push_unique(clock.next_at(row.parse_time(item), shift.start))
+  }
+
+  prayers.filter(prayer => shift.has(prayer)).sorted()
+}

@@ -1,0 +1,62 @@
+import ./sheet { Mistake }
+
+const header = "agent,languages,start,end,pinned,prayers\n"
+
+test "a row has languages, a shift, pinned breaks and prayer times" {
+  expect parse(header + "منى, Arabic; English ,9:00,17:00,15:00-15:15;13:00 - 13:30,14:52;12:02")
+    == [
+      Agent {
+        name: "منى",
+        languages: ["Arabic", "English"],
+        shift: Span { start: 540, end: 1020 },
+        pinned: [Span { start: 780, end: 810 }, Span { start: 900, end: 915 }],
+        prayers: [722, 892],
+      },
+    ]
+}
+
+test "a night shift runs on past midnight" {
+  agent = parse(header + "Omar,English,22:00,06:00,02:00-02:15;23:45-00:15,05:20")[0]
+  expect agent.shift == Span { start: 1320, end: 1800 }
+  expect agent.pinned == [Span { start: 1425, end: 1455 }, Span { start: 1560, end: 1575 }]
+  expect agent.prayers == [1760]
+}
+
+test "repeated prayer times, and those outside the shift, are left out" {
+  expect parse(header + "Omar,English,9:00,17:00,,05:20;12:02;12:02;17:00")[0].prayers == [722]
+}
+
+test "a spreadsheet's mark, capitals, extra columns and blank rows are accepted" {
+  text = "\u{feff}Team,Agent,Languages,Start,End,Pinned,Prayers\r\nA,Omar,\"Arabic, French\",9:00,17:00,,\r\n,,,,,,\r\n"
+  expect parse(text).map(agent => agent.languages) == [["Arabic", "French"]]
+}
+
+test "a mistake is reported with its line" {
+  (row, message) = each(
+    (",Arabic,9:00,17:00,,", "the agent has no name"),
+    ("OMAR ,Arabic,9:00,17:00,,", "OMAR is already on the roster"),
+    ("Mona,;,9:00,17:00,,", "Mona has no language"),
+    ("Mona,Arabic,9am,17:00,,", `expected a time such as 13:30, but got "9am"`),
+    ("Mona,Arabic,9:00,17:00,,noon", `expected a time such as 13:30, but got "noon"`),
+    ("Mona,Arabic,9:00,9:00,,", "9:00-9:00 starts and ends at the same time"),
+    (
+      "Mona,Arabic,9:00,17:00,13:00,",
+      `expected a pinned break such as 13:00-13:30, but got "13:00"`,
+    ),
+    ("Mona,Arabic,9:00,17:00,16:50-17:05,", "16:50-17:05 is outside the shift"),
+    ("Mona,Arabic,9:00,17:00,08:50-09:05,", "08:50-09:05 is outside the shift"),
+    ("Mona,Arabic,9:00,17:00,08:30-08:15,", "08:30-08:15 is outside the shift"),
+    (
+      "Mona,Arabic,9:00,17:00,13:00-13:30;13:15-13:45,",
+      "the pinned breaks 13:00-13:30 and 13:15-13:45 overlap",
+    ),
+  )
+  expect parse("{header}Omar,Arabic,9:00,17:00,,\n{row}") fails Mistake { line: 3, message }
+}
+
+expect parse("agent,languages,start,end,pined,prayers\n") fails Mistake {
+  line: 1,
+  message: "there's no column named pinned",
+}
+
+expect parse(header + "Omar,Arabic\n") fails Mistake { line: 2, .. }
