@@ -1,0 +1,70 @@
+// An agent's new day. This module has the rules that every day has to keep, and no other can make
+// a Card, so the search is free to propose anything.
+import ./clock { Span }
+import ./roster { Agent }
+
+pub type Card {
+  pub readonly agent: Agent,
+  pub readonly old_breaks: List<Span>,
+  pub readonly breaks: List<Span>,
+  pub readonly max_stretch: Int,
+}
+  // Breaks are inside the shift, in order, and don't overlap.
+  claim every rest in @breaks {
+    @agent.shift.start <= rest.start and rest.end <= @agent.shift.end
+  }
+  claim every i in 1..@breaks.size { @breaks[i - 1].end <= @breaks[i].start }
+
+  // No break minute is lost or gained.
+  claim @breaks.sum(rest => rest.end - rest.start) == @old_breaks.sum(rest => rest.end - rest.start)
+
+  // A pinned break never moves.
+  claim every pin in @agent.pinned { @breaks.has(pin) }
+
+  // No stretch of work is too long.
+  claim every i in 0..=@breaks.size { stretch_before(@agent.shift, @breaks, i) <= @max_stretch }
+
+// Returns none if `breaks` would break a rule.
+pub fn Card.checked(agent: Agent, old_breaks: [Span], breaks: [Span], max_stretch: Int) -> Card? {
+  claim if result is some(card) {
+    card.agent == agent
+      and card.old_breaks == old_breaks
+      and card.breaks == breaks
+      and card.max_stretch == max_stretch
+  }
+
+  if not fits(agent, breaks) or total_minutes(breaks) != total_minutes(old_breaks) { return none }
+  for i in 0..=breaks.size {
+    if stretch_before(agent.shift, breaks, i) > max_stretch { return none }
+  }
+
+  Card { agent, old_breaks, breaks, max_stretch }
+}
+
+// Whether the breaks are in order, inside the shift, and include the pinned ones.
+pub fn fits(agent: Agent, breaks: [Span]) -> Bool {
+  breaks.all(rest => agent.shift.encloses(rest))
+    and every i in 1..breaks.size { breaks[i - 1].end <= breaks[i].start }
+    and agent.pinned.all(pin => breaks.has(pin))
+}
+
+pub fn total_minutes(breaks: [Span]) -> Int { breaks.sum(rest => rest.end - rest.start) }
+
+// The minutes of work before break `i`, or after the last break if `i` is their number.
+fn stretch_before(shift: Span, breaks: [Span], i: Int) -> Int {
+  require 0 <= i <= breaks.size
+
+  from: Int = if i == 0 { shift.start } else { breaks[i - 1].end }
+  to: Int = if i == breaks.size { shift.end } else { breaks[i].start }
+  to - from
+}
+
+// Wherever in the shift an agent starts counting, a break comes before the limit has passed.
+pub proof fn nobody_is_overworked(card: Card, from: Int) {
+  require card.max_stretch >= 0
+  require card.agent.shift.start <= from and from + card.max_stretch < card.agent.shift.end
+  claim any rest in card.breaks { from < rest.end and rest.start <= from + card.max_stretch }
+
+  spec next = card.breaks.find_where(rest => from < rest.end) else card.breaks.size
+  prove stretch_before(card.agent.shift, card.breaks, next) <= card.max_stretch
+}
