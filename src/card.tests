@@ -1,6 +1,4 @@
-import ./clock
-
-fn span(start: clock.Minute, minutes: Int) -> Span { Span { start, end: start + minutes } }
+import ./samples { span }
 
 const lunch = span(780, 30)
 

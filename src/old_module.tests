@@ -1,7 +1,5 @@
 // These tests call the real Python.
-import ./clock
-
-fn span(start: clock.Minute, minutes: Int) -> Span { Span { start, end: start + minutes } }
+import ./samples { span }
 
 const nine_to_five = span(540, 480)
 
