@@ -8,7 +8,7 @@ pub data Agent {
   languages: List<Text>,
   shift: Span,
   pinned: List<Span> = [],     // in order
-  prayers: List<Minute> = [],  // in order
+  prayers: List<Minute> = [],  // in order, and some may be after the shift
 }
 
 pub fn parse(text: Str) -> List<Agent> {
@@ -76,13 +76,11 @@ fn parse_pinned(row: Row, shift: Span) -> List<Span> {
   pinned
 }
 
-// A team often shares one list of the day's prayers, so times outside the shift are left out
-// instead of being refused.
 fn parse_prayers(row: Row, shift: Span) -> List<Minute> {
   var prayers = List<Minute>()
   for item in row.items("prayers") {
     prayers.push_unique(clock.next_at(row.parse_time(item), shift.start))
   }
 
-  prayers.filter(prayer => shift.has(prayer)).sorted()
+  prayers.sorted()
 }
