@@ -1,0 +1,69 @@
+// What makes one agent's day better than another that also keeps the rules.
+import ./clock { Minute, Span }
+import ./prayer
+import ./roster { Agent }
+
+pub data Policy {
+  max_stretch: Minute,  // a rule
+  min_stretch: Minute,  // only a preference
+  prayer_wait: Minute,
+}
+
+// Costs compare field by field, so no saving in a later field makes up for an earlier one.
+pub data Cost {
+  missed_prayers: Int = 0,
+  splits: Int = 0,    // how many more breaks there are than the old module gave
+  crowding: Int = 0,  // the minutes by which stretches of work fall short of `min_stretch`
+  shortage: Int = 0,  // the agent-minutes that the breaks add to the center's shortage
+  pressure: Int = 0,  // the sum of the gaps that the breaks leave, which is lowest in the dips
+}
+
+Cost is Ordered
+
+pub fn Policy.crowding(self, worked: Int) -> Int { max(@min_stretch - worked, 0) }
+
+// What an agent's absence costs the center, as running totals from the start of the shift.
+pub type Prices { start: Minute, shortage: List<Int>, pressure: List<Int> }
+
+// `gaps` has, for each minute of the shift, the largest gap that this agent could narrow.
+pub fn Prices.new(shift: Span, gaps: [Int]) -> Prices {
+  require gaps.size == shift.minutes()
+
+  var prices = Prices { start: shift.start, shortage: [0], pressure: [0] }
+  for at, gap in gaps {
+    prices.shortage.push(prices.shortage[at] + if gap > 0 { 1 } else { 0 })
+    prices.pressure.push(prices.pressure[at] + gap)
+  }
+
+  prices
+}
+
+pub fn Prices.charge(self, edit cost: Cost, rest: Span) {
+  from = rest.start - @start
+  to = rest.end - @start
+  cost.shortage += @shortage[to] - @shortage[from]
+  cost.pressure += @pressure[to] - @pressure[from]
+}
+
+pub fn of_day(
+  agent: Agent,
+  old_breaks: [Span],
+  breaks: [Span],
+  policy: Policy,
+  prices: Prices,
+) -> Cost {
+  missed_prayers = agent.prayers.count(
+    time => prayer.outcome(agent.shift, breaks, time, policy.prayer_wait) is :missed
+  )
+
+  var cost = Cost { missed_prayers, splits: breaks.size - old_breaks.size }
+  var resumed = agent.shift.start
+  for rest in breaks {
+    cost.crowding += policy.crowding(rest.start - resumed)
+    prices.charge(edit cost, rest)
+    resumed = rest.end
+  }
+
+  cost.crowding += policy.crowding(agent.shift.end - resumed)
+  cost
+}
