@@ -1,0 +1,163 @@
+// Finds one agent's cheapest whole day, by dynamic programming over the times when work resumes.
+// The breaks that aren't pinned keep their order, so lunch stays between the short ones.
+import ./center { Member }
+import ./clock { Minute, Span }
+import ./cost { Cost, Policy, Prices }
+import ./prayer
+
+// A break is never split into pieces shorter than this.
+const piece_minutes = 15
+
+// A break that can move is made of pieces, which are usually taken together.
+data Piece { minutes: Int, ends_break: Bool }
+
+// The cheapest known way through the start of a shift. Two paths that resume work at the same time
+// with the same `progress` have the same choices ahead, so only the cheaper one is kept.
+data Path { progress: Progress = Progress {}, cost: Cost = Cost {}, last: Step? = none }
+
+data Progress { pieces_taken: Size = 0, prayers_settled: Size = 0 }
+
+// A break, and where to find the path that led to it.
+data Step { rest: Span, from: Place }
+data Place { resumed: Minute, index: Size }
+
+type Search {
+  shift: Span,
+  pinned: [Span],
+  pieces: List<Piece>,
+  prayers: List<Minute>,
+  policy: Policy,
+  prices: read Prices,
+  grid: Int,
+  paths: List<List<Path>>,  // by the minute of the shift at which they resume work
+}
+
+// Returns the breaks of the cheapest day, or none if every day has a stretch that's too long.
+// Those that aren't pinned start at a multiple of `grid` minutes.
+pub fn best_day(member: Member, policy: Policy, prices: Prices, grid: Int) -> List<Span>? {
+  require grid > 0
+
+  agent = member.agent
+  var search = Search {
+    shift: agent.shift,
+    pinned: agent.pinned,
+    pieces: pieces_of(member.old_breaks.filter(rest => not agent.pinned.has(rest))),
+    prayers: agent.prayers.filter(
+      time => prayer.needs_break(agent.shift, time, policy.prayer_wait)
+    ),
+    policy,
+    prices,
+    grid,
+    paths: List.filled(agent.shift.minutes() + 1, List<Path>()),
+  }
+
+  search.paths[0].push(Path {})
+
+  var best: (Cost, Place)? = none
+  for resumed in agent.shift.start..=agent.shift.end {
+    for index in 0..search.paths[resumed - agent.shift.start].size {
+      place = Place { resumed, index }
+      search.try_next_breaks(place)
+      cost = search.cost_to_finish(place) else continue
+      if best is not some((lowest, _)) or cost < lowest { best = (cost, place) }
+    }
+  }
+
+  (_, place) = try best
+  search.breaks_before(place)
+}
+
+fn pieces_of(breaks: [Span]) -> List<Piece> {
+  var pieces = List<Piece>()
+  for rest in breaks {
+    var left = rest.minutes()
+    while left >= 2 * piece_minutes {
+      pieces.push(Piece { minutes: piece_minutes, ends_break: false })
+      left -= piece_minutes
+    }
+
+    pieces.push(Piece { minutes: left, ends_break: true })
+  }
+
+  pieces
+}
+
+fn Search.path_at(self, place: Place) -> Path { @paths[place.resumed - @shift.start][place.index] }
+
+fn Search.next_pin(self, resumed: Minute) -> Span? {
+  @pinned.first_where(pin => pin.start >= resumed)
+}
+
+// Extends a path by each break that could come next: the next pin, or some pieces before it.
+fn Search.try_next_breaks(edit self, from: Place) {
+  latest_start = from.resumed + @policy.max_stretch
+  taken = @path_at(from).progress.pieces_taken
+  var latest_end = @shift.end
+  if @next_pin(from.resumed) is some(pin) {
+    latest_end = pin.start
+    if pin.start <= latest_start { @extend(from, pin, pieces_taken: taken, splits: 0) }
+  }
+
+  var minutes = 0
+  for i in taken..@pieces.size {
+    piece = @pieces[i]
+    minutes += piece.minutes
+    splits = if piece.ends_break { 0 } else { 1 }
+    var start = from.resumed.round_up(@grid)
+    while start <= latest_start and start + minutes <= latest_end {
+      @extend(from, Span { start, end: start + minutes }, pieces_taken: i + 1, splits)
+      start += @grid
+    }
+
+    if piece.ends_break { break }
+  }
+}
+
+fn Search.extend(edit self, from: Place, rest: Span, pieces_taken: Size, splits: Int) {
+  before = @path_at(from)
+  var cost = before.cost, prayers_settled = before.progress.prayers_settled
+  cost.splits += splits
+  cost.crowding += @policy.crowding(rest.start - from.resumed)
+  @prices.charge(edit cost, rest)
+
+  // A prayer is settled once a break honors it, or once no later break could.
+  for time in @prayers[prayers_settled..] {
+    if not prayer.is_honored_by(rest, time, @policy.prayer_wait) {
+      if time + @policy.prayer_wait >= rest.end { break }
+      cost.missed_prayers += 1
+    }
+
+    prayers_settled += 1
+  }
+
+  progress = Progress { pieces_taken, prayers_settled }
+  path = Path { progress, cost, last: Step { rest, from } }
+  edit rivals = @paths[rest.end - @shift.start]
+  match rivals.find_where(rival => rival.progress == progress) {
+    some(at) => if cost < rivals[at].cost { rivals[at] = path }
+    none => rivals.push(path)
+  }
+}
+
+// The whole day's cost if the agent works from here to the end, or none if that's not allowed.
+fn Search.cost_to_finish(self, from: Place) -> Cost? {
+  path = @path_at(from)
+  worked = @shift.end - from.resumed
+  has_breaks_left = path.progress.pieces_taken < @pieces.size or @next_pin(from.resumed) is not none
+  if has_breaks_left or worked > @policy.max_stretch { return none }
+
+  var cost = path.cost
+  cost.missed_prayers += @prayers.size - path.progress.prayers_settled
+  cost.crowding += @policy.crowding(worked)
+  cost
+}
+
+fn Search.breaks_before(self, end: Place) -> List<Span> {
+  var breaks = List<Span>(), place = end
+  while @path_at(place).last is some(step) {
+    breaks.push(step.rest)
+    place = step.from
+  }
+
+  breaks.reversed()
+}
