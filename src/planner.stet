@@ -1,0 +1,108 @@
+// Replans each agent's whole day against everyone else's, until nobody's day can be improved.
+import ./card { Card }
+import ./center { Center, Member }
+import ./clock { Span }
+import ./cost { Cost, Policy, Prices }
+import ./coverage { Coverage }
+import ./search
+
+// Breaks start on quarter hours, unless an agent's day needs one of the finer grids.
+const grids = [15, 5, 1]
+
+// These agents' breaks can't keep every stretch within the limit.
+pub data Unplannable { agents: List<Text> }
+
+// Returns a card for each member, in order.
+pub fn replan(center: Center, policy: Policy) -> List<Card> {
+  claim if succeeds {
+    result.size == center.members.size and every i, card in result {
+      card.agent == center.members[i].agent
+        and card.old_breaks == center.members[i].old_breaks
+        and card.max_stretch == policy.max_stretch
+    }
+  }
+
+  days = best_days(center, policy)
+  var cards = List<Card>()
+  for i, member in center.members {
+    card = Card.checked(member.agent, member.old_breaks, days[i], policy.max_stretch)
+      else panic("the search only proposes days that keep the rules")
+    cards.push(card)
+  }
+
+  cards
+}
+
+fn best_days(center: Center, policy: Policy) -> List<List<Span>> {
+  grid_of = choose_grids(center, policy)
+
+  // Starting from the old plan means that a break only moves for a reason.
+  var days = center.members.map(member => member.old_breaks), coverage = Coverage.empty(center)
+  for member in center.members {
+    coverage.add_day(member.team, member.agent.shift, member.old_breaks)
+  }
+
+  // This ends because each change makes one more day legal, or lowers the whole center's cost.
+  loop {
+    var changed = false
+    for i, member in center.members {
+      shift = member.agent.shift
+      coverage.remove_day(member.team, shift, days[i])
+      prices = Prices(shift, coverage.gaps_for(member.team, shift))
+      if better_day(member, days[i], policy, prices, grid_of[i]) is some(better) {
+        days[i] = better
+        changed = true
+      }
+
+      coverage.add_day(member.team, shift, days[i])
+    }
+
+    if not changed { return days }
+  }
+}
+
+fn better_day(
+  member: Member,
+  current: [Span],
+  policy: Policy,
+  prices: Prices,
+  grid: Int,
+) -> List<Span>? {
+  best = search.best_day(member, policy, prices, grid) else panic("this grid has a legal day")
+  is_legal = Card.checked(member.agent, member.old_breaks, current, policy.max_stretch) is not none
+  is_cheaper = cost_of(member, best, policy, prices) < cost_of(member, current, policy, prices)
+  if is_cheaper or not is_legal { best } else { none }
+}
+
+fn cost_of(member: Member, breaks: [Span], policy: Policy, prices: Prices) -> Cost {
+  cost.of_day(member.agent, member.old_breaks, breaks, policy, prices)
+}
+
+fn choose_grids(center: Center, policy: Policy) -> List<Int> {
+  var chosen = List<Int>(), stuck = List<Text>()
+  for member in center.members {
+    match choose_grid(member, policy) {
+      some(grid) => chosen.push(grid)
+      none => stuck.push(member.agent.name)
+    }
+  }
+
+  if not stuck.is_empty() { fail Unplannable { agents: stuck } }
+  chosen
+}
+
+// Returns the coarsest grid that misses no more prayers and splits no more breaks than any other,
+// or none if the agent has no legal day. Neither depends on anyone else's day.
+fn choose_grid(member: Member, policy: Policy) -> Int? {
+  shift = member.agent.shift
+  free = Prices(shift, List.filled(shift.minutes(), 0))
+  var outcomes = List<(Int, (Int, Int))>()
+  for grid in grids {
+    day = search.best_day(member, policy, free, grid) else continue
+    found = cost_of(member, day, policy, free)
+    if found.missed_prayers == 0 and found.splits == 0 { return grid }
+    outcomes.push((grid, (found.missed_prayers, found.splits)))
+  }
+
+  (try outcomes.min_by(outcome => outcome.1)).0
+}

@@ -1,0 +1,114 @@
+import random
+import ./clock
+import ./forecast { Need }
+import ./samples { center_of, span, steady }
+import ./shortage { Shortages }
+
+const usual = Policy { max_stretch: 180, min_stretch: 60, prayer_wait: 30 }
+
+fn total_shortage(center: Center, days: [List<Span>]) -> Int {
+  short = Shortages(center, days)
+  var total = 0
+  for queue in 0..center.languages.size { total += short.agent_minutes(queue) }
+  total
+}
+
+fn old_days(center: Center) -> List<List<Span>> { center.members.map(member => member.old_breaks) }
+
+fn new_days(center: Center, policy: Policy = usual) -> List<List<Span>> {
+  replan(center, policy).map(card => card.breaks)
+}
+
+test "a shift with one agent to spare stops going to lunch together" {
+  rows = ["a", "b", "c", "d"].map(name => "{name},Arabic,9:00,17:00,,")
+  center = center_of(rows.map(row => row[..]), steady("Arabic", 9, 17, 3))
+  expect total_shortage(center, old_days(center)) == 3 * 60
+  expect total_shortage(center, new_days(center)) == 0
+}
+
+test "a bilingual agent covers both colleagues' breaks, one at a time" {
+  center = center_of(
+    ["a,Arabic,9:00,17:00,,", "b,French,9:00,17:00,13:00-13:30,", "c,Arabic;French,9:00,17:00,,"],
+    steady("Arabic", 9, 17, 1) + steady("French", 9, 17, 1),
+  )
+  expect total_shortage(center, new_days(center)) == 0
+}
+
+test "breaks stay where they were if nothing is gained by moving them" {
+  center = center_of(["a,Arabic,9:07,17:07,,"], steady("Arabic", 9, 18, 1))
+  expect new_days(center) == old_days(center)
+}
+
+test "a finer grid is used for a prayer or a stretch that needs it" {
+  praying = center_of(["a,Arabic,9:00,13:00,,10:37"], [])
+  expect new_days(praying, Policy { ..usual, prayer_wait: 0 })[0][0].start is 635
+  tight = center_of(["a,Arabic,9:00,12:01,,"], [])
+  expect new_days(tight, Policy { ..usual, max_stretch: 83 }) == [[span(623, 15)]]
+}
+
+test "everyone whose stretch can't be kept is named" {
+  center = center_of(
+    [
+      "a,Arabic,9:00,17:00,9:00-10:00,", "b,Arabic,9:00,17:00,,",
+      "c,Arabic,0:00,23:59,16:00-17:45,",
+    ],
+    [],
+  )
+  expect replan(center, usual) fails Unplannable { agents: ["a", "c"] }
+}
+
+fn random_center(edit rng: random.Rng, has_requests: Bool) -> Center {
+  languages = ["Arabic", "English", "Arabic;English", "English;French"]
+  var rows = List<Text>(), needs = List<Need>()
+  for name in 0..1 + rng.below(6) {
+    start = 1080 + rng.below(12) * 15 + if rng.below(4) == 0 { rng.below(15) } else { 0 }
+    minutes = 180 + rng.below(25) * 15
+    pin = start + 60 + rng.below(minutes - 120)
+    pinned = if has_requests and rng.below(3) == 0 { "{span(pin, 15)}" } else { "" }
+    prayers = List.filled_by(
+      if has_requests { rng.below(4) } else { 0 },
+      _ => clock.format(start + rng.below(minutes)),
+    )
+    shift = "{clock.format(start)},{clock.format(start + minutes)}"
+    rows.push("{name},{languages[rng.below(4)]},{shift},{pinned},{prayers.join(";")}")
+  }
+
+  for language in ["Arabic", "English", "French"] {
+    for quarter in 0..96 {
+      needs.push(Need { quarter, language, agents: u32(rng.below(3)) })
+    }
+  }
+
+  center_of(rows.map(row => row[..]), needs)
+}
+
+test "the shortage never grows, unless a rule or a request forces a move" (seed: u64) {
+  var rng = random.new(seed)
+  center = random_center(edit rng, has_requests: false)
+  lenient = Policy { max_stretch: 240, min_stretch: 0, prayer_wait: 30 }
+  expect total_shortage(center, new_days(center, lenient))
+    <= total_shortage(center, old_days(center))
+}
+
+// This walks through each day a minute at a time, and shares nothing with the cards' own check.
+test "every day keeps the rules" (seed: u64) {
+  var rng = random.new(seed)
+  center = random_center(edit rng, has_requests: true)
+  for i, breaks in new_days(center, Policy { ..usual, max_stretch: 300 }) {
+    member = center.members[i]
+    var worked = 0, rested = 0
+    for minute in member.agent.shift.start..member.agent.shift.end {
+      if breaks.any(rest => rest.start <= minute < rest.end) {
+        rested += 1
+        worked = 0
+      } else {
+        worked += 1
+      }
+
+      expect worked <= 300
+    }
+
+    expect rested == member.old_breaks.sum(rest => rest.end - rest.start)
+    expect member.agent.pinned.all(pin => breaks.has(pin))
+  }
+}
