@@ -34,10 +34,7 @@ pub fn Card.checked(agent: Agent, old_breaks: [Span], breaks: [Span], max_stretc
   }
 
   if not fits(agent, breaks) or total_minutes(breaks) != total_minutes(old_breaks) { return none }
-  for i in 0..=breaks.size {
-    if stretch_before(agent.shift, breaks, i) > max_stretch { return none }
-  }
-
+  if longest_stretch(agent.shift, breaks) > max_stretch { return none }
   Card { agent, old_breaks, breaks, max_stretch }
 }
 
@@ -48,7 +45,13 @@ pub fn fits(agent: Agent, breaks: [Span]) -> Bool {
     and agent.pinned.all(pin => breaks.has(pin))
 }
 
-pub fn total_minutes(breaks: [Span]) -> Int { breaks.sum(rest => rest.end - rest.start) }
+fn total_minutes(breaks: [Span]) -> Int { breaks.sum(rest => rest.end - rest.start) }
+
+pub fn longest_stretch(shift: Span, breaks: [Span]) -> Int {
+  var longest = 0
+  for i in 0..=breaks.size { longest = max(longest, stretch_before(shift, breaks, i)) }
+  longest
+}
 
 // The minutes of work before break `i`, or after the last break if `i` is their number.
 fn stretch_before(shift: Span, breaks: [Span], i: Int) -> Int {

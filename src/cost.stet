@@ -52,10 +52,7 @@ pub fn of_day(
   policy: Policy,
   prices: Prices,
 ) -> Cost {
-  missed_prayers = agent.prayers.count(
-    time => prayer.outcome(agent.shift, breaks, time, policy.prayer_wait) is :missed
-  )
-
+  missed_prayers = prayer.missed(agent, breaks, policy.prayer_wait).size
   var cost = Cost { missed_prayers, splits: breaks.size - old_breaks.size }
   var resumed = agent.shift.start
   for rest in breaks {

@@ -1,7 +1,8 @@
 // What it takes to honor a requested prayer time.
 import ./clock { Minute, Span }
+import ./roster { Agent }
 
-pub const minutes_to_pray = 10
+const minutes_to_pray = 10
 
 pub type Outcome =
   | on_break(Span)
@@ -33,4 +34,8 @@ pub fn outcome(shift: Span, breaks: [Span], time: Minute, wait: Minute) -> Outco
   }
 
   if needs_break(shift, time, wait) { :missed } else { :off_shift }
+}
+
+pub fn missed(agent: Agent, breaks: [Span], wait: Minute) -> List<Minute> {
+  agent.prayers.filter(time => outcome(agent.shift, breaks, time, wait) is :missed)
 }

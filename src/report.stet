@@ -1,0 +1,147 @@
+// The text that's printed: personal break cards, and then both plans' shortages.
+import printf
+import unicode
+import ./card { Card, longest_stretch }
+import ./center { Center }
+import ./clock { Minute, minutes_per_quarter }
+import ./floor { Queue }
+import ./prayer
+import ./shortage { Shortages }
+
+const bar_width = 20
+
+pub fn render(center: Center, cards: [Card], prayer_wait: Minute) -> Text {
+  before = Shortages(center, cards.map(card => card.old_breaks))
+  after = Shortages(center, cards.map(card => card.breaks))
+
+  var sections: List<Text> = ["BREAK CARDS\n"]
+  for card in cards { sections.push(card_text(card, prayer_wait)) }
+  sections.push("AGENTS SHORT, at the worst minute of each quarter hour\n")
+  sections.push(quarters_table(center, before, after))
+  sections.push(totals_table(center, before, after, cards, prayer_wait))
+  sections.join("\n")
+}
+
+fn card_text(card: Card, prayer_wait: Minute) -> Text {
+  agent = card.agent
+  outcomes =
+    agent.prayers.map(time => (time, prayer.outcome(agent.shift, card.breaks, time, prayer_wait)))
+
+  var text = printf.replace_control_chars("{agent.name} ({agent.languages.join(", ")})") + "\n"
+  text += "  {agent.shift}  shift\n"
+  for rest in card.breaks {
+    text += "  {rest}  {rest.minutes()}-minute break"
+    if agent.pinned.has(rest) { text += ", pinned" }
+    for (time, outcome) in outcomes {
+      if outcome == :on_break(rest) { text += ", for the {clock.format(time)} prayer" }
+    }
+
+    text += "\n"
+  }
+
+  for (time, outcome) in outcomes {
+    match outcome {
+      :on_break(_) => {}
+      :off_shift =>
+        text += "  The {clock.format(time)} prayer is outside the shift, or at its end.\n"
+      :missed => text += "  NO BREAK could be fitted for the {clock.format(time)} prayer.\n"
+    }
+  }
+
+  text
+}
+
+fn queues_with_calls(center: Center) -> List<Queue> {
+  var queues = List<Queue>()
+  for queue in 0..center.languages.size {
+    if center.needs.any(needs => needs[queue] > 0) { queues.push(queue) }
+  }
+
+  queues
+}
+
+// A line of the table, with the old and the new shortage summed over its languages.
+data Line { cells: List<Text>, before: Int = 0, after: Int = 0 }
+
+fn quarters_table(center: Center, before: Shortages, after: Shortages) -> Text {
+  queues = queues_with_calls(center)
+  var lines = List<Line>()
+  for quarter, needs in center.needs {
+    if needs.all(need => need == 0) { continue }
+    start = quarter * minutes_per_quarter
+    var line = Line { cells: [clock.format(start)] }
+    for queue in queues {
+      short_before = before.worst_in_quarter(queue, start)
+      short_after = after.worst_in_quarter(queue, start)
+      line.cells += ["{needs[queue]}", count_or_dot(short_before), count_or_dot(short_after)]
+      line.before += short_before
+      line.after += short_after
+    }
+
+    lines.push(line)
+  }
+
+  longest =
+    lines.map(line => max(line.before, line.after)).max() else return "No calls are forecast.\n"
+
+  var names: List<Text> = [""], headings: List<Text> = ["time"]
+  for queue in queues {
+    names += [center.languages[queue], "", ""]
+    headings += ["need", "old", "new"]
+  }
+
+  rows = [names, headings + ["old, in all", "new, in all"]]
+    + lines.map(line => line.cells + [bar(line.before, longest), bar(line.after, longest)])
+  unicode.format_table(rows, List.filled(headings.size, unicode.Align.right))
+}
+
+fn count_or_dot(count: Int) -> Text {
+  if count == 0 { "." } else { "{count}" }
+}
+
+// One mark for each agent, unless the longest bar has to be scaled down to fit.
+fn bar(count: Int, longest: Int) -> Text {
+  "#".repeat((count * bar_width).ceil_div(max(longest, bar_width)))
+}
+
+fn totals_table(
+  center: Center,
+  before: Shortages,
+  after: Shortages,
+  cards: [Card],
+  prayer_wait: Minute,
+) -> Text {
+  var rows: List<List<Text>> = [["THE WHOLE DAY", "old", "new"]]
+  queues = queues_with_calls(center)
+  for queue in queues {
+    label = "Agent-minutes short in {center.languages[queue]}"
+    rows.push(totals_row(label, before.agent_minutes(queue), after.agent_minutes(queue)))
+  }
+
+  rows.push(
+    totals_row(
+      "Agent-minutes short in all",
+      queues.sum(queue => before.agent_minutes(queue)),
+      queues.sum(queue => after.agent_minutes(queue)),
+    )
+  )
+  rows.push(
+    totals_row(
+      "Prayer times missed",
+      cards.sum(card => prayer.missed(card.agent, card.old_breaks, prayer_wait).size),
+      cards.sum(card => prayer.missed(card.agent, card.breaks, prayer_wait).size),
+    )
+  )
+  rows.push(
+    totals_row(
+      "Agents over the allowed stretch",
+      cards.count(card => longest_stretch(card.agent.shift, card.old_breaks) > card.max_stretch),
+      cards.count(card => longest_stretch(card.agent.shift, card.breaks) > card.max_stretch),
+    )
+  )
+  unicode.format_table(rows, [:left, :right, :right])
+}
+
+fn totals_row(label: Str, before: Int, after: Int) -> List<Text> {
+  [label, before.with_commas(), after.with_commas()]
+}

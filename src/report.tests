@@ -1,0 +1,36 @@
+import ./samples { center_of, span, steady }
+
+test "a card shows the shift, the breaks and what became of each request" {
+  member =
+    center_of(["Mona\x1b,Arabic;French,9:00,15:00,13:00-13:30,12:02;10:00;14:52"], []).members[0]
+  card = Card.checked(member.agent, member.old_breaks, [span(720, 15), span(780, 30)], 180)
+    else panic("this day keeps the rules")
+  expect card_text(card, prayer_wait: 30).lines() == [
+    "Mona\u{fffd} (Arabic, French)",
+    "  09:00-15:00  shift",
+    "  12:00-12:15  15-minute break, for the 12:02 prayer",
+    "  13:00-13:30  30-minute break, pinned",
+    "  NO BREAK could be fitted for the 10:00 prayer.",
+    "  The 14:52 prayer is outside the shift, or at its end.",
+  ]
+}
+
+test "the table has each quarter hour and language that has calls" {
+  center = center_of(
+    ["a,Arabic;Italian,9:00,12:00,,", "b,Arabic,9:00,12:00,,"],
+    steady("Arabic", 11, 12, 2),
+  )
+  before = Shortages(center, [[span(660, 15)], [span(660, 15)]])
+  after = Shortages(center, [[span(630, 15)], [span(675, 15)]])
+  expect quarters_table(center, before, after).lines().map(line => line.trim_end()) == [
+    "       Arabic",
+    " time    need  old  new  old, in all  new, in all",
+    "11:00       2    2    .  ##",
+    "11:15       2    .    1               #",
+    "11:30       2    .    .",
+    "11:45       2    .    .",
+  ]
+}
+
+expect [0, 1, 50, 100].map(count => bar(count, longest: 100).size) == [0, 1, 10, 20]
+expect render(center_of([], []), [], prayer_wait: 30).contains("No calls are forecast.")
