@@ -12,6 +12,7 @@ import ./planner
 import ./report
 import ./roster
 import ./sheet { Mistake }
+import ./warnings
 
 // Moves a contact center's breaks into the dips in demand.
 data Options {
@@ -59,6 +60,11 @@ fn run(options: Options) {
   output = report.render(center, cards, policy.prayer_wait)
   io.with_stdout(printer => printer(output)) catch e {
     fail Failure.lost_output("the output is incomplete: {e.text()}")
+  }
+
+  for warning in warnings.about_forecast(agents, needs)
+      + warnings.about_prayers(cards, policy.prayer_wait) {
+    Log.line("breaks: warning: {system.unquoted_line(warning)}")
   }
 }
 

@@ -56,6 +56,16 @@ test "the cards are followed by both plans' shortages" with scenarios {
   })
 }
 
+test "a prayer that can't be honored is on the card, and in a warning" with scenarios {
+  with_tool(() => {
+    write_file("roster", roster_text + "\nAli,Arabic,11:00,14:00,12:45-13:00,12:02")
+    result = run_command("roster forecast")
+    expect result.exit_code == 0
+    expect result.stdout.contains("pinned\n  NO BREAK could be fitted for the 12:02 prayer.\n")
+    expect result.stderr.lines().last() == "breaks: warning: Ali has no break for the 12:02 prayer"
+  })
+}
+
 test "no card is printed if someone's stretch can't be kept" with scenarios {
   stderr = "breaks: the breaks can't keep every stretch within 100 minutes for Omar\n"
   with_tool(() => {
