@@ -13,14 +13,18 @@ pub data Policy {
 pub data Cost {
   missed_prayers: Int = 0,
   splits: Int = 0,    // how many more breaks there are than the old module gave
-  crowding: Int = 0,  // the minutes by which stretches of work fall short of `min_stretch`
+  crowding: Int = 0,  // how many stretches of work are shorter than `min_stretch`
   shortage: Int = 0,  // the agent-minutes that the breaks add to the center's shortage
   pressure: Int = 0,  // the sum of the gaps that the breaks leave, which is lowest in the dips
 }
 
 Cost is Ordered
 
-pub fn Policy.crowding(self, worked: Int) -> Int { max(@min_stretch - worked, 0) }
+// A short stretch costs the same however short it is. If it cost by the minute, everyone who prays
+// near the start of a shift would take the last possible break, all together.
+pub fn Policy.crowding(self, worked: Int) -> Int {
+  if worked < @min_stretch { 1 } else { 0 }
+}
 
 // What an agent's absence costs the center, as running totals from the start of the shift.
 pub type Prices { start: Minute, shortage: List<Int>, pressure: List<Int> }

@@ -34,6 +34,14 @@ test "a bilingual agent covers both colleagues' breaks, one at a time" {
   expect total_shortage(center, new_days(center)) == 0
 }
 
+test "a prayer near the start of a shift doesn't send everyone off at once" {
+  center = center_of(
+    ["a,Arabic,12:00,16:00,,12:02", "b,Arabic,12:00,16:00,,12:02"],
+    steady("Arabic", 12, 16, 1),
+  )
+  expect total_shortage(center, new_days(center, Policy { ..usual, max_stretch: 240 })) == 0
+}
+
 test "breaks stay where they were if nothing is gained by moving them" {
   center = center_of(["a,Arabic,9:07,17:07,,"], steady("Arabic", 9, 18, 1))
   expect new_days(center) == old_days(center)
