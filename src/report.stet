@@ -39,13 +39,17 @@ fn card_text(card: Card, prayer_wait: Minute) -> Text {
     text += "\n"
   }
 
+  var off_shift = List<Text>()
   for (time, outcome) in outcomes {
     match outcome {
       :on_break(_) => {}
-      :off_shift =>
-        text += "  The {clock.format(time)} prayer is outside the shift, or at its end.\n"
+      :off_shift => off_shift.push(clock.format(time))
       :missed => text += "  NO BREAK could be fitted for the {clock.format(time)} prayer.\n"
     }
+  }
+
+  if not off_shift.is_empty() {
+    text += "  To pray outside the shift: {off_shift.join(", ")}\n"
   }
 
   text

@@ -1,8 +1,10 @@
 import ./samples { center_of, span, steady }
 
 test "a card shows the shift, the breaks and what became of each request" {
-  member =
-    center_of(["Mona\x1b,Arabic;French,9:00,15:00,13:00-13:30,12:02;10:00;14:52"], []).members[0]
+  member = center_of(
+    ["Mona\x1b,Arabic;French,9:00,15:00,13:00-13:30,12:02;10:00;14:52;17:12"],
+    [],
+  ).members[0]
   card = Card.checked(member.agent, member.old_breaks, [span(720, 15), span(780, 30)], 180)
     else panic("this day keeps the rules")
   expect card_text(card, prayer_wait: 30).lines() == [
@@ -11,7 +13,7 @@ test "a card shows the shift, the breaks and what became of each request" {
     "  12:00-12:15  15-minute break, for the 12:02 prayer",
     "  13:00-13:30  30-minute break, pinned",
     "  NO BREAK could be fitted for the 10:00 prayer.",
-    "  The 14:52 prayer is outside the shift, or at its end.",
+    "  To pray outside the shift: 14:52, 17:12",
   ]
 }
 
