@@ -15,4 +15,27 @@
 3. A pinned break never moves.
 4. I never work longer than the allowed stretch without a break.
 5. If I speak two languages, I count toward one queue at a time, and toward none while on a break.
-6. I get a break for each prayer time that I asked for, or my card says that I didn't.
+6. I get a break for each prayer time that I asked for, or my card says that I don't.
+
+## Other rules
+- A day is judged first by missed prayers, then by split breaks, then by how many stretches are
+  shorter than `--min-stretch`, then by the shortage that it adds, and last by how busy its breaks'
+  minutes are. So the new shortage can be above the old, but only for the sake of the stretch limit
+  or one of those first three.
+- A prayer takes ten minutes, inside one break. It needs no break if it's outside the shift, or if
+  the shift ends within the wait.
+- Breaks that aren't pinned keep their lengths and their order. One is split, into pieces of at least
+  15 minutes, only if a prayer or the stretch limit needs that.
+- A break that moves starts on a quarter hour. An agent gets five-minute marks, or else any minute,
+  only if that keeps the stretch, honors another prayer or saves a split.
+- Planning starts from the old breaks, and an agent's day changes only when that improves it.
+- A break of any length, pinned or not, ends a stretch of work.
+- Pinned minutes come out of the shift's break minutes, and pinning more than those is refused. The
+  old plan has the pinned breaks too. Both are the stand-in module's choices.
+- A shift that ends at an earlier time than it starts runs past midnight. The day is a circle, so its
+  last hours count toward the same forecast's early morning. A shift is shorter than 24 hours.
+- A quarter hour that has no forecast row has no calls, and one with no calls isn't in the table.
+- The stand-in module refuses a forecast of more than 100,000 calls in progress at once.
+- Under both plans, a bilingual agent counts toward whichever of their queues lacks the most agents,
+  and may change queues at any minute.
+- Names and languages are matched whatever their case, and a name can be on the roster only once.
