@@ -8,6 +8,8 @@
   says otherwise.
 - **What if a prayer time can't be honored along with the other rules?** The rules below win, and
   the request is reported as missed.
+- **May two prayers share one short break?** Each is judged by itself, so with a `--prayer-wait` that
+  reaches from one prayer time to the next, a 15-minute break can count for both. The card shows it.
 
 ## Rules that must always hold
 1. My shift starts and ends when the roster says, and all my breaks are inside it.

@@ -9,8 +9,21 @@ pub type Outcome =
   | off_shift  // the time is outside the shift, or the shift ends within the wait
   | missed
 
+// The rule as an agent would put it, for the claims: at some minute within the wait, I can start
+// praying and have ten minutes of this break left.
+pub spec fn can_pray_in(rest: Span, time: Int, wait: Int) -> Bool {
+  any start in time..=time + wait { rest.start <= start and start + 10 <= rest.end }
+}
+
+// The shift goes on past the wait, and none of the breaks will do.
+pub spec fn is_missed(shift: Span, breaks: [Span], time: Int, wait: Int) -> Bool {
+  time + wait < shift.end and every rest in breaks { not can_pray_in(rest, time, wait) }
+}
+
 // Whether the agent can start praying at most `wait` minutes after `time`, and finish in the break.
 pub fn is_honored_by(rest: Span, time: Minute, wait: Minute) -> Bool {
+  claim result == can_pray_in(rest, time, wait)
+
   start = max(rest.start, time)
   start <= time + wait and start + minutes_to_pray <= rest.end
 }
@@ -28,6 +41,11 @@ pub fn outcome(shift: Span, breaks: [Span], time: Minute, wait: Minute) -> Outco
 
   claim if result is :off_shift { shift.end <= time + wait }
 
+  // A prayer is called missed exactly when it is, and a break that honors it is always named.
+  claim (result is :missed) == is_missed(shift, breaks, time, wait)
+  claim (result is :on_break(_))
+    == (time < shift.end and any rest in breaks { can_pray_in(rest, time, wait) })
+
   if time >= shift.end { return :off_shift }
   if breaks.first_where(rest => is_honored_by(rest, time, wait)) is some(rest) {
     return :on_break(rest)
@@ -37,5 +55,7 @@ pub fn outcome(shift: Span, breaks: [Span], time: Minute, wait: Minute) -> Outco
 }
 
 pub fn missed(agent: Agent, breaks: [Span], wait: Minute) -> List<Minute> {
+  claim result == agent.prayers.filter(time => is_missed(agent.shift, breaks, time, wait))
+
   agent.prayers.filter(time => outcome(agent.shift, breaks, time, wait) is :missed)
 }

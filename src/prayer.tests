@@ -16,3 +16,18 @@ test "no break is needed if the shift ends within the wait" {
   expect outcome(nine_to_five, [], each(990, 1020, 1760), wait: 30) == :off_shift
   expect outcome(nine_to_five, [], 989, wait: 30) == :missed
 }
+
+test "a break is still named if the shift ends within the wait" {
+  rest = span(1000, 15)
+  expect outcome(nine_to_five, [rest], 995, wait: 30) == :on_break(rest)
+}
+
+test "two short breaks that touch don't make one long enough" {
+  expect outcome(nine_to_five, [span(725, 5), span(730, 5)], 722, wait: 30) == :missed
+}
+
+// NOTES.md asks the owner whether this is right.
+test "with a long wait, one short break can serve two prayers" {
+  rest = span(890, 15)
+  expect outcome(nine_to_five, [rest], each(722, 893), wait: 180) == :on_break(rest)
+}

@@ -11,6 +11,8 @@ import ./shortage { Shortages }
 const bar_width = 20
 
 pub fn render(center: Center, cards: [Card], prayer_wait: Minute) -> Text {
+  claim every card in cards { result.contains(card_text(card, prayer_wait)) }
+
   before = Shortages(center, cards.map(card => card.old_breaks))
   after = Shortages(center, cards.map(card => card.breaks))
 
@@ -23,6 +25,13 @@ pub fn render(center: Center, cards: [Card], prayer_wait: Minute) -> Text {
 }
 
 fn card_text(card: Card, prayer_wait: Minute) -> Text {
+  // I get a break for each prayer that needs one, or my card says that I don't.
+  claim every time in card.agent.prayers {
+    if prayer.is_missed(card.agent.shift, card.breaks, time, prayer_wait) {
+      result.contains(missed_line(time))
+    }
+  }
+
   agent = card.agent
   outcomes =
     agent.prayers.map(time => (time, prayer.outcome(agent.shift, card.breaks, time, prayer_wait)))
@@ -39,20 +48,18 @@ fn card_text(card: Card, prayer_wait: Minute) -> Text {
     text += "\n"
   }
 
-  var off_shift = List<Text>()
-  for (time, outcome) in outcomes {
-    match outcome {
-      :on_break(_) => {}
-      :off_shift => off_shift.push(clock.format(time))
-      :missed => text += "  NO BREAK could be fitted for the {clock.format(time)} prayer.\n"
-    }
-  }
+  text += prayer.missed(agent, card.breaks, prayer_wait).map(time => missed_line(time)).join("")
 
+  off_shift = outcomes.filter(each => each.1 is :off_shift).map(each => clock.format(each.0))
   if not off_shift.is_empty() {
     text += "  To pray outside the shift: {off_shift.join(", ")}\n"
   }
 
   text
+}
+
+fn missed_line(time: Minute) -> Text {
+  "  NO BREAK could be fitted for the {clock.format(time)} prayer.\n"
 }
 
 fn queues_with_calls(center: Center) -> List<Queue> {

@@ -21,3 +21,11 @@ test "a forecast that stops before the shift does is noticed" {
     "someone is on shift with no forecast for any of their languages in 5 quarter hours, the first at 00:00",
   ]
 }
+
+test "each missed prayer gets a warning, and no other does" {
+  agent = Agent { ..night_agent(["English"]), prayers: [1385, 1420, 1445, 1500, 1760] }
+  breaks = [span(1440, 15)]
+  card = Card.checked(agent, breaks, breaks, 180) else panic("this day keeps the rules")
+  expect about_prayers([card], prayer_wait: 10)
+    == ["Omar has no break for the 23:05 prayer", "Omar has no break for the 23:40 prayer"]
+}
