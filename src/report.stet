@@ -11,7 +11,12 @@ import ./shortage { Shortages }
 const bar_width = 20
 
 pub fn render(center: Center, cards: [Card], prayer_wait: Minute) -> Text {
+  proved require cards.map(card => card.agent) == center.members.map(member => member.agent)
   claim every card in cards { result.contains(card_text(card, prayer_wait)) }
+
+  // Both tables show the shortages of the very breaks that the cards have.
+  claim before quarters_table(_, was, now) { are_shortages_of(center, cards, was, now) }
+  claim before totals_table(_, was, now, _, _) { are_shortages_of(center, cards, was, now) }
 
   before = Shortages(center, cards.map(card => card.old_breaks))
   after = Shortages(center, cards.map(card => card.breaks))
@@ -22,6 +27,16 @@ pub fn render(center: Center, cards: [Card], prayer_wait: Minute) -> Text {
   sections.push(quarters_table(center, before, after))
   sections.push(totals_table(center, before, after, cards, prayer_wait))
   sections.join("\n")
+}
+
+spec fn are_shortages_of(
+  center: Center,
+  cards: [Card],
+  before: Shortages,
+  after: Shortages,
+) -> Bool {
+  before.are_of(center, cards.map(card => card.old_breaks))
+    and after.are_of(center, cards.map(card => card.breaks))
 }
 
 fn card_text(card: Card, prayer_wait: Minute) -> Text {

@@ -3,10 +3,14 @@ import unicode
 import ./clock { Minute, Span, minutes_per_day }
 import ./sheet { Row }
 
+// A shift starts on the first day and is shorter than one, so it passes each time of day at most
+// once.
+pub type Shift = Span where it.start < minutes_per_day and it.end - it.start < minutes_per_day
+
 pub data Agent {
   name: Text,
   languages: List<Text>,
-  shift: Span,
+  shift: Shift,
   pinned: List<Span> = [],     // in order
   prayers: List<Minute> = [],  // in order, and some may be after the shift
 }
