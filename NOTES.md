@@ -26,8 +26,8 @@
   or one of those first three.
 - A prayer takes ten minutes, inside one break. It needs no break if it's outside the shift, or if
   the shift ends within the wait.
-- Breaks that aren't pinned keep their lengths and their order. One is split, into pieces of at least
-  15 minutes, only if a prayer or the stretch limit needs that.
+- Breaks that aren't pinned keep their lengths and their order. One is split only if a prayer or the
+  stretch limit needs that. It's cut at multiples of 15 minutes, into pieces of at least 15.
 - A break that moves starts on a quarter hour. An agent gets five-minute marks, or else any minute,
   only if that keeps the stretch, honors another prayer or saves a split.
 - Planning starts from the old breaks, and an agent's day changes only when that improves it.

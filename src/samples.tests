@@ -1,8 +1,11 @@
 // Short ways for tests to write times and centers.
+import random
 import ./center { Center }
 import ./clock { Minute, Span }
+import ./cost { Policy }
 import ./forecast { Need }
-import ./roster
+import ./old_module { OldModule }
+import ./roster { Agent }
 
 pub fn span(start: Minute, minutes: Int) -> Span { Span { start, end: start + minutes } }
 
@@ -15,4 +18,53 @@ pub fn steady(language: Str, from_hour: Int, to_hour: Int, agents: u32) -> List<
 
 pub fn center_of(rows: [Str], needs: [Need]) -> Center {
   Center(roster.parse("agent,languages,start,end,pinned,prayers\n" + rows.join("\n")), needs)
+}
+
+const languages: List<Text> = ["Arabic", "English", "French"]
+
+// A center whose shifts are short enough to try every day at every minute. They're around midnight,
+// and have pins, prayers and breaks of odd lengths. The queues are by language, in the order above.
+pub fn small_center(edit rng: random.Rng, size: Int) -> Center {
+  var agents = List<Agent>(), needs = List<Need>()
+  for name in 0..size {
+    (agent, old_breaks) = small_day(edit rng, "{name}")
+    OldModule.fixed_breaks.answer_next(old_breaks)
+    agents.push(agent)
+  }
+
+  for language in languages {
+    for quarter in 92..104 {
+      needs.push(Need { quarter: quarter % 96, language, agents: u32(rng.below(3)) })
+    }
+  }
+
+  Center(agents, needs)
+}
+
+fn small_day(edit rng: random.Rng, name: Str) -> (Agent, List<Span>) {
+  choices: List<List<Int>> = [[], [15], [10, 15], [15, 15], [30], [35], [7, 30], [30, 12], [45]]
+  var lengths = choices[rng.below(choices.size)].map(minutes => (minutes, false))
+  for _ in 0..rng.below(3) {
+    lengths.insert(rng.below(lengths.size + 1), (1 + rng.below(15), true))
+  }
+
+  start = 1380 + rng.below(60)
+  var old_breaks = List<Span>(), pinned = List<Span>(), end = start + 1 + rng.below(30)
+  for (minutes, is_pinned) in lengths {
+    old_breaks.push(span(end, minutes))
+    if is_pinned { pinned.push(span(end, minutes)) }
+    end += minutes + rng.below(30)
+  }
+
+  var prayers = List.filled_by(rng.below(4), _ => Minute(start + rng.below(end - start + 5)))
+  prayers.sort()
+  prayers.dedup()
+  first = rng.below(3)
+  spoken = [languages[first], languages[(first + rng.below(2)) % 3]]
+  (Agent { name, languages: spoken, shift: Span { start, end }, pinned, prayers }, old_breaks)
+}
+
+// Limits that are tight for the shifts of `small_center`.
+pub fn small_policy(edit rng: random.Rng) -> Policy {
+  Policy { max_stretch: 12 + rng.below(24), min_stretch: rng.below(12), prayer_wait: rng.below(12) }
 }

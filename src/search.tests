@@ -1,7 +1,8 @@
 import random
 import ./card { Card }
+import ./model
 import ./roster { Agent }
-import ./samples { center_of, span }
+import ./samples { center_of, small_center, small_policy, span }
 
 const usual = Policy { max_stretch: 180, min_stretch: 60, prayer_wait: 30 }
 
@@ -88,4 +89,27 @@ test "no day is cheaper than the one that's found" (seed: u64) {
   if found is some(breaks) {
     expect Card.checked(agent, old_breaks, breaks, policy.max_stretch) is not none
   }
+}
+
+test "on each grid, the day that's found is the cheapest that the model has" (seed: u64) {
+  var rng = random.new(seed)
+  member = small_center(edit rng, size: 1).members[0]
+  policy = small_policy(edit rng)
+  shift = member.agent.shift
+  gaps = List.filled_by(shift.minutes(), _ => rng.below(7) - 3)
+  for grid in [15, 5, 1] {
+    days = model.every_day(member, policy.max_stretch, grid)
+    found = best_day(member, policy, Prices(shift, gaps), grid)
+    expect found.map(day => rank(member, day, policy, gaps))
+      == days.map(day => rank(member, day, policy, gaps)).min()
+    if found is some(day) {
+      expect days.has(day) and model.keeps_rules(member, day, policy.max_stretch)
+    }
+  }
+}
+
+fn rank(member: Member, day: [Span], policy: Policy, gaps: [Int]) -> ((Int, Int, Int), Int, Int) {
+  start = member.agent.shift.start
+  left = day.flat_map(rest => copy gaps[rest.start - start..rest.end - start])
+  (model.faults(member, day, policy), left.count(gap => gap > 0), left.sum())
 }

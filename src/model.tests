@@ -1,0 +1,99 @@
+// A slow, plain version of the rules in NOTES.md, for tests to compare the program with. It calls
+// none of the code that it checks.
+import ./center { Member }
+import ./clock { Span }
+import ./cost { Policy }
+
+// Walks through the day a minute at a time.
+pub fn keeps_rules(member: Member, breaks: [Span], max_stretch: Int) -> Bool {
+  var worked = 0, rested = 0
+  for minute in member.agent.shift.start..member.agent.shift.end {
+    if is_off(breaks, minute) {
+      rested += 1
+      worked = 0
+    } else {
+      worked += 1
+    }
+
+    if worked > max_stretch { return false }
+  }
+
+  rested == member.old_breaks.sum(rest => rest.end - rest.start)
+    and rested == breaks.sum(rest => rest.end - rest.start)
+    and member.agent.pinned.all(pin => breaks.has(pin))
+}
+
+fn is_off(breaks: [Span], minute: Int) -> Bool {
+  breaks.any(rest => rest.start <= minute < rest.end)
+}
+
+// The missed prayers, the splits and the short stretches, which depend on nobody else's day.
+pub fn faults(member: Member, breaks: [Span], policy: Policy) -> (Int, Int, Int) {
+  shift = member.agent.shift
+  var short = 0, resumed = shift.start
+  for rest in breaks {
+    if rest.start - resumed < policy.min_stretch { short += 1 }
+    resumed = rest.end
+  }
+
+  if shift.end - resumed < policy.min_stretch { short += 1 }
+  missed = member.agent.prayers.count(time => not can_pray(shift, breaks, time, policy.prayer_wait))
+  (missed, breaks.size - member.old_breaks.size, short)
+}
+
+fn can_pray(shift: Span, breaks: [Span], time: Int, wait: Int) -> Bool {
+  for start in time..=time + wait {
+    if start >= shift.end { return true }
+    if breaks.any(rest => rest.start <= start and start + 10 <= rest.end) { return true }
+  }
+
+  false
+}
+
+pub fn unpinned(member: Member, breaks: [Span]) -> List<Span> {
+  breaks.filter(rest => not member.agent.pinned.has(rest))
+}
+
+// Every day that keeps the rules, and whose unpinned breaks start at multiples of `grid`.
+pub fn every_day(member: Member, max_stretch: Int, grid: Int) -> List<List<Span>> {
+  lengths = unpinned(member, member.old_breaks).map(rest => rest.end - rest.start)
+  shift = member.agent.shift
+  cuts(lengths)
+    .flat_map(cut => days_from(shift.start, shift.end, cut, member.agent.pinned, max_stretch, grid))
+}
+
+// Every way to cut breaks of these lengths, at multiples of 15 minutes, into pieces of 15 or more.
+fn cuts(lengths: [Int]) -> List<List<Int>> {
+  length = lengths.first() else return [[]]
+  var found = cuts(lengths[1..]).map(later => [length] + later)
+  for piece in 15..=length - 15 by 15 {
+    found += cuts([length - piece] + lengths[1..]).map(later => [piece] + later)
+  }
+
+  found
+}
+
+fn days_from(
+  from: Int,
+  end: Int,
+  lengths: [Int],
+  pins: [Span],
+  max_stretch: Int,
+  grid: Int,
+) -> List<List<Span>> {
+  var found = List<List<Span>>()
+  if lengths.is_empty() and pins.is_empty() and end - from <= max_stretch { found.push([]) }
+  for start in from..=from + max_stretch {
+    if pins.first() is some(pin) and pin.start == start {
+      later = days_from(pin.end, end, lengths, pins[1..], max_stretch, grid)
+      found += later.map(day => [pin] + day)
+    }
+
+    if lengths.first() is some(length) and start % grid == 0 and start + length <= end {
+      later = days_from(start + length, end, lengths[1..], pins, max_stretch, grid)
+      found += later.map(day => [Span { start, end: start + length }] + day)
+    }
+  }
+
+  found
+}
