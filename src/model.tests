@@ -97,3 +97,15 @@ fn days_from(
 
   found
 }
+
+// The coarsest grid that has a day with as few missed prayers, and then splits, as any day at all.
+pub fn grid_needed(member: Member, policy: Policy) -> Int? {
+  fewest = try fewest_faults(member, policy, 1)
+  [15, 5].first_where(grid => fewest_faults(member, policy, grid) == fewest) else 1
+}
+
+pub fn fewest_faults(member: Member, policy: Policy, grid: Int) -> (Int, Int)? {
+  all = every_day(member, policy.max_stretch, grid).map(day => faults(member, day, policy))
+  (missed, splits, _) = try all.min()
+  (missed, splits)
+}

@@ -1,7 +1,8 @@
 import random
 import ./clock
 import ./forecast { Need }
-import ./samples { center_of, span, steady }
+import ./model
+import ./samples { center_of, small_center, small_policy, span, steady }
 import ./shortage { Shortages }
 
 const usual = Policy { max_stretch: 180, min_stretch: 60, prayer_wait: 30 }
@@ -119,4 +120,51 @@ test "every day keeps the rules" (seed: u64) {
     expect rested == member.old_breaks.sum(rest => rest.end - rest.start)
     expect member.agent.pinned.all(pin => breaks.has(pin))
   }
+}
+
+fn refused(center: Center, policy: Policy) -> List<Text> {
+  _ = replan(center, policy) catch e { return e.agents }
+  []
+}
+
+// Compares the plan for a small center with every day at every minute, and says what it met.
+fn check_small_center(seed: u64) -> Set<Text> {
+  var rng = random.new(seed)
+  center = small_center(edit rng, size: 1 + rng.below(2))
+  policy = small_policy(edit rng)
+  stuck = center.members.filter(member => model.every_day(member, policy.max_stretch, 1).is_empty())
+  if not stuck.is_empty() {
+    expect refused(center, policy) == stuck.map(member => member.agent.name)
+    return Set.of(["refused"])
+  }
+
+  var met = Set<Text>()
+  for i, day in new_days(center, policy) {
+    member = center.members[i]
+    (missed, splits, _) = model.faults(member, day, policy)
+    expect model.keeps_rules(member, day, policy.max_stretch)
+    expect (missed, splits) == model.fewest_faults(member, policy, 1)
+    if missed > 0 { met.add("missed") }
+    if splits > 0 { met.add("split") }
+
+    if day != member.old_breaks {
+      grid = model.grid_needed(member, policy) else panic("this member has a day")
+      expect model.every_day(member, policy.max_stretch, grid).has(day)
+      met.add("grid {grid}")
+    }
+  }
+
+  met
+}
+
+test "a refusal, a missed prayer, a split or a finer grid comes only when no day would do" (
+  seed: u64,
+) {
+  _ = check_small_center(seed)
+}
+
+test "the small centers include each of those" {
+  var met = Set<Text>()
+  for seed in 0..200 { met.add_all(check_small_center(u64(seed))) }
+  expect met == Set.of(["refused", "missed", "split", "grid 15", "grid 5", "grid 1"])
 }
