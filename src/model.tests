@@ -109,3 +109,30 @@ pub fn fewest_faults(member: Member, policy: Policy, grid: Int) -> (Int, Int)? {
   (missed, splits, _) = try all.min()
   (missed, splits)
 }
+
+// The lowest limit that some day keeps. This is for whole shifts, which have too many days to list.
+pub fn tightest_stretch(member: Member) -> Int {
+  var rooms = List<Int>(), from = member.agent.shift.start
+  for pin in member.agent.pinned {
+    rooms.push(pin.start - from)
+    from = pin.end
+  }
+
+  rooms.push(member.agent.shift.end - from)
+  lengths = unpinned(member, member.old_breaks).map(rest => rest.end - rest.start)
+  cuts(lengths).filter_map(cut => tightest_in(rooms, cut)).min() else panic("the old breaks fit")
+}
+
+// Shares the breaks among the rooms between pins, and spreads each room's work evenly around them.
+fn tightest_in(rooms: [Int], lengths: [Int]) -> Int? {
+  room = rooms.first() else return if lengths.is_empty() { 0 } else { none }
+  var limits = List<Int>()
+  for count in 0..=lengths.size {
+    work = room - lengths[..count].sum()
+    if work >= 0 and tightest_in(rooms[1..], lengths[count..]) is some(later) {
+      limits.push(max(work.ceil_div(count + 1), later))
+    }
+  }
+
+  limits.min()
+}

@@ -168,3 +168,40 @@ test "the small centers include each of those" {
   for seed in 0..200 { met.add_all(check_small_center(u64(seed))) }
   expect met == Set.of(["refused", "missed", "split", "grid 15", "grid 5", "grid 1"])
 }
+
+// A shift of 6 to 13 hours that starts at any minute, with one or two pins and up to five prayers.
+fn busy_row(edit rng: random.Rng, name: Str) -> Text {
+  start = rng.below(1440)
+  half = 180 + rng.below(210)
+  pins = List.filled_by(
+    1 + rng.below(2),
+    i => "{span(start + i * half + rng.below(half - 20), 5 + rng.below(16))}",
+  )
+  prayers = List.filled_by(1 + rng.below(5), _ => clock.format(start + rng.below(2 * half)))
+  shift = "{clock.format(start)},{clock.format(start + 2 * half)}"
+  "{name},Arabic,{shift},{pins.join(";")},{prayers.join(";")}"
+}
+
+test "with pins and prayers, the tightest possible limit is kept, and one less is refused" (
+  seed: u64,
+) {
+  var rng = random.new(seed)
+  center = center_of([busy_row(edit rng, "a")], steady("Arabic", 6, 18, 1))
+  member = center.members[0]
+  tightest = model.tightest_stretch(member)
+  expect refused(center, Policy { ..usual, max_stretch: tightest - 1 }) == ["a"]
+  for max_stretch in [tightest, tightest + 1 + rng.below(15)] {
+    day = new_days(center, Policy { ..usual, max_stretch })[0]
+    expect model.keeps_rules(member, day, max_stretch)
+  }
+}
+
+test "every day keeps the rules at the tightest limit that a whole center can meet" (seed: u64) {
+  var rng = random.new(seed)
+  center = random_center(edit rng, has_requests: true)
+  max_stretch =
+    center.members.map(member => model.tightest_stretch(member)).max() else panic("it has members")
+  for i, day in new_days(center, Policy { ..usual, max_stretch }) {
+    expect model.keeps_rules(center.members[i], day, max_stretch)
+  }
+}
