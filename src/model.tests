@@ -1,6 +1,6 @@
 // A slow, plain version of the rules in NOTES.md, for tests to compare the program with. It calls
 // none of the code that it checks.
-import ./center { Member }
+import ./center { Center, Member }
 import ./clock { Span }
 import ./cost { Policy }
 
@@ -135,4 +135,32 @@ fn tightest_in(rooms: [Int], lengths: [Int]) -> Int? {
   }
 
   limits.min()
+}
+
+// The gaps that each possible seating of those who are working would leave at this time of day.
+pub fn every_seating(center: Center, days: [List<Span>], time: Int) -> List<List<Int>> {
+  var found: List<List<Int>> = [center.needs[time / 15]]
+  for i, member in center.members {
+    shift = member.agent.shift
+    if [time, time + 1440].any(at => shift.start <= at < shift.end and not is_off(days[i], at)) {
+      found = found.flat_map(gaps => member.queues.map(queue => seated(gaps, queue)))
+    }
+  }
+
+  found
+}
+
+fn seated(take gaps: List<Int>, queue: Size) -> List<Int> {
+  var left = gaps
+  left[queue] -= 1
+  left
+}
+
+// The shortage, and then the sum of the squared gaps, which is lowest when breaks are in the dips.
+pub fn strain(gaps: [Int]) -> (Int, Int) {
+  (gaps.sum(gap => max(gap, 0)), gaps.sum(gap => gap * gap))
+}
+
+pub fn least_strain(center: Center, days: [List<Span>], time: Int) -> (Int, Int) {
+  every_seating(center, days, time).map(gaps => strain(gaps)).min() else panic("there's a seating")
 }

@@ -199,9 +199,69 @@ test "with pins and prayers, the tightest possible limit is kept, and one less i
 test "every day keeps the rules at the tightest limit that a whole center can meet" (seed: u64) {
   var rng = random.new(seed)
   center = random_center(edit rng, has_requests: true)
-  max_stretch =
-    center.members.map(member => model.tightest_stretch(member)).max() else panic("it has members")
-  for i, day in new_days(center, Policy { ..usual, max_stretch }) {
-    expect model.keeps_rules(center.members[i], day, max_stretch)
+  policy = with_limit_met(center, Policy { ..usual, max_stretch: 0 })
+  for i, day in new_days(center, policy) {
+    expect model.keeps_rules(center.members[i], day, policy.max_stretch)
   }
+}
+
+// Tries every other day on the grid for one member, while everyone else keeps theirs.
+fn check_no_day_is_better(center: Center, policy: Policy, days: [List<Span>], i: Size, grid: Int) {
+  member = center.members[i]
+  shift = member.agent.shift
+  var present = copy days, absent = copy days
+  present[i] = []
+  absent[i] = [shift]
+
+  // What the whole center loses in each minute that this member is away.
+  losses = List.filled_by(shift.minutes(), at => {
+    time = (shift.start + at) % 1440
+    (short, uneven) = model.least_strain(center, present, time)
+    (shorter, more_uneven) = model.least_strain(center, absent, time)
+    (shorter - short, more_uneven - uneven)
+  })
+
+  planned = rank(member, days[i], policy, losses)
+  for day in model.every_day(member, policy.max_stretch, grid) {
+    expect planned <= rank(member, day, policy, losses)
+  }
+}
+
+fn rank(
+  member: Member,
+  day: [Span],
+  policy: Policy,
+  losses: [(Int, Int)],
+) -> ((Int, Int, Int), Int, Int) {
+  start = member.agent.shift.start
+  lost = day.flat_map(rest => copy losses[rest.start - start..rest.end - start])
+  (model.faults(member, day, policy), lost.sum(loss => loss.0), lost.sum(loss => loss.1))
+}
+
+fn with_limit_met(center: Center, policy: Policy) -> Policy {
+  var max_stretch: Int = policy.max_stretch
+  for member in center.members {
+    max_stretch = max(max_stretch, model.tightest_stretch(member))
+  }
+
+  Policy { ..policy, max_stretch }
+}
+
+test "no agent has a better day on their own grid, in a small center" (seed: u64) {
+  var rng = random.new(seed)
+  center = small_center(edit rng, size: 2 + rng.below(4))
+  policy = with_limit_met(center, small_policy(edit rng))
+  days = new_days(center, policy)
+  for i, member in center.members {
+    grid = model.grid_needed(member, policy) else panic("the limit can be met")
+    check_no_day_is_better(center, policy, days, i, grid)
+  }
+}
+
+test "no agent has a better day on quarter hours, with whole shifts" (seed: u64) {
+  var rng = random.new(seed)
+  center = random_center(edit rng, has_requests: rng.below(2) == 0)
+  policy = with_limit_met(center, usual)
+  days = new_days(center, policy)
+  for i in 0..days.size { check_no_day_is_better(center, policy, days, i, grid: 15) }
 }
