@@ -42,6 +42,9 @@ pub fn Prices.new(shift: Span, gaps: [Int]) -> Prices {
   prices
 }
 
+// The prices for judging a day by itself, as if the agent were never missed.
+pub fn Prices.free(shift: Span) -> Prices { Prices(shift, List.filled(shift.minutes(), 0)) }
+
 pub fn Prices.charge(self, edit cost: Cost, rest: Span) {
   from = rest.start - @start
   to = rest.end - @start

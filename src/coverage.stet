@@ -34,11 +34,26 @@ pub fn Coverage.remove_day(edit self, team: Team, shift: Span, breaks: [Span]) {
 pub fn Coverage.gaps_for(edit self, team: Team, shift: Span) -> List<Int> {
   var gaps = List<Int>()
   for i in @periods_in(shift) {
-    end = if i + 1 < @periods.size { @periods[i + 1].start } else { minutes_per_day }
-    gaps.grow_by(end - @periods[i].start, @periods[i].floor.gap_for(team))
+    gaps.grow_by(@minutes_in(i), @periods[i].floor.gap_for(team))
   }
 
   gaps
+}
+
+// The floor's shortage and its unevenness, each summed over the minutes of the day.
+pub fn Coverage.totals(self) -> (Int, i128) {
+  var shortage = 0, unevenness: i128 = 0
+  for i, period in @periods {
+    shortage += period.floor.shortage() * @minutes_in(i)
+    unevenness += period.floor.unevenness() * @minutes_in(i)
+  }
+
+  (shortage, unevenness)
+}
+
+fn Coverage.minutes_in(self, i: Size) -> Int {
+  end: Int = if i + 1 < @periods.size { @periods[i + 1].start } else { minutes_per_day }
+  end - @periods[i].start
 }
 
 fn stretches(shift: Span, breaks: [Span]) -> List<Span> {
@@ -56,14 +71,11 @@ fn stretches(shift: Span, breaks: [Span]) -> List<Span> {
 fn Coverage.periods_in(edit self, span: Span) -> List<Size> {
   require span.minutes() < minutes_per_day
 
+  // A cut moves the later periods along, so the end's position is only known after both.
   _ = @cut_at(span.end)
-  var found = List<Size>(), i = @cut_at(span.start)
-  while @periods[i].start != clock.time_of_day(span.end) {
-    found.push(i)
-    i = (i + 1) % @periods.size
-  }
-
-  found
+  first = @cut_at(span.start)
+  end = @cut_at(span.end)
+  List.filled_by((end - first).floor_mod(@periods.size), at => Size((first + at) % @periods.size))
 }
 
 // Makes sure that a period starts at this minute, and returns its position.

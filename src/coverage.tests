@@ -12,6 +12,9 @@ test "gaps follow a day that's added and removed, at any minute and past midnigh
   expect coverage.gaps_for(0, span(1438, 11)) == [-1, -1, 1, 1, 1, 2, 2, 2, 2, 1, 1]
   expect coverage.gaps_for(0, span(19, 2)) == [1, 2]
 
+  // It's two short in 40 minutes after the shift and 4 of the break, and one short in 16 others.
+  expect coverage.totals() == (44 * 2 + 16, 44 * 4 + 16 + 10)
+
   coverage.remove_day(0, shift, breaks)
   expect coverage.gaps_for(0, shift) == uncovered
 }

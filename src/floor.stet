@@ -49,6 +49,11 @@ pub fn Floor.gap_for(self, team: Team) -> Int {
   @gaps[@neediest(@links_from(@teams.queues_of[team], :outward)).queue]
 }
 
+pub fn Floor.shortage(self) -> Int { @gaps.sum(gap => max(gap, 0)) }
+
+// The sum of the squared gaps. A need may take 32 bits, so its square may not fit in an Int.
+pub fn Floor.unevenness(self) -> i128 { @gaps.sum(gap => i128(gap) * gap) }
+
 pub fn Floor.add(edit self, team: Team) {
   links = @links_from(@teams.queues_of[team], :outward)
   first = @move_along(links, @neediest(links), :outward)
@@ -92,8 +97,17 @@ type Direction = outward | inward
 // this one, and a team with a member who can move between the two.
 data Link { queue: Queue, via: (Size, Team)? }
 
+// Each link leads back to an earlier one, so no chain goes round in a circle.
+spec fn lead_back(links: [Link]) -> Bool {
+  every at, link in links {
+    if link.via is some((previous, _)) { previous < at }
+  }
+}
+
 // Searches breadth first for the queues that are joined to `starts` by a chain of moves.
 fn Floor.links_from(self, starts: [Queue], direction: Direction) -> List<Link> {
+  claim lead_back(result)
+
   var links = starts.map(queue => Link { queue, via: none }), at: Size = 0
   while at < links.size and links.size < @gaps.size {
     near = links[at].queue
@@ -118,9 +132,13 @@ fn Floor.neediest(self, links: [Link]) -> Link {
 
 // Makes each move of the chain that ends at `last`, and returns the queue where the chain starts.
 fn Floor.move_along(edit self, links: [Link], last: Link, direction: Direction) -> Queue {
+  proved require lead_back(links)
+
   outflow = if direction is :outward { 1 } else { -1 }
   var link = last
   while link.via is some((previous, team)) {
+    decreases if link.via is some((before, _)) { before + 1 } else { 0 }
+
     @seat(team, link.queue, outflow)
     link = links[previous]
     @seat(team, link.queue, -outflow)

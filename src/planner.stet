@@ -14,6 +14,7 @@ pub data Unplannable { agents: List<Text> }
 
 // Returns a card for each member, in order.
 pub fn replan(center: Center, policy: Policy) -> List<Card> {
+  claim terminates
   claim if succeeds {
     result.size == center.members.size and every i, card in result {
       card.agent == center.members[i].agent
@@ -42,8 +43,17 @@ fn best_days(center: Center, policy: Policy) -> List<List<Span>> {
     coverage.add_day(member.team, member.agent.shift, member.old_breaks)
   }
 
-  // This ends because each change makes one more day legal, or lowers the whole center's cost.
+  var standing = standing_of(center, policy, days, coverage)
   loop {
+    decreases (
+      standing.illegal_days,
+      standing.missed_prayers,
+      standing.breaks,
+      standing.crowding,
+      standing.shortage,
+      standing.unevenness,
+    )
+
     var changed = false
     for i, member in center.members {
       shift = member.agent.shift
@@ -58,7 +68,41 @@ fn best_days(center: Center, policy: Policy) -> List<List<Span>> {
     }
 
     if not changed { return days }
+
+    // If an agent's prices ever disagreed with the floor, agents could trade places forever.
+    improved = standing_of(center, policy, days, coverage)
+    if improved >= standing {
+      panic("each change makes a day legal, or lowers the center's cost")
+    }
+
+    standing = improved
   }
+}
+
+// What's wrong with the whole center's plan. Like a Cost, it compares field by field.
+data Standing {
+  illegal_days: Size = 0,
+  missed_prayers: Size = 0,
+  breaks: Size = 0,
+  crowding: Size = 0,
+  shortage: Int,
+  unevenness: i128,
+} where shortage >= 0 and unevenness >= 0
+
+Standing is Ordered
+
+fn standing_of(center: Center, policy: Policy, days: [List<Span>], coverage: Coverage) -> Standing {
+  (shortage, unevenness) = coverage.totals()
+  var standing = Standing { shortage, unevenness }
+  for i, member in center.members {
+    own = cost_of(member, days[i], policy, Prices.free(member.agent.shift))
+    if not is_legal(member, days[i], policy) { standing.illegal_days += 1 }
+    standing.missed_prayers += own.missed_prayers
+    standing.breaks += days[i].size
+    standing.crowding += own.crowding
+  }
+
+  standing
 }
 
 fn better_day(
@@ -69,9 +113,12 @@ fn better_day(
   grid: Int,
 ) -> List<Span>? {
   best = search.best_day(member, policy, prices, grid) else panic("this grid has a legal day")
-  is_legal = Card.checked(member.agent, member.old_breaks, current, policy.max_stretch) is not none
   is_cheaper = cost_of(member, best, policy, prices) < cost_of(member, current, policy, prices)
-  if is_cheaper or not is_legal { best } else { none }
+  if is_cheaper or not is_legal(member, current, policy) { best } else { none }
+}
+
+fn is_legal(member: Member, breaks: [Span], policy: Policy) -> Bool {
+  Card.checked(member.agent, member.old_breaks, breaks, policy.max_stretch) is not none
 }
 
 fn cost_of(member: Member, breaks: [Span], policy: Policy, prices: Prices) -> Cost {
@@ -94,8 +141,7 @@ fn choose_grids(center: Center, policy: Policy) -> List<Int> {
 // Returns the coarsest grid that misses no more prayers and splits no more breaks than any other,
 // or none if the agent has no legal day. Neither depends on anyone else's day.
 fn choose_grid(member: Member, policy: Policy) -> Int? {
-  shift = member.agent.shift
-  free = Prices(shift, List.filled(shift.minutes(), 0))
+  free = Prices.free(member.agent.shift)
   var outcomes = List<(Int, (Int, Int))>()
   for grid in grids {
     day = search.best_day(member, policy, free, grid) else continue

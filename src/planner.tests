@@ -48,6 +48,11 @@ test "breaks stay where they were if nothing is gained by moving them" {
   expect new_days(center) == old_days(center)
 }
 
+test "the largest need that the old module could report is planned for" {
+  center = center_of(["a,Arabic,9:00,12:00,,"], steady("Arabic", 11, 12, u32.max_value()))
+  expect new_days(center) == [[span(600, 15)]]
+}
+
 test "a finer grid is used for a prayer or a stretch that needs it" {
   praying = center_of(["a,Arabic,9:00,13:00,,10:37"], [])
   expect new_days(praying, Policy { ..usual, prayer_wait: 0 })[0][0].start is 635

@@ -31,6 +31,14 @@ type Search {
   grid: Int,
   paths: List<List<Path>>,  // by the minute of the shift at which they resume work
 }
+  claim @grid > 0
+
+  // Each path leads back to an earlier minute.
+  claim every at, rivals in @paths {
+    every path in rivals {
+      if path.last is some(step) { step.from.resumed < @shift.start + at }
+    }
+  }
 
 // Returns the breaks of the cheapest day, or none if every day has a stretch that's too long.
 // Those that aren't pinned start at a multiple of `grid` minutes.
@@ -114,6 +122,8 @@ fn Search.try_next_breaks(edit self, from: Place) {
 }
 
 fn Search.extend(edit self, from: Place, rest: Span, pieces_taken: Size, splits: Int) {
+  proved require from.resumed <= rest.start
+
   before = @path_at(from)
   var cost = before.cost, prayers_settled = before.progress.prayers_settled
   cost.splits += splits
@@ -155,6 +165,8 @@ fn Search.cost_to_finish(self, from: Place) -> Cost? {
 fn Search.breaks_before(self, end: Place) -> List<Span> {
   var breaks = List<Span>(), place = end
   while @path_at(place).last is some(step) {
+    decreases place.resumed
+
     breaks.push(step.rest)
     place = step.from
   }
