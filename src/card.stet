@@ -33,9 +33,22 @@ pub fn Card.checked(agent: Agent, old_breaks: [Span], breaks: [Span], max_stretc
       and card.max_stretch == max_stretch
   }
 
+  // No day that keeps the rules is turned down.
+  claim if keeps_rules(agent, old_breaks, breaks, max_stretch) { result is not none }
+
   if not fits(agent, breaks) or total_minutes(breaks) != total_minutes(old_breaks) { return none }
   if longest_stretch(agent.shift, breaks) > max_stretch { return none }
   Card { agent, old_breaks, breaks, max_stretch }
+}
+
+spec fn keeps_rules(agent: Agent, old_breaks: [Span], breaks: [Span], max_stretch: Int) -> Bool {
+  every rest in breaks {
+    agent.shift.start <= rest.start and rest.end <= agent.shift.end
+  }
+    and every i in 1..breaks.size { breaks[i - 1].end <= breaks[i].start }
+    and breaks.sum(rest => rest.end - rest.start) == old_breaks.sum(rest => rest.end - rest.start)
+    and every pin in agent.pinned { breaks.has(pin) }
+    and every i in 0..=breaks.size { stretch_before(agent.shift, breaks, i) <= max_stretch }
 }
 
 // Whether the breaks are in order, inside the shift, and include the pinned ones.
@@ -48,6 +61,9 @@ pub fn fits(agent: Agent, breaks: [Span]) -> Bool {
 fn total_minutes(breaks: [Span]) -> Int { breaks.sum(rest => rest.end - rest.start) }
 
 pub fn longest_stretch(shift: Span, breaks: [Span]) -> Int {
+  claim every i in 0..=breaks.size { stretch_before(shift, breaks, i) <= result }
+  claim result == 0 or any i in 0..=breaks.size { stretch_before(shift, breaks, i) == result }
+
   var longest = 0
   for i in 0..=breaks.size { longest = max(longest, stretch_before(shift, breaks, i)) }
   longest

@@ -23,6 +23,15 @@ pub fn replan(center: Center, policy: Policy) -> List<Card> {
     }
   }
 
+  // A refusal names someone, and nobody who has a day, at any minutes at all.
+  claim if fails Unplannable { agents } {
+    not agents.is_empty() and every name in agents {
+      any member in center.members {
+        member.agent.name == name and not search.has_day(member, policy.max_stretch)
+      }
+    }
+  }
+
   days = best_days(center, policy)
   var cards = List<Card>()
   for i, member in center.members {
@@ -141,6 +150,8 @@ fn choose_grids(center: Center, policy: Policy) -> List<Int> {
 // Returns the coarsest grid that misses no more prayers and splits no more breaks than any other,
 // or none if the agent has no legal day. Neither depends on anyone else's day.
 fn choose_grid(member: Member, policy: Policy) -> Int? {
+  claim if search.has_day(member, policy.max_stretch) { result is not none }
+
   free = Prices.free(member.agent.shift)
   var outcomes = List<(Int, (Int, Int))>()
   for grid in grids {

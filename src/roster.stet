@@ -7,11 +7,13 @@ import ./sheet { Row }
 // once.
 pub type Shift = Span where it.start < minutes_per_day and it.end - it.start < minutes_per_day
 
+pub type Pins = List<Span> where every i in 1..it.size { it[i - 1].end <= it[i].start }
+
 pub data Agent {
   name: Text,
   languages: List<Text>,
   shift: Shift,
-  pinned: List<Span> = [],     // in order
+  pinned: Pins = [],
   prayers: List<Minute> = [],  // in order, and some may be after the shift
 }
 

@@ -1,5 +1,8 @@
 // Finds one agent's cheapest whole day, by dynamic programming over the times when work resumes.
 // The breaks that aren't pinned keep their order, so lunch stays between the short ones.
+part proofs/search
+
+import ./card { Card }
 import ./center { Member }
 import ./clock { Minute, Span }
 import ./cost { Cost, Policy, Prices }
@@ -40,10 +43,48 @@ type Search {
     }
   }
 
+// Whether any card could be made for the member, with breaks at any minutes.
+pub spec fn has_day(member: Member, max_stretch: Int) -> Bool {
+  any card: Card { is_day_for(card, member, max_stretch) }
+}
+
+pub spec fn is_day_for(card: Card, member: Member, max_stretch: Int) -> Bool {
+  pinned = member.agent.pinned
+  card.agent == member.agent
+    and card.max_stretch == max_stretch
+    and keeps_lengths(
+      card.breaks,
+      pinned,
+      lengths_of(member.old_breaks.filter(rest => not pinned.has(rest))),
+    )
+}
+
+pub spec fn lengths_of(breaks: [Span]) -> [Int] { breaks.map(rest => rest.end - rest.start) }
+
+// Whether the breaks that aren't pinned have these lengths in this order, though one may be cut at
+// multiples of 15 minutes into pieces of at least 15.
+pub spec fn keeps_lengths(breaks: [Span], pinned: [Span], lengths: [Int]) -> Bool {
+  rest = breaks.first() else return lengths.is_empty()
+  if pinned.has(rest) { return keeps_lengths(breaks[1..], pinned, lengths) }
+  minutes = rest.end - rest.start
+  can_take(lengths, minutes) and keeps_lengths(breaks[1..], pinned, left_after(lengths, minutes))
+}
+
+pub spec fn can_take(lengths: [Int], minutes: Int) -> Bool {
+  lengths.first() is some(length)
+    and (minutes == length or (minutes % 15 == 0 and length - minutes >= 15))
+}
+
+pub spec fn left_after(lengths: [Int], minutes: Int) -> [Int] {
+  length = lengths.first() else return []
+  if minutes == length { lengths[1..] } else { [length - minutes] + lengths[1..] }
+}
+
 // Returns the breaks of the cheapest day, or none if every day has a stretch that's too long.
 // Those that aren't pinned start at a multiple of `grid` minutes.
 pub fn best_day(member: Member, policy: Policy, prices: Prices, grid: Int) -> List<Span>? {
   require grid > 0
+  claim if grid == 1 and has_day(member, policy.max_stretch) { result is not none }
 
   agent = member.agent
   var search = Search {
@@ -61,9 +102,20 @@ pub fn best_day(member: Member, policy: Policy, prices: Prices, grid: Int) -> Li
 
   search.paths[0].push(Path {})
 
+  spec fresh = search
+  spec is_possible = grid == 1 and has_day(member, policy.max_stretch)
+  proof a_day_can_be_finished(member, search.task())
+
   var best: (Cost, Place)? = none
-  for resumed in agent.shift.start..=agent.shift.end {
+  for resumed in agent.shift.start..agent.shift.end + 1 {
+    invariant search.has_task_of(fresh)
+    invariant if is_possible and best is none { has_hope(search.task(), search.paths, resumed) }
+
+    spec here = search.paths[resumed - agent.shift.start]
     for index in 0..search.paths[resumed - agent.shift.start].size {
+      invariant search.has_task_of(fresh) and search.paths[resumed - agent.shift.start] == here
+      invariant if is_possible and best is none { search.has_hope_from(resumed, here, index) }
+
       place = Place { resumed, index }
       search.try_next_breaks(place)
       cost = search.cost_to_finish(place) else continue
@@ -76,10 +128,17 @@ pub fn best_day(member: Member, policy: Policy, prices: Prices, grid: Int) -> Li
 }
 
 fn pieces_of(breaks: [Span]) -> List<Piece> {
+  claim result == cut_up(lengths_of(breaks))
+
   var pieces = List<Piece>()
-  for rest in breaks {
+  for at, rest in breaks {
+    invariant pieces + cut_up(lengths_of(breaks)[at..]) == cut_up(lengths_of(breaks))
+
     var left = rest.minutes()
     while left >= 2 * piece_minutes {
+      invariant left > 0
+      invariant pieces + cut_up([left] + lengths_of(breaks)[at + 1..]) == cut_up(lengths_of(breaks))
+
       pieces.push(Piece { minutes: piece_minutes, ends_break: false })
       left -= piece_minutes
     }
@@ -98,6 +157,11 @@ fn Search.next_pin(self, resumed: Minute) -> Span? {
 
 // Extends a path by each break that could come next: the next pin, or some pieces before it.
 fn Search.try_next_breaks(edit self, from: Place) {
+  claim @only_grew_after(old self, from.resumed)
+  claim if @grid == 1 and can_go_on(@task(), from.resumed, @path_at(from).progress.pieces_taken) {
+    has_hope(@task(), @paths, from.resumed + 1)
+  }
+
   latest_start = from.resumed + @policy.max_stretch
   taken = @path_at(from).progress.pieces_taken
   var latest_end = @shift.end
@@ -108,11 +172,19 @@ fn Search.try_next_breaks(edit self, from: Place) {
 
   var minutes = 0
   for i in taken..@pieces.size {
+    invariant @only_grew_after(old self, from.resumed)
+    invariant i > @pieces.size or minutes == @pieces[taken..i].sum(piece => piece.minutes)
+    invariant every earlier in taken..i { not @pieces[earlier].ends_break }
+    invariant @has_tried(from.resumed, taken, i, from.resumed)
+
     piece = @pieces[i]
     minutes += piece.minutes
     splits = if piece.ends_break { 0 } else { 1 }
     var start = from.resumed.round_up(@grid)
     while start <= latest_start and start + minutes <= latest_end {
+      invariant @only_grew_after(old self, from.resumed) and start >= from.resumed
+      invariant @has_tried(from.resumed, taken, i, start)
+
       @extend(from, Span { start, end: start + minutes }, pieces_taken: i + 1, splits)
       start += @grid
     }
@@ -123,6 +195,10 @@ fn Search.try_next_breaks(edit self, from: Place) {
 
 fn Search.extend(edit self, from: Place, rest: Span, pieces_taken: Size, splits: Int) {
   proved require from.resumed <= rest.start
+  claim @only_grew_after(old self, from.resumed)
+  claim if can_finish(@task(), rest.end, pieces_taken) {
+    has_hope(@task(), @paths, from.resumed + 1)
+  }
 
   before = @path_at(from)
   var cost = before.cost, prayers_settled = before.progress.prayers_settled
@@ -151,6 +227,8 @@ fn Search.extend(edit self, from: Place, rest: Span, pieces_taken: Size, splits:
 
 // The whole day's cost if the agent works from here to the end, or none if that's not allowed.
 fn Search.cost_to_finish(self, from: Place) -> Cost? {
+  claim (result is not none) == is_done(@task(), from.resumed, @path_at(from).progress.pieces_taken)
+
   path = @path_at(from)
   worked = @shift.end - from.resumed
   has_breaks_left = path.progress.pieces_taken < @pieces.size or @next_pin(from.resumed) is not none

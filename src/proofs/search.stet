@@ -1,0 +1,218 @@
+// Why the search finds a day whenever there is one. Each card is a way to finish from the start of
+// the shift, and the search always holds a path that can still be finished, until it finishes one.
+part of search
+
+// The part of a search that decides which days are allowed.
+spec data Task { shift: Span, pinned: List<Span>, pieces: List<Piece>, max_stretch: Int }
+
+spec fn Search.task(self) -> Task {
+  Task { shift: @shift, pinned: @pinned, pieces: @pieces, max_stretch: @policy.max_stretch }
+}
+
+spec fn pin_after(task: Task, resumed: Int) -> Span? {
+  task.pinned.first_where(pin => pin.start >= resumed)
+}
+
+// Whether an agent who resumes work, with this many pieces taken, can get to the end of the shift.
+spec fn can_finish(task: Task, resumed: Int, taken: Int) -> Bool {
+  opaque
+
+  decreases (max(task.shift.end - resumed, 0), 2)
+
+  resumed <= task.shift.end and (is_done(task, resumed, taken) or can_go_on(task, resumed, taken))
+}
+
+spec fn is_done(task: Task, resumed: Int, taken: Int) -> Bool {
+  taken >= task.pieces.size
+    and pin_after(task, resumed) is none
+    and task.shift.end - resumed <= task.max_stretch
+}
+
+spec fn can_go_on(task: Task, resumed: Int, taken: Int) -> Bool {
+  decreases (max(task.shift.end - resumed, 0), 1)
+
+  pin_works(task, resumed, taken) or any upto in taken + 1..=task.pieces.size {
+    any start in resumed..=resumed + task.max_stretch {
+      break_works(task, resumed, taken, upto, start)
+    }
+  }
+}
+
+spec fn pin_works(task: Task, resumed: Int, taken: Int) -> Bool {
+  decreases (max(task.shift.end - resumed, 0), 0)
+
+  pin_after(task, resumed) is some(pin)
+    and resumed < pin.end <= task.shift.end
+    and pin.start <= resumed + task.max_stretch
+    and can_finish(task, pin.end, taken)
+}
+
+// Whether the day can be finished by next taking the pieces before `upto` as one break, at `start`.
+spec fn break_works(task: Task, resumed: Int, taken: Int, upto: Int, start: Int) -> Bool {
+  decreases (max(task.shift.end - resumed, 0), 0)
+
+  if not is_one_break(task.pieces, taken, upto) { return false }
+  end = start + task.pieces[taken..upto].sum(piece => piece.minutes)
+  resumed < end <= task.shift.end
+    and start <= resumed + task.max_stretch
+    and (pin_after(task, resumed) is not some(pin) or end <= pin.start)
+    and can_finish(task, end, upto)
+}
+
+spec fn is_one_break(pieces: [Piece], taken: Int, upto: Int) -> Bool {
+  0 <= taken < upto <= pieces.size and every i in taken..upto - 1 { not pieces[i].ends_break }
+}
+
+// Whether some path that resumes work at `from` or later can be finished.
+spec fn has_hope(task: Task, paths: [List<Path>], from: Int) -> Bool {
+  any at in 0..paths.size {
+    task.shift.start + at >= from and any path in paths[at] {
+      can_finish(task, task.shift.start + at, path.progress.pieces_taken)
+    }
+  }
+}
+
+// The same, while only the paths of `here` from `index` on are left of those that end at `resumed`.
+spec fn Search.has_hope_from(self, resumed: Int, here: [Path], index: Int) -> Bool {
+  has_hope(@task(), @paths, resumed + 1) or any at, path in here {
+    at >= index and can_finish(@task(), resumed, path.progress.pieces_taken)
+  }
+}
+
+// Whether there's hope, or else nothing works that comes before ending a break with piece `i` and
+// starting it at `start`.
+spec fn Search.has_tried(self, resumed: Int, taken: Int, i: Int, start: Int) -> Bool {
+  task = @task()
+  if @grid != 1 or has_hope(task, @paths, resumed + 1) { return true }
+  not pin_works(task, resumed, taken)
+    and every upto in taken + 1..=i {
+      every other in resumed..=resumed + task.max_stretch {
+        not break_works(task, resumed, taken, upto, other)
+      }
+    }
+    and every other in resumed..start { not break_works(task, resumed, taken, i + 1, other) }
+}
+
+spec fn Search.has_task_of(self, other: Search) -> Bool {
+  @task() == other.task() and @grid == other.grid and @paths.size == other.paths.size
+}
+
+// The paths that end at `resumed` are as they were, and no hope among the later ones was lost.
+spec fn Search.only_grew_after(self, before: Search, resumed: Int) -> Bool {
+  @has_task_of(before)
+    and @paths.get(resumed - @shift.start) == before.paths.get(resumed - @shift.start)
+    and (has_hope(@task(), @paths, resumed + 1) or not has_hope(@task(), before.paths, resumed + 1))
+}
+
+// The pieces of breaks that have these lengths.
+spec fn cut_up(lengths: [Int]) -> [Piece] {
+  decreases (lengths.size, max(lengths.first() else 0, 0))
+
+  length = lengths.first() else return []
+  if length >= 30 {
+    [Piece { minutes: 15, ends_break: false }] + cut_up([length - 15] + lengths[1..])
+  } else {
+    [Piece { minutes: max(length, 0), ends_break: true }] + cut_up(lengths[1..])
+  }
+}
+
+spec fn pieces_in(minutes: Int) -> Int { max(minutes / 15, 1) }
+
+// A break that keeps the lengths is a run of whole pieces.
+proof fn a_break_is_pieces(pieces: [Piece], taken: Int, lengths: [Int], minutes: Int) {
+  require 0 <= taken <= pieces.size and pieces[taken..] == cut_up(lengths)
+  require minutes > 0 and can_take(lengths, minutes)
+  decreases minutes
+  claim is_one_break(pieces, taken, taken + pieces_in(minutes))
+    and pieces[taken..taken + pieces_in(minutes)].sum(piece => piece.minutes) == minutes
+    and pieces[taken + pieces_in(minutes)..] == cut_up(left_after(lengths, minutes))
+
+  if minutes >= 30 {
+    spec shorter = [lengths[0] - 15] + lengths[1..]
+    prove pieces[taken + 1..] == cut_up(shorter)
+    a_break_is_pieces(pieces, taken + 1, shorter, minutes - 15)
+    prove left_after(shorter, minutes - 15) == left_after(lengths, minutes)
+  }
+}
+
+spec fn resumes(card: Card, next: Int) -> Int {
+  if 0 < next <= card.breaks.size { card.breaks[next - 1].end } else { card.agent.shift.start }
+}
+
+proof fn in_order(spans: [Span]) {
+  require every i in 1..spans.size { spans[i - 1].end <= spans[i].start }
+  claim every j in 0..spans.size {
+    every i in 0..j { spans[i].end <= spans[j].start }
+  }
+}
+
+// The card's breaks from `next` on are a way to finish.
+proof fn a_card_finishes(card: Card, task: Task, next: Int, taken: Int, lengths: [Int]) {
+  require task.shift == card.agent.shift
+    and task.pinned == card.agent.pinned
+    and task.max_stretch == card.max_stretch
+  require 0 <= next <= card.breaks.size and keeps_lengths(card.breaks[next..], task.pinned, lengths)
+  require 0 <= taken <= task.pieces.size and task.pieces[taken..] == cut_up(lengths)
+  decreases card.breaks.size - next
+  claim can_finish(task, resumes(card, next), taken)
+
+  spec resumed = resumes(card, next)
+  the_next_pin(card, task, next)
+  if next == card.breaks.size {
+    prove is_done(task, resumed, taken)
+  } else {
+    spec rest = card.breaks[next]
+    spec minutes = rest.end - rest.start
+    prove card.breaks[next..][1..] == card.breaks[next + 1..]
+    if task.pinned.has(rest) {
+      a_card_finishes(card, task, next + 1, taken, lengths)
+      prove pin_works(task, resumed, taken)
+    } else {
+      a_break_is_pieces(task.pieces, taken, lengths, minutes)
+      a_card_finishes(
+        card,
+        task,
+        next + 1,
+        taken + pieces_in(minutes),
+        left_after(lengths, minutes),
+      )
+      prove break_works(task, resumed, taken, taken + pieces_in(minutes), rest.start)
+    }
+
+    prove can_go_on(task, resumed, taken)
+  }
+}
+
+// The next pin is the card's next break, or else comes after it.
+proof fn the_next_pin(card: Card, task: Task, next: Int) {
+  require task.pinned == card.agent.pinned and 0 <= next <= card.breaks.size
+  claim if next == card.breaks.size {
+    pin_after(task, resumes(card, next)) is none
+  } else if task.pinned.has(card.breaks[next]) {
+    pin_after(task, resumes(card, next)) == card.breaks[next]
+  } else {
+    pin_after(task, resumes(card, next)) is not some(pin) or card.breaks[next].end <= pin.start
+  }
+
+  in_order(card.breaks)
+  in_order(task.pinned)
+}
+
+proof fn a_day_can_be_finished(member: Member, task: Task) {
+  require task.shift == member.agent.shift and task.pinned == member.agent.pinned
+  require task.pieces
+    == cut_up(lengths_of(member.old_breaks.filter(rest => not task.pinned.has(rest))))
+  claim if has_day(member, task.max_stretch) { can_finish(task, task.shift.start, 0) }
+
+  prove every card: Card {
+    if is_day_for(card, member, task.max_stretch) { can_finish(task, task.shift.start, 0) }
+  } by {
+    a_card_finishes(
+      card,
+      task,
+      0,
+      0,
+      lengths_of(member.old_breaks.filter(rest => not task.pinned.has(rest))),
+    )
+  }
+}
