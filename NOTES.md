@@ -39,5 +39,8 @@
 - A quarter hour that has no forecast row has no calls, and one with no calls isn't in the table.
 - The stand-in module refuses a forecast of more than 100,000 calls in progress at once.
 - Under both plans, a bilingual agent counts toward whichever of their queues lacks the most agents,
-  and may change queues at any minute.
+  and may change queues at any minute. A tie may go either way, so a language's share can be one
+  agent higher or lower than it might have been. The total is the same.
+- A bar in the table adds up its row. The languages' worst minutes may differ, so it can be more than
+  the center lacks at any one minute.
 - Names and languages are matched whatever their case, and a name can be on the roster only once.

@@ -34,5 +34,29 @@ test "the table has each quarter hour and language that has calls" {
   ]
 }
 
+test "a quarter hour shows each language's worst minute, and its bar adds those up" {
+  center = center_of(
+    ["a,Arabic,9:00,12:00,,", "b,Arabic,9:00,12:00,,", "c,French,9:00,12:00,,"],
+    steady("Arabic", 11, 12, 2) + steady("French", 11, 12, 1),
+  )
+
+  // The Arabic breaks share only 11:15 under the old plan, and only 11:44 under the new.
+  before = Shortages(center, [[span(661, 15)], [span(675, 15)], [span(704, 15)]])
+  after = Shortages(center, [[span(690, 15)], [span(704, 15)], [span(646, 15)]])
+  expect quarters_table(center, before, after).lines().map(line => line.trim_end()) == [
+    "       Arabic            French",
+    " time    need  old  new    need  old  new  old, in all  new, in all",
+    "11:00       2    1    .       1    .    1  #            #",
+    "11:15       2    2    .       1    .    .  ##",
+    "11:30       2    .    2       1    1    .  #            ##",
+    "11:45       2    .    1       1    1    .  #            #",
+  ]
+
+  // Here the Arabic and the French break touch, so the center never lacks two agents at once.
+  touching = Shortages(center, [[span(652, 15)], [], [span(667, 15)]])
+  expect quarters_table(center, touching, after).lines()[2].trim_end()
+    == "11:00       2    1    .       1    1    1  ##           #"
+}
+
 expect [0, 1, 50, 100].map(count => bar(count, longest: 100).size) == [0, 1, 10, 20]
 expect render(center_of([], []), [], prayer_wait: 30).contains("No calls are forecast.")

@@ -1,4 +1,6 @@
-import ./samples { center_of, span, steady }
+import random
+import ./model
+import ./samples { center_of, small_center, span, steady }
 
 test "a bilingual agent covers one queue, and none on a break" {
   center = center_of(
@@ -30,4 +32,17 @@ test "a night shift covers the early morning" {
   short = Shortages(center, [[span(1430, 30)]])
   expect short.agent_minutes(0) == 16 * 60 + 30
   expect [0, 15, 30, 345, 360].map(start => short.worst_in_quarter(0, start)) == [1, 1, 0, 0, 1]
+}
+
+test "each language's share of each minute is that of a fairest seating" (seed: u64) {
+  var rng = random.new(seed)
+  center = small_center(edit rng, size: 1 + rng.below(6))
+  days = center.members.map(member => member.old_breaks)
+  counted = Shortages(center, days)
+  for minute in 1375..1565 {
+    time = minute % 1440
+    least = model.least_strain(center, days, time)
+    fairest = model.every_seating(center, days, time).filter(gaps => model.strain(gaps) == least)
+    expect fairest.map(gaps => gaps.map(gap => max(gap, 0))).has(counted.by_minute[time])
+  }
 }
