@@ -1,6 +1,10 @@
 #!/usr/bin/env python3
-"""Plans a day for 1,000 agents, and checks what's printed with none of the program's own code."""
+"""Plans a day for 1,000 agents, and for some small centers whose times are at any minute. Checks
+every card and every figure that's printed, with none of the program's own code."""
 import collections
+import fractions
+import functools
+import itertools
 import math
 import os
 import pathlib
@@ -32,6 +36,16 @@ def random_agent(number):
     return Agent(f"Agent {number}", languages, start, end, pinned, rng.choice([[], PRAYERS]))
 
 
+def odd_agent(number, most_languages):
+    languages = frozenset(rng.sample(LANGUAGES[:3], rng.randint(1, most_languages)))
+    start = rng.choice([9, 11, 21]) * 60 + rng.randrange(90)
+    end = start + rng.randrange(360, 480)
+    pin = start + rng.randrange(100, 140)
+    pinned = [(pin, pin + rng.randint(5, 15))] if rng.random() < 0.4 else []
+    prayers = [(start + at) % DAY for at in rng.sample(range(500), rng.randrange(5))]
+    return Agent(f"Agent {number}", languages, start, end, pinned, prayers)
+
+
 def write_roster(agents):
     with open("roster.csv", "w") as file:
         print("agent,languages,start,end,pinned,prayers", file=file)
@@ -42,7 +56,7 @@ def write_roster(agents):
             print(",".join(cells), file=file)
 
 
-def write_forecast(agents):
+def write_forecast(agents, calls_per_agent):
     """Writes a demand that rises and falls around what the roster can handle. Returns the needs."""
     staff = collections.Counter()
     for agent in agents:
@@ -54,14 +68,14 @@ def write_forecast(agents):
     with open("forecast.csv", "w") as file:
         print("time,language,calls,handle_seconds", file=file)
         for (quarter, language), count in sorted(staff.items()):
-            calls = round(count * 5 * (0.76 + 0.12 * math.sin(quarter * 0.8)))
+            calls = round(count * calls_per_agent * (0.76 + 0.12 * math.sin(quarter * 0.8)))
             print(f"{clock(quarter * 15)},{language},{calls},180", file=file)
             needs[quarter, language] = workforce.agents_needed(calls, 180)
     return needs
 
 
-def check_card(agent, card, old_breaks):
-    """Returns the minutes that the card gives off."""
+def check_card(agent, card, old_breaks, max_stretch):
+    """Returns the card's breaks."""
     assert card.startswith(f"{agent.name} ("), card
     assert f"{clock(agent.start)}-{clock(agent.end)}  shift" in card, card
 
@@ -74,50 +88,147 @@ def check_card(agent, card, old_breaks):
     off = minutes_in(breaks)
     assert len(off) == len(minutes_in(old_breaks)), card
     assert all(pin in breaks for pin in agent.pinned), card
-    day = "".join(" " if minute in off else "w" for minute in range(agent.start, agent.end))
-    assert max(map(len, day.split())) <= 180, card
+    assert longest_stretch(agent, breaks) <= max_stretch, card
 
-    for time in agent.prayers:
-        at = (time - agent.start) % DAY
-        is_free = at + 30 >= len(day) or " " * 10 in day[at : at + 40]
-        assert is_free or f"NO BREAK could be fitted for the {clock(time)}" in card, card
-    return off
+    owned_up = re.findall(r"NO BREAK could be fitted for the (\S+) prayer", card)
+    assert sorted(owned_up) == sorted(map(clock, missed_prayers(agent, breaks))), card
+    return breaks
 
 
 def minutes_in(breaks):
     return {minute for start, end in breaks for minute in range(start, end)}
 
 
-def least_shortage(agents, minutes_off, needs):
-    """By Hall's theorem, it's the most that any set of queues needs beyond all who could help."""
+def longest_stretch(agent, breaks):
+    off = minutes_in(breaks)
+    day = "".join(" " if minute in off else "w" for minute in range(agent.start, agent.end))
+    return max(map(len, day.split()))
+
+
+def missed_prayers(agent, breaks):
+    def is_free(at):
+        return at >= agent.end or any(start <= at and at + 10 <= end for start, end in breaks)
+
+    times = [agent.start + (time - agent.start) % DAY for time in agent.prayers]
+    return [time for time in times if not any(map(is_free, range(time, time + 31)))]
+
+
+def subsets(languages):
+    sizes = range(len(languages) + 1)
+    return [frozenset(each) for size in sizes for each in itertools.combinations(languages, size)]
+
+
+@functools.cache
+def count_minute(working, needs):
+    """Returns the least total shortage, and each language's share if agents could be divided."""
+    excess = {
+        subset: sum(need for language, need in needs if language in subset)
+        - sum(count for spoken, count in working if spoken & subset)
+        for subset in subsets(LANGUAGES)
+    }
+
+    # The set of queues that lacks the most per queue gets all who could help it, and so on down.
+    shares = {}
+    while len(shares) < len(LANGUAGES):
+        done = frozenset(shares)
+        means = {
+            group: fractions.Fraction(excess[done | group] - excess[done], len(group))
+            for group in subsets([each for each in LANGUAGES if each not in done])[1:]
+        }
+        worst = max(means, key=means.get)
+        shares |= dict.fromkeys(worst, max(means[worst], 0))
+
+    # By Hall's theorem, the total is the most that any set of queues needs beyond its helpers.
+    return max(excess.values()), shares
+
+
+def count_day(agents, days, needs):
+    """Returns the day's total shortage, and each language's share of each minute."""
     working = [collections.Counter() for _ in range(DAY)]
-    for agent, off in zip(agents, minutes_off):
-        for minute in set(range(agent.start, agent.end)) - off:
+    for agent, breaks in zip(agents, days):
+        for minute in set(range(agent.start, agent.end)) - minutes_in(breaks):
             working[minute % DAY][agent.languages] += 1
 
-    subsets = [set()]
-    for language in LANGUAGES:
-        subsets += [subset | {language} for subset in subsets]
+    counts = [
+        count_minute(
+            frozenset(working[minute].items()),
+            tuple((language, needs[minute // 15, language]) for language in LANGUAGES),
+        )
+        for minute in range(DAY)
+    ]
+    shares = {language: [share[language] for _, share in counts] for language in LANGUAGES}
+    return sum(total for total, _ in counts), shares
 
-    def excess(minute, subset):
-        helpers = sum(count for spoken, count in working[minute].items() if spoken & subset)
-        return sum(needs[minute // 15, language] for language in subset) - helpers
 
-    return sum(max(excess(minute, subset) for subset in subsets) for minute in range(DAY))
+def check_share(printed, combine, shares, where):
+    """A share is only a fraction where a bilingual agent's queues tie, and then goes either way."""
+    low, high = combine(map(math.floor, shares)), combine(map(math.ceil, shares))
+    assert low <= printed <= high, (where, printed, low, high)
 
 
-agents = [random_agent(number) for number in range(1000)]
-write_roster(agents)
-needs = write_forecast(agents)
-command = [os.environ["PROGRAM"], "roster.csv", "forecast.csv"]
-output = subprocess.run(command, check=True, stdout=subprocess.PIPE, text=True).stdout
+def check_table(table, needs, plans):
+    """`plans` has the shares under the old plan and the new. Returns the languages in the table."""
+    names, headings, *lines = table.splitlines()
+    languages = names.split()
+    called = [key for key, need in needs.items() if need > 0]
+    quarters = sorted({quarter for quarter, _ in called})
+    assert sorted(languages) == sorted({language for _, language in called}), names
 
-cards = output.split("AGENTS SHORT")[0].strip().split("\n\n")[1:]
-old = [workforce.place_breaks(agent.start, agent.end, agent.pinned) for agent in agents]
-new = [check_card(*each) for each in zip(agents, cards, old, strict=True)]
+    sums = []
+    for quarter, line in zip(quarters, lines, strict=True):
+        time, *cells = line.replace(".", "0").replace("#", "").split()
+        rows = list(zip(*[map(int, cells)] * 3, strict=True))
+        assert time == clock(quarter * 15), line
+        for language, (need, *worst) in zip(languages, rows, strict=True):
+            assert need == needs[quarter, language], line
+            for printed, shares in zip(worst, plans):
+                check_share(printed, max, shares[language][quarter * 15 :][:15], (line, language))
+        sums.append([sum(row[1] for row in rows), sum(row[2] for row in rows)])
 
-totals = re.search(r"short in all +([\d,]+) +([\d,]+)", output).groups()
-before, after = (int(total.replace(",", "")) for total in totals)
-assert before == least_shortage(agents, map(minutes_in, old), needs), before
-assert after == least_shortage(agents, new, needs), after
+    scale = max(20, *map(max, sums))
+    middle = headings.index("new, in all")
+    for line, both in zip(lines, sums):
+        bars = [line[:middle].count("#"), line[middle:].count("#")]
+        assert bars == [math.ceil(count * 20 / scale) for count in both], line
+    return languages
+
+
+def check_center(agents, calls_per_agent, max_stretch):
+    """Returns the total shortage under the old plan and under the new."""
+    write_roster(agents)
+    needs = write_forecast(agents, calls_per_agent)
+    command = [os.environ["PROGRAM"], "roster.csv", "forecast.csv"]
+    command += [] if max_stretch == 180 else ["--max-stretch", str(max_stretch)]
+    run = subprocess.run(command, capture_output=True, text=True)
+    assert run.returncode == 0, run.stderr
+    _, *cards, _, table, last = run.stdout.split("\n\n")
+
+    old = [workforce.place_breaks(agent.start, agent.end, agent.pinned) for agent in agents]
+    new = [check_card(*each, max_stretch) for each in zip(agents, cards, old, strict=True)]
+    totals, plans = zip(*(count_day(agents, days, needs) for days in (old, new)))
+    languages = check_table(table, needs, plans)
+
+    figures = {
+        label: [int(figure.replace(",", "")) for figure in both]
+        for label, *both in (line.rsplit(None, 2) for line in last.splitlines()[1:])
+    }
+    for column, days in enumerate((old, new)):
+        printed = {each: figures[f"Agent-minutes short in {each}"][column] for each in languages}
+        for language, minutes in printed.items():
+            check_share(minutes, sum, plans[column][language], language)
+        assert sum(printed.values()) == totals[column], (last, totals)
+        assert figures["Agent-minutes short in all"][column] == totals[column], (last, totals)
+
+        missed = sum(len(missed_prayers(*each)) for each in zip(agents, days))
+        overworked = sum(longest_stretch(*each) > max_stretch for each in zip(agents, days))
+        assert figures["Prayer times missed"][column] == missed, (last, missed)
+        assert figures["Agents over the allowed stretch"][column] == overworked, (last, overworked)
+    return totals
+
+
+before, after = check_center([random_agent(number) for number in range(1000)], 5, 180)
 assert after < before / 2, (before, after)
+
+# Where everyone speaks one language there are no ties, so every figure is checked exactly.
+for most_languages, max_stretch in itertools.product([1, 2, 3], [140, 160, 180]):
+    check_center([odd_agent(number, most_languages) for number in range(30)], 3, max_stretch)
