@@ -19,6 +19,19 @@ pub data Center {
 pub data NoOldBreaks { agent: Text, reason: Text }
 
 pub fn Center.new(agents: [Agent], forecast: [Need]) -> Center {
+  // Everyone on the roster is a member once, with their own shift and the old module's breaks for
+  // it.
+  claim if succeeds { result.members.map(member => member.agent) == agents }
+  claim if succeeds {
+    every member in result.members {
+      any OldModule.fixed_breaks(shift, pinned) returned breaks {
+        shift == member.agent.shift
+          and pinned == member.agent.pinned
+          and breaks == member.old_breaks
+      }
+    }
+  }
+
   var languages = Languages {}
   for need in forecast { languages.add(need.language) }
   for agent in agents {

@@ -39,6 +39,19 @@ fn read<T: Owned>(file: cli.File, parse: fn(Str) -> T fails Mistake) -> T {
 }
 
 fn run(options: Options) {
+  // The limits are the ones that were asked for, and what's printed is the report of that plan.
+  claim before planner.replan(_, limits) {
+    limits.max_stretch == options.max_stretch and limits.prayer_wait == options.prayer_wait
+  }
+
+  claim before report.render(_, shown, wait) {
+    wait == options.prayer_wait and any planner.replan(_, _) returned planned { planned == shown }
+  }
+
+  claim if succeeds {
+    any report.render(_, _, _) returned text { io.printed() == text.bytes }
+  }
+
   agents = read(options.roster, roster.parse)
   needs = read(options.forecast, forecast.parse)
   center = Center(agents, needs) catch e {
