@@ -26,6 +26,8 @@ pub fn render(center: Center, cards: [Card], prayer_wait: Minute) -> Text {
   sections.push("AGENTS SHORT, at the worst minute of each quarter hour\n")
   sections.push(quarters_table(center, before, after))
   sections.push(totals_table(center, before, after, cards, prayer_wait))
+
+  proof join_keeps_parts(sections)
   sections.join("\n")
 }
 
@@ -170,4 +172,8 @@ fn totals_table(
 
 fn totals_row(label: Str, before: Int, after: Int) -> List<Text> {
   [label, before.with_commas(), after.with_commas()]
+}
+
+proof fn join_keeps_parts(parts: [Text]) {
+  claim every text in parts { parts.join("\n").contains(text) }
 }

@@ -108,7 +108,6 @@ pub fn best_day(member: Member, policy: Policy, prices: Prices, grid: Int) -> Li
 
   var best: (Cost, Place)? = none
   for resumed in agent.shift.start..agent.shift.end + 1 {
-    invariant search.has_task_of(fresh)
     invariant if is_possible and best is none { has_hope(search.task(), search.paths, resumed) }
 
     spec here = search.paths[resumed - agent.shift.start]

@@ -107,7 +107,6 @@ fn shortage_at(center: Center, breaks: [List<Span>], time: TimeOfDay) -> List<In
 
   seats = floor.into_seats(present.map(i => center.members[i].team))
   short = unfilled(center.needs_at(time), present.map(i => center.members[i].queues[..]), seats)
-  prove present == workers(center, breaks, time)
   prove is_left_by(center, workers(center, breaks, time), seats, center.needs[time / 15], short)
   short
 }

@@ -129,9 +129,7 @@ proof fn a_break_is_pieces(pieces: [Piece], taken: Int, lengths: [Int], minutes:
 
   if minutes >= 30 {
     spec shorter = [lengths[0] - 15] + lengths[1..]
-    prove pieces[taken + 1..] == cut_up(shorter)
     a_break_is_pieces(pieces, taken + 1, shorter, minutes - 15)
-    prove left_after(shorter, minutes - 15) == left_after(lengths, minutes)
   }
 }
 
@@ -158,15 +156,11 @@ proof fn a_card_finishes(card: Card, task: Task, next: Int, taken: Int, lengths:
 
   spec resumed = resumes(card, next)
   the_next_pin(card, task, next)
-  if next == card.breaks.size {
-    prove is_done(task, resumed, taken)
-  } else {
+  if next < card.breaks.size {
     spec rest = card.breaks[next]
     spec minutes = rest.end - rest.start
-    prove card.breaks[next..][1..] == card.breaks[next + 1..]
     if task.pinned.has(rest) {
       a_card_finishes(card, task, next + 1, taken, lengths)
-      prove pin_works(task, resumed, taken)
     } else {
       a_break_is_pieces(task.pieces, taken, lengths, minutes)
       a_card_finishes(
@@ -178,8 +172,6 @@ proof fn a_card_finishes(card: Card, task: Task, next: Int, taken: Int, lengths:
       )
       prove break_works(task, resumed, taken, taken + pieces_in(minutes), rest.start)
     }
-
-    prove can_go_on(task, resumed, taken)
   }
 }
 
@@ -194,7 +186,6 @@ proof fn the_next_pin(card: Card, task: Task, next: Int) {
     pin_after(task, resumes(card, next)) is not some(pin) or card.breaks[next].end <= pin.start
   }
 
-  in_order(card.breaks)
   in_order(task.pinned)
 }
 
