@@ -207,3 +207,18 @@ proof fn a_day_can_be_finished(member: Member, task: Task) {
     )
   }
 }
+
+// In particular, an agent whose old breaks keep the rules has a day, and so is never refused.
+pub proof fn a_legal_old_day_will_do(member: Member, card: Card) {
+  require card.agent == member.agent and card.breaks == member.old_breaks
+  claim has_day(member, card.max_stretch)
+
+  breaks_keep_their_lengths(card.breaks, member.agent.pinned)
+  prove is_day_for(card, member, card.max_stretch)
+}
+
+proof fn breaks_keep_their_lengths(breaks: [Span], pinned: [Span]) {
+  claim keeps_lengths(breaks, pinned, lengths_of(breaks.filter(rest => not pinned.has(rest))))
+
+  if not breaks.is_empty() { breaks_keep_their_lengths(breaks[1..], pinned) }
+}
