@@ -1,8 +1,8 @@
 # Breaks Between the Rushes
 Moves a contact center's breaks into the dips in demand, and leaves everyone's shift alone. The old
 Python module still estimates the agents that each language needs, and says how many break minutes
-each shift gets. This command replans each agent's whole day against everyone else's until none can
-be improved. It then prints personal break cards, and the shortages under the old and the new plan.
+each shift gets. This command replans each agent's whole day against everyone else's until it can
+improve none. It then prints personal break cards, and the shortages under the old and the new plan.
 
 ## Running it
 Building needs Python 3.11 or later and a C compiler. Keep the folder main.foreign beside the program.
@@ -65,14 +65,38 @@ shift and the stretch that was asked for.
 - Every pinned break is there, unmoved.
 - Wherever in the shift you start counting, a break or the shift's end comes within the allowed stretch.
 
+Each round of replanning is also checked to have improved the whole center's plan. Given that check,
+it's proved that the replanning ends. If a check fails, the command crashes and prints no cards.
+
 **Proved.**
-- Given a queue for each agent on the phones, the shortage counts each of them once, so they never
-  fill more places than there are agents. That each speaks their queue's language is checked on every
-  run. Finding who's on the phones, and the best queue for each, is only tested.
+- The planner refuses only by naming agents who have no day that keeps those rules, with breaks at
+  any minutes. That's among the days whose breaks keep their lengths and order, or are split as
+  NOTES.md says. So nobody is named whose old breaks kept the rules.
+- In every minute of both plans, the shortage counts each agent at work toward exactly one queue,
+  and counts nobody who's on a break or off shift. No group of queues has more places filled than
+  there are agents at work who speak its languages. That each speaks their own queue's language is
+  checked on every run. Both tables are given those counts, for the breaks on the cards, and a
+  language's worst minute and whole-day figure are their maximum and their sum. Putting each figure
+  in its cell is only tested.
+- A prayer is called missed exactly when the shift goes on past the wait, and none of the agent's
+  breaks leaves ten minutes to pray from some minute of the wait. Each missed prayer has a NO BREAK
+  line on the card, and each card is in the report. That no other prayer has such a line is only
+  tested.
 - A break is matched to a prayer only if it's the agent's own, starts in time and leaves ten minutes
   to pray.
+- The center has each agent that it's given once, with the breaks that the old module returned for
+  their shift. The planner gets the stretch and the wait that were asked for, and a run that
+  succeeds prints the report of its cards and nothing else.
 
-**Only tested.** Reading the files, the Python, printing, and the search itself. On small cases, one
-agent's day and the sharing of bilingual agents are compared with every alternative. For 1,000 agents,
-a separate script checks the printed cards and the total shortages. The plan is one that no single
-agent's change improves, which may not be the best of all.
+**Only tested.** Reading the files, the Python, matching languages to queues, the report's wording
+and layout, the warnings, and these:
+- A prayer is missed, a break is split or a finer grid is used only when no day would do. On short
+  shifts, that's compared with every day on quarter hours, five-minute marks and single minutes.
+- The search's days pass the check. On whole shifts with pins and prayers, that's tried at the
+  tightest limit that can be met.
+- No single agent has a better day on their own grid, which is quarter hours unless they need a
+  finer one. A day off that grid, or a change by two agents at once, may still be better.
+- Bilingual agents are shared as well as they can be. Small cases are compared with every seating.
+- A separate script checks the printed cards and every figure in both tables, for 1,000 agents and
+  for small centers at odd minutes. Where a bilingual agent's queues tie, it accepts either share,
+  so some of those centers have no bilingual agents. The totals always have to match exactly.
