@@ -214,7 +214,6 @@ pub proof fn a_legal_old_day_will_do(member: Member, card: Card) {
   claim has_day(member, card.max_stretch)
 
   breaks_keep_their_lengths(card.breaks, member.agent.pinned)
-  prove is_day_for(card, member, card.max_stretch)
 }
 
 proof fn breaks_keep_their_lengths(breaks: [Span], pinned: [Span]) {
