@@ -66,6 +66,15 @@ test "a prayer that can't be honored is on the card, and in a warning" with scen
   })
 }
 
+test "a prayer that can't be finished before the shift starts gets a break" with scenarios {
+  with_tool(() => {
+    write_file("roster", roster_text + "\nAli,Arabic,12:00,20:00,,11:58")
+    result = run_command("roster forecast")
+    expect result.stdout.contains("break, for the 11:58 prayer\n")
+    expect not result.stdout.contains("To pray outside the shift")
+  })
+}
+
 test "no card is printed if someone's stretch can't be kept" with scenarios {
   stderr = "breaks: the breaks can't keep every stretch within 100 minutes for Omar\n"
   with_tool(() => {
