@@ -1,3 +1,4 @@
+import random
 import ./samples { span }
 
 const nine_to_five = span(540, 480)
@@ -30,4 +31,33 @@ test "two short breaks that touch don't make one long enough" {
 test "with a long wait, one short break can serve two prayers" {
   rest = span(890, 15)
   expect outcome(nine_to_five, [rest], each(722, 893), wait: 180) == :on_break(rest)
+}
+
+// Whether, from some minute of the wait, the agent has ten minutes before the shift, on one break
+// or after the shift.
+fn has_time_to_pray(shift: Span, breaks: [Span], time: Int, wait: Int) -> Bool {
+  for start in time..=time + wait {
+    if start + 10 <= shift.start or start >= shift.end { return true }
+    if breaks.any(rest => rest.start <= start and start + 10 <= rest.end) { return true }
+  }
+
+  false
+}
+
+// This goes by the clock, and starts from the roster's text, so it doesn't depend on which day the
+// program puts a request in.
+test "a prayer is missed exactly when the shift leaves no time for it, at any time of day" (
+  seed: u64,
+) {
+  var rng = random.new(seed)
+  start = [0, 1 + rng.below(9), rng.below(1440), 1439 - rng.below(9)][rng.below(4)]
+  shift = span(start, if rng.below(3) == 0 { 1439 - rng.below(12) } else { 15 + rng.below(720) })
+  breaks = List.filled(rng.below(2), span(start + rng.below(min(shift.minutes() - 14, 45)), 15))
+  wait = rng.below(40)
+  row = "Mona,Arabic,{clock.format(shift.start)},{clock.format(shift.end)},,"
+  for time in 0..1440 {
+    agent = roster.parse("agent,languages,start,end,pinned,prayers\n{row}{clock.format(time)}")[0]
+    expect missed(agent, breaks, wait).size
+      == [time - 1440, time, time + 1440].count(at => not has_time_to_pray(shift, breaks, at, wait))
+  }
 }

@@ -107,9 +107,10 @@ def longest_stretch(agent, breaks):
 
 def missed_prayers(agent, breaks):
     def is_free(at):
-        return at >= agent.end or any(start <= at and at + 10 <= end for start, end in breaks)
+        on_break = any(start <= at and at + 10 <= end for start, end in breaks)
+        return at + 10 <= agent.start or on_break or at >= agent.end
 
-    times = [agent.start + (time - agent.start) % DAY for time in agent.prayers]
+    times = [time + days * DAY for time in agent.prayers for days in (-1, 0, 1)]
     return [time for time in times if not any(map(is_free, range(time, time + 31)))]
 
 
