@@ -24,8 +24,8 @@
   shorter than `--min-stretch`, then by the shortage that it adds, and last by how busy its breaks'
   minutes are. So the new shortage can be above the old, but only for the sake of the stretch limit
   or one of those first three.
-- A prayer takes ten minutes, inside one break. It needs no break if it's outside the shift, or if
-  the shift ends within the wait.
+- A prayer takes ten minutes, inside one break. It needs no break if it can be finished before the
+  shift starts, or if the shift ends within the wait.
 - Breaks that aren't pinned keep their lengths and their order. One is split only if a prayer or the
   stretch limit needs that. It's cut at multiples of 15 minutes, into pieces of at least 15.
 - A break that moves starts on a quarter hour. An agent gets five-minute marks, or else any minute,

@@ -22,7 +22,7 @@ Span is Shown {
   fn text(self) -> Text { "{format(@start)}-{format(@end)}" }
 }
 
-pub fn time_of_day(minute: Minute) -> TimeOfDay { minute % minutes_per_day }
+pub fn time_of_day(minute: Int) -> TimeOfDay { minute.floor_mod(minutes_per_day) }
 
 // Returns the first minute, at `earliest` or later, when the clock shows `time`.
 pub fn next_at(time: TimeOfDay, earliest: TimeOfDay) -> Minute {
@@ -41,7 +41,7 @@ pub fn parse(text: Str) -> TimeOfDay? {
   if hour < 24 and minute < 60 { Int(hour) * 60 + Int(minute) } else { none }
 }
 
-pub fn format(minute: Minute) -> Text {
+pub fn format(minute: Int) -> Text {
   time = time_of_day(minute)
   "{(time / 60).zero_pad(2)}:{(time % 60).zero_pad(2)}"
 }

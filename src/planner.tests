@@ -43,6 +43,11 @@ test "a prayer near the start of a shift doesn't send everyone off at once" {
   expect total_shortage(center, new_days(center, Policy { ..usual, max_stretch: 240 })) == 0
 }
 
+test "a prayer just before midnight gets a break in the shift that starts then" {
+  center = center_of(["a,Arabic,0:00,8:00,,23:58"], [])
+  expect new_days(center)[0][0].start <= 28
+}
+
 test "breaks stay where they were if nothing is gained by moving them" {
   center = center_of(["a,Arabic,9:07,17:07,,"], steady("Arabic", 9, 18, 1))
   expect new_days(center) == old_days(center)
@@ -182,7 +187,8 @@ fn busy_row(edit rng: random.Rng, name: Str) -> Text {
     1 + rng.below(2),
     i => "{span(start + i * half + rng.below(half - 20), 5 + rng.below(16))}",
   )
-  prayers = List.filled_by(1 + rng.below(5), _ => clock.format(start + rng.below(2 * half)))
+  prayers =
+    List.filled_by(1 + rng.below(5), _ => clock.format(start - 15 + rng.below(2 * half + 15)))
   shift = "{clock.format(start)},{clock.format(start + 2 * half)}"
   "{name},Arabic,{shift},{pins.join(";")},{prayers.join(";")}"
 }

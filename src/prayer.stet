@@ -1,12 +1,32 @@
 // What it takes to honor a requested prayer time.
-import ./clock { Minute, Span }
-import ./roster { Agent }
+import ./clock { Minute, Span, TimeOfDay, minutes_per_day }
+import ./roster { Agent, Shift }
 
 const minutes_to_pray = 10
 
+// Like a Minute, but a prayer that runs into a midnight shift begins on the day before.
+pub type PrayerTime = Int where -minutes_to_pray < it <= 2 * minutes_per_day
+
+// Returns each time that a daily prayer would run into the shift, or else the first one after it.
+pub fn times_for(shift: Shift, time: TimeOfDay) -> List<PrayerTime> {
+  claim not result.is_empty() and every at in result { (at - time) % 1440 == 0 }
+
+  // No day's prayer is left out if any of its ten minutes is in the shift.
+  claim every at in [time - 1440, time, time + 1440] {
+    if shift.start < at + 10 and at < shift.end {
+      any found in result { found == at }
+    }
+  }
+
+  next = clock.next_at(time, shift.start)
+  previous = next - minutes_per_day
+  if previous + minutes_to_pray <= shift.start { return [next] }
+  if shift.has(next) { [previous, next] } else { [previous] }
+}
+
 pub type Outcome =
   | on_break(Span)
-  | off_shift  // the time is outside the shift, or the shift ends within the wait
+  | off_shift  // the time is after the shift, or the shift ends within the wait
   | missed
 
 // The rule as an agent would put it, for the claims: at some minute within the wait, I can start
@@ -21,16 +41,16 @@ pub spec fn is_missed(shift: Span, breaks: [Span], time: Int, wait: Int) -> Bool
 }
 
 // Whether the agent can start praying at most `wait` minutes after `time`, and finish in the break.
-pub fn is_honored_by(rest: Span, time: Minute, wait: Minute) -> Bool {
+pub fn is_honored_by(rest: Span, time: PrayerTime, wait: Minute) -> Bool {
   claim result == can_pray_in(rest, time, wait)
 
   start = max(rest.start, time)
   start <= time + wait and start + minutes_to_pray <= rest.end
 }
 
-pub fn needs_break(shift: Span, time: Minute, wait: Minute) -> Bool { time + wait < shift.end }
+pub fn needs_break(shift: Span, time: PrayerTime, wait: Minute) -> Bool { time + wait < shift.end }
 
-pub fn outcome(shift: Span, breaks: [Span], time: Minute, wait: Minute) -> Outcome {
+pub fn outcome(shift: Span, breaks: [Span], time: PrayerTime, wait: Minute) -> Outcome {
   // Nobody is told to pray on a break that they don't have, that's too late or that's too short.
   claim if result is :on_break(rest) {
     breaks.has(rest)
@@ -54,7 +74,7 @@ pub fn outcome(shift: Span, breaks: [Span], time: Minute, wait: Minute) -> Outco
   if needs_break(shift, time, wait) { :missed } else { :off_shift }
 }
 
-pub fn missed(agent: Agent, breaks: [Span], wait: Minute) -> List<Minute> {
+pub fn missed(agent: Agent, breaks: [Span], wait: Minute) -> List<PrayerTime> {
   claim result == agent.prayers.filter(time => is_missed(agent.shift, breaks, time, wait))
 
   agent.prayers.filter(time => outcome(agent.shift, breaks, time, wait) is :missed)

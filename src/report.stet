@@ -5,7 +5,7 @@ import ./card { Card, longest_stretch }
 import ./center { Center }
 import ./clock { Minute, minutes_per_quarter }
 import ./floor { Queue }
-import ./prayer
+import ./prayer { PrayerTime }
 import ./shortage { Shortages }
 
 const bar_width = 20
@@ -75,7 +75,7 @@ fn card_text(card: Card, prayer_wait: Minute) -> Text {
   text
 }
 
-fn missed_line(time: Minute) -> Text {
+fn missed_line(time: PrayerTime) -> Text {
   "  NO BREAK could be fitted for the {clock.format(time)} prayer.\n"
 }
 

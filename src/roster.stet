@@ -1,6 +1,7 @@
 // Who works when, and what they've asked for.
 import unicode
 import ./clock { Minute, Span, minutes_per_day }
+import ./prayer { PrayerTime }
 import ./sheet { Row }
 
 // A shift starts on the first day and is shorter than one, so it passes each time of day at most
@@ -14,7 +15,7 @@ pub data Agent {
   languages: List<Text>,
   shift: Shift,
   pinned: Pins = [],
-  prayers: List<Minute> = [],  // in order, and some may be after the shift
+  prayers: List<PrayerTime> = [],  // in order, and some may be just before the shift, or after it
 }
 
 pub fn parse(text: Str) -> List<Agent> {
@@ -82,10 +83,10 @@ fn parse_pinned(row: Row, shift: Span) -> List<Span> {
   pinned
 }
 
-fn parse_prayers(row: Row, shift: Span) -> List<Minute> {
-  var prayers = List<Minute>()
+fn parse_prayers(row: Row, shift: Shift) -> List<PrayerTime> {
+  var prayers = List<PrayerTime>()
   for item in row.items("prayers") {
-    prayers.push_unique(clock.next_at(row.parse_time(item), shift.start))
+    for time in prayer.times_for(shift, row.parse_time(item)) { prayers.push_unique(time) }
   }
 
   prayers.sorted()

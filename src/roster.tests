@@ -22,7 +22,7 @@ test "a night shift runs on past midnight" {
   expect agent.prayers == [1760]
 }
 
-test "a repeated prayer time counts once, and one before the shift is the next day's" {
+test "a repeated prayer time counts once, and one well before the shift is the next day's" {
   expect parse(header + "Omar,English,9:00,17:00,,05:20;12:02;12:02;17:00")[0].prayers
     == [722, 1020, 1760]
 }

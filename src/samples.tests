@@ -5,6 +5,7 @@ import ./clock { Minute, Span }
 import ./cost { Policy }
 import ./forecast { Need }
 import ./old_module { OldModule }
+import ./prayer { PrayerTime }
 import ./roster { Agent }
 
 pub fn span(start: Minute, minutes: Int) -> Span { Span { start, end: start + minutes } }
@@ -56,7 +57,7 @@ fn small_day(edit rng: random.Rng, name: Str) -> (Agent, List<Span>) {
     end += minutes + rng.below(30)
   }
 
-  var prayers = List.filled_by(rng.below(4), _ => Minute(start + rng.below(end - start + 5)))
+  var prayers = List.filled_by(rng.below(4), _ => PrayerTime(start + rng.below(end - start + 5)))
   prayers.sort()
   prayers.dedup()
   first = rng.below(3)

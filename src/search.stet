@@ -6,7 +6,7 @@ import ./card { Card }
 import ./center { Member }
 import ./clock { Minute, Span }
 import ./cost { Cost, Policy, Prices }
-import ./prayer
+import ./prayer { PrayerTime }
 
 // A break is never split into pieces shorter than this.
 const piece_minutes = 15
@@ -28,7 +28,7 @@ type Search {
   shift: Span,
   pinned: [Span],
   pieces: List<Piece>,
-  prayers: List<Minute>,
+  prayers: List<PrayerTime>,
   policy: Policy,
   prices: read Prices,
   grid: Int,

@@ -64,7 +64,7 @@ test "no day is cheaper than the one that's found" (seed: u64) {
     [span(1340 + rng.below(110), 1 + rng.below(20))]
   }
 
-  prayers = List.filled_by(rng.below(4), _ => Minute(shift.start + rng.below(200))).sorted()
+  prayers = List.filled_by(rng.below(4), _ => PrayerTime(shift.start + rng.below(200))).sorted()
   agent = Agent { name: "Mona", languages: ["Arabic"], shift, pinned, prayers }
   policy = Policy {
     max_stretch: 25 + rng.below(90),
