@@ -53,6 +53,12 @@ test "breaks stay where they were if nothing is gained by moving them" {
   expect new_days(center) == old_days(center)
 }
 
+test "a break isn't moved out of a dip and into a rush, just to space it better" {
+  center = center_of(["a,Arabic,9:00,12:00,,"], steady("Arabic", 10, 11, 1))
+  expect total_shortage(center, old_days(center)) == 0
+  expect total_shortage(center, new_days(center)) == 0
+}
+
 test "the largest need that the old module could report is planned for" {
   center = center_of(["a,Arabic,9:00,12:00,,"], steady("Arabic", 11, 12, u32.max_value()))
   expect new_days(center) == [[span(600, 15)]]
