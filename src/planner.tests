@@ -115,6 +115,29 @@ test "the shortage never grows, unless a rule or a request forces a move" (seed:
     <= total_shortage(center, old_days(center))
 }
 
+test "whatever spacing is preferred, a plan that kept every rule and prayer isn't made worse" (
+  seed: u64,
+) {
+  var rng = random.new(seed)
+  drawn = random_center(edit rng, has_requests: true)
+  policy = Policy { ..usual, min_stretch: if rng.below(2) == 0 { 60 } else { rng.below(150) } }
+  members = drawn.members.filter(
+    member => model.keeps_rules(member, member.old_breaks, policy.max_stretch)
+      and model.faults(member, member.old_breaks, policy).0 == 0
+  )
+
+  // The old plan is hardest to match where its breaks are in the only dips.
+  var dips = List.filled(96, List.filled(drawn.languages.size, members.size))
+  for rest in members.flat_map(member => member.old_breaks) {
+    dips[rest.start / 15 % 96] = List.filled(drawn.languages.size, 0)
+  }
+
+  for center in [Center { ..drawn, members }, Center { ..drawn, members, needs: dips }] {
+    expect total_shortage(center, new_days(center, policy))
+      <= total_shortage(center, old_days(center))
+  }
+}
+
 // This walks through each day a minute at a time, and shares nothing with the cards' own check.
 test "every day keeps the rules" (seed: u64) {
   var rng = random.new(seed)
