@@ -22,8 +22,9 @@
 ## Other rules
 - A day is judged first by missed prayers, then by split breaks, then by how many stretches are
   shorter than `--min-stretch`, then by the shortage that it adds, and last by how busy its breaks'
-  minutes are. So the new shortage can be above the old, but only for the sake of the stretch limit
-  or one of those first three.
+  minutes are. But an agent keeps their old breaks if the best day only spaces them out, and would
+  add to the shortage. So a move adds to the shortage only if the agent's old breaks missed a prayer
+  or broke the stretch limit.
 - A prayer takes ten minutes, inside one break. It needs no break if it can be finished before the
   shift starts, or if the shift ends within the wait.
 - Breaks that aren't pinned keep their lengths and their order. One is split only if a prayer or the

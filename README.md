@@ -30,7 +30,7 @@ Here are a few lines of what that prints:
 | Option | Default | Meaning |
 |-|-|-|
 | `--max-stretch MINUTES` | 180 | The longest that anyone may work without a break |
-| `--min-stretch MINUTES` | 60 | The least work between breaks, where that's possible |
+| `--min-stretch MINUTES` | 60 | The least work between breaks, which is only a preference |
 | `--prayer-wait MINUTES` | 30 | How long after its time a prayer may start |
 
 It exits with 1, and prints no cards, if someone's breaks can't keep the allowed stretch. It exits
@@ -95,7 +95,9 @@ and layout, the warnings, and these:
 - The search's days pass the check. On whole shifts with pins and prayers, that's tried at the
   tightest limit that can be met.
 - No single agent has a better day on their own grid, which is quarter hours unless they need a
-  finer one. A day off that grid, or a change by two agents at once, may still be better.
+  finer one. A day off that grid, or a change by two agents at once, may still be better. The
+  exception is an agent who keeps their old breaks, because spacing them out would add to the shortage.
+- If the old plan keeps the stretch and honors every prayer, the new shortage isn't above the old.
 - Bilingual agents are shared as well as they can be. Small cases are compared with every seating.
 - A separate script checks the printed cards and every figure in both tables, for 1,000 agents and
   for small centers at odd minutes. Where a bilingual agent's queues tie, it accepts either share,

@@ -20,6 +20,12 @@ pub data Cost {
 
 Cost is Ordered
 
+// Whether to give up a day that keeps the rules for one that has this cost. Spacing is only a
+// preference, so it's no reason to leave the center shorter than it was.
+pub fn Cost.improves_on(self, current: Cost) -> Bool {
+  self < current and (@missed_prayers < current.missed_prayers or @shortage <= current.shortage)
+}
+
 // A short stretch costs the same however short it is. If it cost by the minute, everyone who prays
 // near the start of a shift would take the last possible break, all together.
 pub fn Policy.crowding(self, worked: Int) -> Int {

@@ -19,7 +19,7 @@ data Options {
   roster: cli.File,           // a CSV of agent, languages, start, end, pinned, prayers
   forecast: cli.File,         // a CSV of time, language, calls, handle_seconds
   max_stretch: Minute = 180,  // the longest that anyone may work without a break
-  min_stretch: Minute = 60,   // the least work between breaks, where that's possible
+  min_stretch: Minute = 60,   // the least work between breaks, which is only a preference
   prayer_wait: Minute = 30,   // how long after its time a prayer may start
 }
 

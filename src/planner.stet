@@ -122,8 +122,9 @@ fn better_day(
   grid: Int,
 ) -> List<Span>? {
   best = search.best_day(member, policy, prices, grid) else panic("this grid has a legal day")
-  is_cheaper = cost_of(member, best, policy, prices) < cost_of(member, current, policy, prices)
-  if is_cheaper or not is_legal(member, current, policy) { best } else { none }
+  is_better =
+    cost_of(member, best, policy, prices).improves_on(cost_of(member, current, policy, prices))
+  if is_better or not is_legal(member, current, policy) { best } else { none }
 }
 
 fn is_legal(member: Member, breaks: [Span], policy: Policy) -> Bool {

@@ -59,6 +59,11 @@ test "a break isn't moved out of a dip and into a rush, just to space it better"
   expect total_shortage(center, new_days(center)) == 0
 }
 
+test "breaks are spaced out where that adds nothing to the shortage" {
+  center = center_of(["a,Arabic,9:00,12:00,,"], steady("Arabic", 9, 12, 1))
+  expect new_days(center) == [[span(600, 15)]]
+}
+
 test "the largest need that the old module could report is planned for" {
   center = center_of(["a,Arabic,9:00,12:00,,"], steady("Arabic", 11, 12, u32.max_value()))
   expect new_days(center) == [[span(600, 15)]]
@@ -262,9 +267,15 @@ fn check_no_day_is_better(center: Center, policy: Policy, days: [List<Span>], i:
   })
 
   planned = rank(member, days[i], policy, losses)
-  for day in model.every_day(member, policy.max_stretch, grid) {
-    expect planned <= rank(member, day, policy, losses)
-  }
+  others = model.every_day(member, policy.max_stretch, grid)
+  best = others.map(day => rank(member, day, policy, losses)).min() else return
+
+  // The old breaks are kept where the best day only spaces them out, and adds to the shortage.
+  ((missed, splits, _), shortage, _) = best
+  is_kept = days[i] == member.old_breaks
+    and (missed, splits) == (planned.0.0, planned.0.1)
+    and shortage > planned.1
+  expect planned <= best or is_kept
 }
 
 fn rank(
