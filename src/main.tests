@@ -75,6 +75,19 @@ test "a prayer that can't be finished before the shift starts gets a break" with
   })
 }
 
+test "a hole in the forecast is a warning, even if only bilingual agents serve that queue"
+    with scenarios {
+  with_tool(() => {
+    write_file(
+      "roster",
+      "agent,languages,start,end,pinned,prayers\nMona,Arabic;English,12:45,13:15,,",
+    )
+    result = run_command("roster forecast")
+    expect result.exit_code == 0
+    expect result.stderr.contains("English") and result.stderr.contains("12:45")
+  })
+}
+
 test "no card is printed if someone's stretch can't be kept" with scenarios {
   stderr = "breaks: the breaks can't keep every stretch within 100 minutes for Omar\n"
   with_tool(() => {
