@@ -1,3 +1,4 @@
+import random
 import ./samples { span, steady }
 
 fn night_agent(languages: [Text]) -> Agent {
@@ -20,6 +21,32 @@ test "a forecast that stops before the shift does is noticed" {
   expect about_forecast([night_agent(["English"])], steady("English", 23, 24, 1)) == [
     "someone is on shift with no forecast for any of their languages in 5 quarter hours, the first at 00:00",
   ]
+}
+
+test "a missing row is reported exactly when someone who speaks its language is on shift" (
+  seed: u64,
+) {
+  var rng = random.new(seed)
+  languages: List<Text> = ["Arabic", "English", "French"]
+  agents = List.filled_by(1 + rng.below(3), _ => Agent {
+    name: "Omar",
+    languages: List.filled_by(1 + rng.below(3), _ => languages[rng.below(3)]),
+    shift: span(rng.below(1440), 1 + rng.below(720)),
+  })
+
+  whole_day = languages.flat_map(language => steady(language, 0, 24, 0))
+  for missing in whole_day {
+    start = missing.quarter * 15
+    is_served = agents.any(
+      agent => agent.languages.has(missing.language)
+        and [start, start + 1440].any(at => agent.shift.start < at + 15 and at < agent.shift.end)
+    )
+    warnings = about_forecast(agents, whole_day.filter(need => need != missing))
+    expect warnings.size == if is_served { 1 } else { 0 }
+    expect warnings.all(
+      text => text.contains(missing.language) and text.contains(clock.format(start))
+    )
+  }
 }
 
 test "each missed prayer gets a warning, and no other does" {
