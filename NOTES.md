@@ -37,7 +37,9 @@
   old plan has the pinned breaks too. Both are the stand-in module's choices.
 - A shift that ends at an earlier time than it starts runs past midnight. The day is a circle, so its
   last hours count toward the same forecast's early morning. A shift is shorter than 24 hours.
-- A quarter hour that has no forecast row has no calls, and one with no calls isn't in the table.
+- A quarter hour that has no forecast row has no calls, and one with no calls isn't in the table. A
+  missing row is a warning if anyone who speaks its language is on shift, so a queue that's closed
+  should have rows with 0 calls.
 - The stand-in module refuses a forecast of more than 100,000 calls in progress at once.
 - Under both plans, a bilingual agent counts toward whichever of their queues lacks the most agents,
   and may change queues at any minute. A tie may go either way, so a language's share can be one

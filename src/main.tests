@@ -84,7 +84,8 @@ test "a hole in the forecast is a warning, even if only bilingual agents serve t
     )
     result = run_command("roster forecast")
     expect result.exit_code == 0
-    expect result.stderr.contains("English") and result.stderr.contains("12:45")
+    expect result.stderr
+      == "breaks: warning: English has agents on shift but no forecast in 1 quarter hour, the first at 12:45\n"
   })
 }
 

@@ -14,33 +14,42 @@ pub fn about_forecast(agents: [Agent], needs: [Need]) -> List<Text> {
     quarters_of.get_or_insert(unicode.name_key(need.language), Set()).add(need.quarter)
   }
 
-  var warnings = List<Text>(), unknown = Set<Text>(), unforeseen = Set<Int>()
-  for agent in agents {
-    var foreseen = Set<Int>()
-    for language in agent.languages {
-      key = unicode.name_key(language)
-      if quarters_of.get(key) is some(quarters) {
-        foreseen.add_all(quarters)
-      } else if unknown.add(key) {
-        warnings.push("{agent.name} speaks {language}, which isn't in the forecast")
-      }
+  var warnings = List<Text>()
+  for key, staffed in staffed_by_language(agents) {
+    foreseen = quarters_of.get(key) else {
+      warnings.push("{staffed.speaker} speaks {staffed.language}, which isn't in the forecast")
+      continue
     }
 
-    for quarter in agent.shift.start / minutes_per_quarter
-        ..agent.shift.end.ceil_div(minutes_per_quarter) {
-      if not foreseen.has(quarter % quarters_per_day) { unforeseen.add(quarter % quarters_per_day) }
+    holes = staffed.quarters.difference(foreseen)
+    if holes.keys().min() is some(first) {
+      count = holes.size.with_noun("quarter hour")
+      time = clock.format(first * minutes_per_quarter)
+      warnings.push(
+        "{staffed.language} has agents on shift but no forecast in {count}, the first at {time}"
+      )
     }
-  }
-
-  if unforeseen.keys().min() is some(first) {
-    count = unforeseen.size.with_noun("quarter hour")
-    time = clock.format(first * minutes_per_quarter)
-    warnings.push(
-      "someone is on shift with no forecast for any of their languages in {count}, the first at {time}"
-    )
   }
 
   warnings
+}
+
+// A language, the first agent who speaks it, and the quarter hours when any who do are on shift.
+data Staffed { language: Text, speaker: Text, quarters: Set<Int> = Set() }
+
+fn staffed_by_language(agents: [Agent]) -> Map<Text, Staffed> {
+  var found = Map<Text, Staffed>()
+  for agent in agents {
+    first = agent.shift.start / minutes_per_quarter
+    end = agent.shift.end.ceil_div(minutes_per_quarter)
+    for language in agent.languages {
+      edit staffed =
+        found.get_or_insert(unicode.name_key(language), Staffed { language, speaker: agent.name })
+      for quarter in first..end { staffed.quarters.add(quarter % quarters_per_day) }
+    }
+  }
+
+  found
 }
 
 pub fn about_prayers(cards: [Card], prayer_wait: Minute) -> List<Text> {

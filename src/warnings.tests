@@ -7,8 +7,8 @@ fn night_agent(languages: [Text]) -> Agent {
 
 const night = steady("English", 23, 24, 0) + steady("English", 0, 2, 1)
 
-test "a queue may close while a bilingual agent still has another" {
-  needs = night + steady("French", 23, 24, 1)
+test "a queue may close while a bilingual agent still has another, if its rows say so" {
+  needs = night + steady("French", 23, 24, 1) + steady("French", 0, 2, 0)
   expect about_forecast([night_agent(["english", "French"])], needs).is_empty()
 }
 
@@ -18,9 +18,8 @@ test "a misspelled language is named once" {
 }
 
 test "a forecast that stops before the shift does is noticed" {
-  expect about_forecast([night_agent(["English"])], steady("English", 23, 24, 1)) == [
-    "someone is on shift with no forecast for any of their languages in 5 quarter hours, the first at 00:00",
-  ]
+  expect about_forecast([night_agent(["English"])], steady("English", 23, 24, 1))
+    == ["English has agents on shift but no forecast in 5 quarter hours, the first at 00:00"]
 }
 
 test "a missing row is reported exactly when someone who speaks its language is on shift" (
