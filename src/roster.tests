@@ -32,6 +32,15 @@ test "a spreadsheet's mark, capitals, extra columns and blank rows are accepted"
   expect parse(text).map(agent => agent.languages) == [["Arabic", "French"]]
 }
 
+test "a direction mark, which a spreadsheet doesn't show, doesn't make another name or language" {
+  agent = parse(header + "منى\u{200f},Arabic\u{200f},9:00,17:00,,")[0]
+  expect agent.name == "منى" and agent.languages == ["Arabic"]
+  expect parse(header + "منى,Arabic,9:00,17:00,,\nمنى\u{200f},French,9:00,17:00,,") fails Mistake {
+    line: 3,
+    message: "منى is already on the roster",
+  }
+}
+
 test "a mistake is reported with its line" {
   (row, message) = each(
     (",Arabic,9:00,17:00,,", "the agent has no name"),
