@@ -47,3 +47,4 @@
 - A bar in the table adds up its row. The languages' worst minutes may differ, so it can be more than
   the center lacks at any one minute.
 - Names and languages are matched whatever their case, and a name can be on the roster only once.
+  Extra spaces and invisible marks in a cell are ignored, except the joiners that shape letters.

@@ -18,7 +18,7 @@ pub fn rows(text: Str, columns: [Str]) -> List<Row> {
 
 fn read_rows(text: Str, columns: [Str]) -> List<Row> {
   var reader = csv.named_reader(text, ',')
-  reader.rename_columns(name => name.trim().lower_ascii())
+  reader.rename_columns(name => as_seen(name).lower_ascii())
   for column in columns {
     if not reader.names.has(column) {
       fail Mistake { line: 1, message: "there's no column named {column}" }
@@ -29,13 +29,26 @@ fn read_rows(text: Str, columns: [Str]) -> List<Row> {
   while reader.next() {
     var cells = Map<Text, Text>()
     for column in columns {
-      cells[column] = unicode.trim(reader.get(column) else panic("the header has this column"))
+      cells[column] = as_seen(reader.get(column) else panic("the header has this column"))
     }
 
     if cells.any((_, cell) => not cell.is_empty()) { found.push(Row { line: reader.line, cells }) }
   }
 
   found
+}
+
+// Leaves out what a spreadsheet doesn't show, such as the direction marks in pasted Arabic, and
+// puts one space between words. Joiners stay, since they change the shape of the letters beside
+// them.
+fn as_seen(cell: Str) -> Text {
+  var visible = ""
+  for c in cell.chars {
+    is_joiner = c is '\u{200c}' | '\u{200d}'
+    if is_joiner or not unicode.is_default_ignorable(c) { visible.push_char(c) }
+  }
+
+  unicode.words(visible).join(" ")
 }
 
 pub fn Row.mistake(self, message: Str) -> Mistake { Mistake { line: @line, message } }
