@@ -41,7 +41,9 @@ fn read<T: Owned>(file: cli.File, parse: fn(Str) -> T fails Mistake) -> T {
 fn run(options: Options) {
   // The limits are the ones that were asked for, and what's printed is the report of that plan.
   claim before planner.replan(_, limits) {
-    limits.max_stretch == options.max_stretch and limits.prayer_wait == options.prayer_wait
+    limits.max_stretch == options.max_stretch
+      and limits.min_stretch == options.min_stretch
+      and limits.prayer_wait == options.prayer_wait
   }
 
   claim before report.render(_, shown, wait) {
