@@ -10,6 +10,20 @@
   the request is reported as missed.
 - **May two prayers share one short break?** Each is judged by itself, so with a `--prayer-wait` that
   reaches from one prayer time to the next, a 15-minute break can count for both. The card shows it.
+- **Should one agent's refusal stop everyone's cards?** It does today, as when a 9:00-17:00 shift has
+  9:30-10:15 pinned. The others could get their cards, with that agent named and left out.
+- **May breaks change their order, or be cut shorter than 15 minutes?** Today they can't, which costs
+  some prayers and some refusals. A 9:00-19:00 shift with 15:20-15:55 pinned is refused, though its
+  other two breaks would do if they swapped places. A 12:00-20:00 shift with 16:00-16:15 pinned gets
+  three of four prayers, though pieces of ten minutes would give all four.
+- **How short may a break be, and still end a stretch?** Any length does. Pinning 14 of a shift's 15
+  minutes leaves a 1-minute break, which counts. A least length would mean more refusals.
+- **Do two breaks that touch count as one for a prayer?** They don't. With 12:00-12:07 pinned and 8
+  minutes left, a 12:00 prayer is reported as missed, though 12:00-12:15 could be free.
+- **Should spacing come before the dips?** The spec has no `--min-stretch`. A break that moves takes
+  the best dip among the well-spaced days, and may pass up a better one. In a trial with 500 agents,
+  that left 1,950 agent-minutes short against 1,650 with the option at 0, and 13,455 in the old plan.
+  At 0, breaks can touch each other or the ends of the shift.
 
 ## Rules that must always hold
 1. My shift starts and ends when the roster says, and all my breaks are inside it.

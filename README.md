@@ -34,9 +34,10 @@ Here are a few lines of what that prints:
 | `--prayer-wait MINUTES` | 30 | How long after its time a prayer may start |
 
 It exits with 1, and prints no cards, if someone's breaks can't keep the allowed stretch. It exits
-with 2 for a mistake in the input, and 3 if output was lost. Missed prayers and holes in the forecast
-are warnings on standard error. A day for 500 agents takes a few seconds, and one for 5,000 about 15.
-Times that aren't on quarter hours make it several times slower.
+with 2 for a mistake in the input, and 3 if output was lost, or 141 if a pipe was closed. Missed
+prayers and holes in the forecast are warnings on standard error. A day for 500 agents takes a few
+seconds, and one for 5,000 about 15. Times that aren't on quarter hours make it several times slower,
+and so do many languages: 1,000 agents with 20 languages and odd times take about a minute.
 
 ## The two files
 Both are CSV in UTF-8, and need all of these columns. A cell may list several items, with `;` between.
@@ -54,7 +55,9 @@ average handling time.
 ## The old module
 legacy/workforce.py is a **stand-in**, since the center's own module wasn't supplied. To use the real
 one, list it in requirements.txt, and call it from the two functions in src/old_module.py. It runs in
-a sandbox, with no access to your files or the network.
+a sandbox, with no access to your files or the network. It has to return a whole number of agents, and
+breaks in minutes since the midnight before the shift. If it returns something else, such as 3.0 agents
+or a break with no length, the command crashes with 101 and prints no cards.
 
 ## What's proved, and what isn't
 **Checked on every run.** Each new day is checked against these rules before it becomes a card. It's
@@ -82,10 +85,12 @@ it's proved that the replanning ends. If a check fails, the command crashes and 
   breaks leaves ten minutes to pray from some minute of the wait. Each missed prayer has a NO BREAK
   line on the card, and each card is in the report. That no other prayer has such a line is only
   tested.
+- A requested time stands for every day's prayer that has any of its ten minutes in the shift, even
+  one that begins just before it. That the roster's reader keeps them all is only tested.
 - A break is matched to a prayer only if it's the agent's own, starts in time and leaves ten minutes
   to pray.
 - The center has each agent that it's given once, with the breaks that the old module returned for
-  their shift. The planner gets the stretch and the wait that were asked for, and a run that
+  their shift. The planner gets the three options as they were given, and a run that
   succeeds prints the report of its cards and nothing else.
 
 **Only tested.** Reading the files, the Python, matching languages to queues, the report's wording
@@ -96,7 +101,8 @@ and layout, the warnings, and these:
   tightest limit that can be met.
 - No single agent has a better day on their own grid, which is quarter hours unless they need a
   finer one. A day off that grid, or a change by two agents at once, may still be better. The
-  exception is an agent who keeps their old breaks, because spacing them out would add to the shortage.
+  exception is an agent who keeps their old breaks, because spacing them out would add to the
+  shortage.
 - If the old plan keeps the stretch and honors every prayer, the new shortage isn't above the old.
 - Bilingual agents are shared as well as they can be. Small cases are compared with every seating.
 - A separate script checks the printed cards and every figure in both tables, for 1,000 agents and
