@@ -1,29 +1,8 @@
 # Notes
 
 ## Open questions
-- **Where is the old Python module?** It didn't come with the spec, so legacy/workforce.py stands in
-  for it. Its offsets, its break allowances and its target (80% of calls answered in 20 seconds) are
-  guesses, and so every "old" figure is too until the real module replaces it.
-- **How long is the allowed stretch?** The spec gives no number. It's 180 minutes unless an option
-  says otherwise.
-- **What if a prayer time can't be honored along with the other rules?** The rules below win, and
-  the request is reported as missed.
-- **May two prayers share one short break?** Each is judged by itself, so with a `--prayer-wait` that
-  reaches from one prayer time to the next, a 15-minute break can count for both. The card shows it.
 - **Should one agent's refusal stop everyone's cards?** It does today, as when a 9:00-17:00 shift has
   9:30-10:15 pinned. The others could get their cards, with that agent named and left out.
-- **May breaks change their order, or be cut shorter than 15 minutes?** Today they can't, which costs
-  some prayers and some refusals. A 9:00-19:00 shift with 15:20-15:55 pinned is refused, though its
-  other two breaks would do if they swapped places. A 12:00-20:00 shift with 16:00-16:15 pinned gets
-  three of four prayers, though pieces of ten minutes would give all four.
-- **How short may a break be, and still end a stretch?** Any length does. Pinning 14 of a shift's 15
-  minutes leaves a 1-minute break, which counts. A least length would mean more refusals.
-- **Do two breaks that touch count as one for a prayer?** They don't. With 12:00-12:07 pinned and 8
-  minutes left, a 12:00 prayer is reported as missed, though 12:00-12:15 could be free.
-- **Should spacing come before the dips?** The spec has no `--min-stretch`. A break that moves takes
-  the best dip among the well-spaced days, and may pass up a better one. In a trial with 500 agents,
-  that left 1,950 agent-minutes short against 1,650 with the option at 0, and 13,455 in the old plan.
-  At 0, breaks can touch each other or the ends of the shift.
 
 ## Rules that must always hold
 1. My shift starts and ends when the roster says, and all my breaks are inside it.
@@ -34,15 +13,21 @@
 6. I get a break for each prayer time that I asked for, or my card says that I don't.
 
 ## Other rules
+- The stand-in, legacy/workforce.py, is this project's old module. Every "old" figure comes from its
+  offsets, its break allowances and its target, which is 80% of calls answered in 20 seconds.
+- The allowed stretch is 180 minutes, unless `--max-stretch` says otherwise.
+- If a prayer can't be honored along with rules 1 to 4, those win, and it's reported as missed.
 - A day is judged first by missed prayers, then by split breaks, then by how many stretches are
   shorter than `--min-stretch`, then by the shortage that it adds, and last by how busy its breaks'
-  minutes are. But an agent keeps their old breaks if the best day only spaces them out, and would
-  add to the shortage. So a move adds to the shortage only if the agent's old breaks missed a prayer
-  or broke the stretch limit.
+  minutes are. So a break that moves may pass up a better dip to be well spaced. But an agent keeps
+  their old breaks if the best day only spaces them out, and would add to the shortage. A move adds
+  to the shortage only if the agent's old breaks missed a prayer or broke the stretch limit.
 - A prayer takes ten minutes, inside one break. It needs no break if it can be finished before the
-  shift starts, or if the shift ends within the wait.
+  shift starts, or if the shift ends within the wait. Two prayers may share one break, and two
+  breaks that touch don't count as one.
 - Breaks that aren't pinned keep their lengths and their order. One is split only if a prayer or the
-  stretch limit needs that. It's cut at multiples of 15 minutes, into pieces of at least 15.
+  stretch limit needs that. It's cut at multiples of 15 minutes, into pieces of at least 15. A day
+  that would need any other order or cut isn't a legal day.
 - A break that moves starts on a quarter hour. An agent gets five-minute marks, or else any minute,
   only if that keeps the stretch, honors another prayer or saves a split.
 - Planning starts from the old breaks, and an agent's day changes only when that improves it.
