@@ -1,5 +1,6 @@
 // These tests run the real main, and the real Python, on a simulated machine.
 import server/scenarios { CommandResult, run_command, start_command, write_file }
+import ./clock
 
 const roster_text = """
   agent,languages,start,end,pinned,prayers
@@ -94,6 +95,154 @@ test "no card is printed if someone's stretch can't be kept" with scenarios {
   with_tool(() => {
     expect run_command("roster forecast --max-stretch 100")
       == CommandResult { exit_code: 1, stderr }
+  })
+}
+
+// Writes a roster that has these rows, and a forecast of Arabic calls from 9:00 on.
+fn write_day(rows: [Text], calls: [Int] = [1, 1, 1, 1]) {
+  write_file("roster", "agent,languages,start,end,pinned,prayers\n" + rows.join("\n"))
+  var forecast = "time,language,calls,handle_seconds\n"
+  for i, count in calls {
+    forecast += "{clock.format(540 + 15 * i)},Arabic,{count},180\n"
+  }
+
+  write_file("forecast", forecast)
+}
+
+const stuck_mona = "Mona,Arabic,09:00,17:00,12:30-13:30,"
+
+test "an agent who has no legal day gets a NO CARD block, and the others get their cards"
+    with scenarios {
+  with_tool(() => {
+    write_day([stuck_mona, "Omar,Arabic,09:00,12:00,,"], [1, 1, 1, 1, 1, 1, 0, 1, 1, 1, 1, 1])
+    result = run_command("roster forecast")
+    expect result.exit_code == 1
+    expect result.stderr
+      == "breaks: the breaks can't keep every stretch within 180 minutes for Mona\n"
+    expect result.stdout == """
+      NO CARD for Mona, who is left out of the tables
+        No day was found that keeps every stretch within 180 minutes.
+        Break minutes: 60 pinned, 0 free to move.
+
+      BREAK CARDS
+
+      Omar (Arabic)
+        09:00-12:00  shift
+        10:30-10:45  15-minute break
+
+      AGENTS SHORT, at the worst minute of each quarter hour
+
+             Arabic
+       time    need  old  new  old, in all  new, in all
+      09:00       1    .    .
+      09:15       1    .    .
+      09:30       1    .    .
+      09:45       1    .    .
+      10:00       1    .    .
+      10:15       1    .    .
+      10:45       1    .    .
+      11:00       1    1    .  #
+      11:15       1    .    .
+      11:30       1    .    .
+      11:45       1    .    .
+
+      THE WHOLE DAY                    old  new
+      Agent-minutes short in Arabic     15    0
+      Agent-minutes short in all        15    0
+      Prayer times missed                0    0
+      Agents over the allowed stretch    0    0
+
+      """
+  })
+}
+
+// The end of the report for `write_day`'s usual forecast, when someone takes all of its calls.
+const never_short = """
+  AGENTS SHORT, at the worst minute of each quarter hour
+
+         Arabic
+   time    need  old  new  old, in all  new, in all
+  09:00       1    .    .
+  09:15       1    .    .
+  09:30       1    .    .
+  09:45       1    .    .
+
+  THE WHOLE DAY                    old  new
+  Agent-minutes short in Arabic      0    0
+  Agent-minutes short in all         0    0
+  Prayer times missed                0    0
+  Agents over the allowed stretch    0    0
+
+  """
+
+test "NO CARD blocks are in roster order, and give the stretch that was asked for" with scenarios {
+  with_tool(() => {
+    write_day([
+      "Zeinab,Arabic,09:00,17:00,,", "Omar,Arabic,09:00,10:00,,", "Adel,Arabic,09:00,11:00,,",
+    ])
+    result = run_command("--max-stretch 80 roster forecast")
+    expect result.exit_code == 1
+    expect result.stderr
+      == "breaks: the breaks can't keep every stretch within 80 minutes for Zeinab, Adel\n"
+    expect result.stdout == """
+      NO CARD for Zeinab, who is left out of the tables
+        No day was found that keeps every stretch within 80 minutes.
+        Break minutes: 0 pinned, 60 free to move.
+
+      NO CARD for Adel, who is left out of the tables
+        No day was found that keeps every stretch within 80 minutes.
+        Break minutes: 0 pinned, 0 free to move.
+
+      BREAK CARDS
+
+      Omar (Arabic)
+        09:00-10:00  shift
+
+      {never_short}
+      """
+  })
+}
+
+test "the tables are printed even if nobody gets a card" with scenarios {
+  with_tool(() => {
+    write_day(["Mona,Arabic,09:00,17:00,09:30-10:15,12:02"])
+    result = run_command("roster forecast")
+    expect result.exit_code == 1
+    expect result.stderr
+      == "breaks: the breaks can't keep every stretch within 180 minutes for Mona\n"
+    expect result.stdout == """
+      NO CARD for Mona, who is left out of the tables
+        No day was found that keeps every stretch within 180 minutes.
+        Break minutes: 45 pinned, 15 free to move.
+
+      BREAK CARDS
+
+      AGENTS SHORT, at the worst minute of each quarter hour
+
+             Arabic
+       time    need  old  new  old, in all  new, in all
+      09:00       1    1    1  #            #
+      09:15       1    1    1  #            #
+      09:30       1    1    1  #            #
+      09:45       1    1    1  #            #
+
+      THE WHOLE DAY                    old  new
+      Agent-minutes short in Arabic     60   60
+      Agent-minutes short in all        60   60
+      Prayer times missed                0    0
+      Agents over the allowed stretch    0    0
+
+      """
+  })
+}
+
+test "a mistake in the input prints nothing, even after an agent who has no day" with scenarios {
+  with_tool(() => {
+    write_day([stuck_mona, "Omar,Arabic,09:00,12:00,10:00-10:30,"])
+    expect run_command("roster forecast") == refusal(
+      "the old module couldn't place the breaks of Omar: "
+        + "ValueError: the pinned breaks are longer than the shift's 15 break minutes"
+    )
   })
 }
 
