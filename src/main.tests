@@ -1,6 +1,9 @@
 // These tests run the real main, and the real Python, on a simulated machine.
+import random
 import server/scenarios { CommandResult, run_command, start_command, write_file }
 import ./clock
+import ./model
+import ./samples { center_of, span }
 
 const roster_text = """
   agent,languages,start,end,pinned,prayers
@@ -98,9 +101,13 @@ test "no card is printed if someone's stretch can't be kept" with scenarios {
   })
 }
 
+fn write_roster(rows: [Text]) {
+  write_file("roster", "agent,languages,start,end,pinned,prayers\n" + rows.join("\n"))
+}
+
 // Writes a roster that has these rows, and a forecast of Arabic calls from 9:00 on.
 fn write_day(rows: [Text], calls: [Int] = [1, 1, 1, 1]) {
-  write_file("roster", "agent,languages,start,end,pinned,prayers\n" + rows.join("\n"))
+  write_roster(rows)
   var forecast = "time,language,calls,handle_seconds\n"
   for i, count in calls {
     forecast += "{clock.format(540 + 15 * i)},Arabic,{count},180\n"
@@ -233,6 +240,62 @@ test "the tables are printed even if nobody gets a card" with scenarios {
       Agents over the allowed stretch    0    0
 
       """
+  })
+}
+
+// Many of these need a stretch of over 120 minutes. Their languages overlap, so queues tie.
+fn random_row(edit rng: random.Rng, name: Int) -> Text {
+  choices = ["Arabic", "English", "French", "Urdu", "URDU", "Thai"]
+  languages = List.filled_by(1 + rng.below(3), _ => choices[rng.below(choices.size)])
+  start = 540 + 15 * rng.below(4)
+  minutes = 360 + 30 * rng.below(5)
+  pinned = if rng.below(3) > 0 { "{span(start + rng.below(240), 15 + rng.below(31))}" } else { "" }
+  shift = "{clock.format(start)},{clock.format(start + minutes)}"
+  "{name},{languages.join(";")},{shift},{pinned},{clock.format(start + rng.below(minutes))}"
+}
+
+test "everyone gets a card if they have a legal day, as if those who don't weren't listed" (
+  seed: u64,
+) with scenarios {
+  var rng = random.new(seed), forecast = "time,language,calls,handle_seconds\n"
+  for language in ["Arabic", "English", "French"] {
+    for time in 540..1020 by 15 {
+      forecast += "{clock.format(time)},{language},{rng.below(4)},180\n"
+    }
+  }
+
+  rows = List.filled_by(2 + rng.below(12), name => random_row(edit rng, name))
+  var others = List<Text>(), stuck = List<Text>(), headings = List<Text>(), cards = List<Text>()
+  for i, member in center_of(rows.map(row => row[..]), []).members {
+    agent = member.agent
+    if model.tightest_stretch(member) > 120 {
+      stuck.push(agent.name)
+      headings.push("NO CARD for {agent.name}, who is left out of the tables")
+    } else {
+      others.push(rows[i])
+      cards.push("{agent.name} ({agent.languages.join(", ")})")
+    }
+  }
+
+  with_tool(() => {
+    write_file("forecast", forecast)
+    write_roster(others)
+    without = run_command("--max-stretch 120 roster forecast")
+    expect without.exit_code == 0
+
+    write_roster(rows)
+    result = run_command("--max-stretch 120 roster forecast")
+    firsts = result.stdout.split_text("\n\n").map(section => section.cut('\n').0)
+    expect firsts.first_items(rows.size + 1).join("\n")
+      == (headings + ["BREAK CARDS"] + cards).join("\n")
+    expect result.stdout.split_text("\n\n").list()[stuck.size..].join("\n\n") == without.stdout
+
+    if stuck.is_empty() {
+      expect result == without
+    } else {
+      named = "the breaks can't keep every stretch within 120 minutes for {stuck.join(", ")}"
+      expect result.exit_code == 1 and result.stderr == "{without.stderr}breaks: {named}\n"
+    }
   })
 }
 
