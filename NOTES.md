@@ -1,8 +1,7 @@
 # Notes
 
 ## Open questions
-- **Should one agent's refusal stop everyone's cards?** It does today, as when a 9:00-17:00 shift has
-  9:30-10:15 pinned. The others could get their cards, with that agent named and left out.
+None.
 
 ## Rules that must always hold
 1. My shift starts and ends when the roster says, and all my breaks are inside it.
@@ -11,12 +10,15 @@
 4. I never work longer than the allowed stretch without a break.
 5. If I speak two languages, I count toward one queue at a time, and toward none while on a break.
 6. I get a break for each prayer time that I asked for, or my card says that I don't.
+7. Everyone on the roster gets one card or one NO CARD block, never both and never neither.
+8. I get NO CARD only if I have no legal day, whoever else is on the roster.
 
 ## Other rules
 - The stand-in, legacy/workforce.py, is this project's old module. Every "old" figure comes from its
   offsets, its break allowances and its target, which is 80% of calls answered in 20 seconds.
 - The allowed stretch is 180 minutes, unless `--max-stretch` says otherwise.
 - If a prayer can't be honored along with rules 1 to 4, those win, and it's reported as missed.
+- The warnings about the forecast and about prayers leave out the agents who get NO CARD.
 - A day is judged first by missed prayers, then by split breaks, then by how many stretches are
   shorter than `--min-stretch`, then by the shortage that it adds, and last by how busy its breaks'
   minutes are. So a break that moves may pass up a better dip to be well spaced. But an agent keeps

@@ -33,11 +33,20 @@ Here are a few lines of what that prints:
 | `--min-stretch MINUTES` | 60 | The least work between breaks, which is only a preference |
 | `--prayer-wait MINUTES` | 30 | How long after its time a prayer may start |
 
-It exits with 1, and prints no cards, if someone's breaks can't keep the allowed stretch. It exits
-with 2 for a mistake in the input, and 3 if output was lost, or 141 if a pipe was closed. Missed
-prayers and holes in the forecast are warnings on standard error. A day for 500 agents takes a few
-seconds, and one for 5,000 about 15. Times that aren't on quarter hours make it several times slower,
-and so do many languages: 1,000 agents with 20 languages and odd times take about a minute.
+If someone's breaks can't keep the allowed stretch, the report begins with a block for them. The rest
+of it is what the roster would give without their row.
+
+    NO CARD for Mona, who is left out of the tables
+      No day was found that keeps every stretch within 180 minutes.
+      Break minutes: 60 pinned, 0 free to move.
+
+The command then names them on standard error, and exits with 1. It exits with 2, and prints no
+report, for a mistake in the input. It exits with 3 if output was lost, or 141 if a pipe was closed,
+even if someone has no card. Missed prayers and holes in the forecast are warnings on standard error.
+
+A day for 500 agents takes a few seconds, and one for 5,000 about 15. Times that aren't on quarter
+hours make it several times slower, and so do many languages: 1,000 agents with 20 languages and odd
+times take about a minute.
 
 ## The two files
 Both are CSV in UTF-8, and need all of these columns. A cell may list several items, with `;` between.
@@ -61,8 +70,8 @@ or a break with no length, the command crashes with 101 and prints no cards.
 
 ## What's proved, and what isn't
 **Checked on every run.** Each new day is checked against these rules before it becomes a card. It's
-proved that no card can break them, and that the planner gives each agent one card, with their own
-shift and the stretch that was asked for.
+proved that no card can break them, and that each has its agent's own shift and the stretch that was
+asked for.
 - Breaks are inside the shift, and don't overlap.
 - They add up to the same minutes as the old module's.
 - Every pinned break is there, unmoved.
@@ -72,9 +81,12 @@ Each round of replanning is also checked to have improved the whole center's pla
 it's proved that the replanning ends. If a check fails, the command crashes and prints no cards.
 
 **Proved.**
-- The planner refuses only by naming agents who have no day that keeps those rules, with breaks at
-  any minutes. That's among the days whose breaks keep their lengths and order, or are split as
-  NOTES.md says. So nobody is named whose old breaks kept the rules.
+- The planner gives everyone on the roster one card or leaves them out, never both and never
+  neither. The report has each card, and a NO CARD block for each agent who's left out. That it has
+  none twice, and no others, is only tested.
+- An agent is left out only if they have no day that keeps those rules, with breaks at any minutes,
+  whoever else is on the roster. That's among the days whose breaks keep their lengths and order, or
+  are split as NOTES.md says. So nobody is left out whose old breaks kept the rules.
 - In every minute of both plans, the shortage counts each agent at work toward exactly one queue,
   and counts nobody who's on a break or off shift. No group of queues has more places filled than
   there are agents at work who speak its languages. That each speaks their own queue's language is
@@ -83,18 +95,20 @@ it's proved that the replanning ends. If a check fails, the command crashes and 
   in its cell is only tested.
 - A prayer is called missed exactly when the shift goes on past the wait, and none of the agent's
   breaks leaves ten minutes to pray from some minute of the wait. Each missed prayer has a NO BREAK
-  line on the card, and each card is in the report. That no other prayer has such a line is only
-  tested.
+  line on the card. That no other prayer has such a line is only tested.
 - A requested time stands for every day's prayer that has any of its ten minutes in the shift, even
   one that begins just before it. That the roster's reader keeps them all is only tested.
 - A break is matched to a prayer only if it's the agent's own, starts in time and leaves ten minutes
   to pray.
 - The center has each agent that it's given once, with the breaks that the old module returned for
-  their shift. The planner gets the three options as they were given, and a run that
-  succeeds prints the report of its cards and nothing else.
+  their shift. The planner gets the three options as they were given.
+- A run prints the report of its plan and nothing else, whether or not someone is left out, unless
+  output is lost or the input has a mistake. After a mistake it prints nothing, and it succeeds only
+  if nobody is left out. The exit codes themselves are only tested.
 
 **Only tested.** Reading the files, the Python, matching languages to queues, the report's wording
 and layout, the warnings, and these:
+- From BREAK CARDS on, the report is what the roster gives without the rows of those who have no card.
 - A prayer is missed, a break is split or a finer grid is used only when no day would do. On short
   shifts, that's compared with every day on quarter hours, five-minute marks and single minutes.
 - The search's days pass the check. On whole shifts with pins and prayers, that's tried at the

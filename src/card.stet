@@ -58,7 +58,7 @@ pub fn fits(agent: Agent, breaks: [Span]) -> Bool {
     and agent.pinned.all(pin => breaks.has(pin))
 }
 
-fn total_minutes(breaks: [Span]) -> Int { breaks.sum(rest => rest.end - rest.start) }
+pub fn total_minutes(breaks: [Span]) -> Int { breaks.sum(rest => rest.end - rest.start) }
 
 pub fn longest_stretch(shift: Span, breaks: [Span]) -> Int {
   claim every i in 0..=breaks.size { stretch_before(shift, breaks, i) <= result }

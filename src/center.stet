@@ -10,6 +10,7 @@ import ./roster { Agent }
 pub data Member { agent: Agent, queues: List<Queue>, team: Team, old_breaks: List<Span> }
 
 pub data Center {
+  forecast: List<Need>,
   languages: List<Text>,   // by queue
   needs: List<List<Int>>,  // by quarter hour, and then by queue
   members: List<Member>,
@@ -32,9 +33,25 @@ pub fn Center.new(agents: [Agent], forecast: [Need]) -> Center {
     }
   }
 
+  var old_days = List<(Agent, List<Span>)>()
+  for agent in agents { old_days.push((agent, old_breaks(agent))) }
+  assemble(old_days, forecast)
+}
+
+// Returns the center of a roster that has only these members' rows. The order of the queues and the
+// teams decides ties, so they're numbered afresh.
+pub fn Center.with_only(self, members: [Member]) -> Center {
+  assemble(members.map(member => (member.agent, member.old_breaks)), @forecast)
+}
+
+fn assemble(old_days: [(Agent, List<Span>)], forecast: [Need]) -> Center {
+  claim result.members.size == old_days.size and every i, member in result.members {
+    member.agent == old_days[i].0 and member.old_breaks == old_days[i].1
+  }
+
   var languages = Languages {}
   for need in forecast { languages.add(need.language) }
-  for agent in agents {
+  for (agent, _) in old_days {
     for language in agent.languages { languages.add(language) }
   }
 
@@ -44,18 +61,13 @@ pub fn Center.new(agents: [Agent], forecast: [Need]) -> Center {
   }
 
   var teams = Teams.new(languages.names.size), members = List<Member>()
-  for agent in agents {
+  for (agent, breaks) in old_days {
     var queues = agent.languages.map(language => languages.queue(language)).sorted()
     queues.dedup()
-    members.push(Member {
-      agent,
-      queues,
-      team: teams.enroll(queues),
-      old_breaks: old_breaks(agent),
-    })
+    members.push(Member { agent, queues, team: teams.enroll(queues), old_breaks: breaks })
   }
 
-  Center { languages: languages.names, needs, members, teams: Frozen.of(teams) }
+  Center { forecast, languages: languages.names, needs, members, teams: Frozen.of(teams) }
 }
 
 pub fn Center.needs_at(self, minute: Minute) -> [Int] {

@@ -13,6 +13,19 @@ test "languages are matched whatever their case, and one with no forecast needs 
   expect center.needs_at(each(540, 554, 1980)) == [3, 0] and center.needs_at(555) == [0, 0]
 }
 
+test "a center that's left with some members is the center of just their rows" {
+  agents = [
+    agent(["URDU", "Thai"]),
+    agent(["Arabic", "French"]),
+    agent(["Urdu"]),
+    agent(["Arabic"]),
+  ]
+  forecast = [Need { quarter: 36, language: "Arabic", agents: 3 }]
+  everyone = Center(agents, forecast)
+  first = each(0..=4)
+  expect everyone.with_only(everyone.members[first..]) == Center(agents[first..], forecast)
+}
+
 test "old breaks that move a pin, overlap or leave the shift are refused" {
   (start, end) = each((600, 615), (770, 785), (530, 545))
   var answer = List<Span>()

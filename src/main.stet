@@ -31,7 +31,7 @@ Options is cli.Cli {
   prayer_wait as "--prayer-wait MINUTES"
 }
 
-type Failure = no_plan(Text) | bad_input(Text) | lost_output(Text)
+type Failure = left_out(Text) | bad_input(Text) | lost_output(Text)
 
 fn read<T: Owned>(file: cli.File, parse: fn(Str) -> T fails Mistake) -> T {
   text = io.read_text(file.path()) catch e { fail Failure.bad_input(e.unquoted()) }
@@ -46,13 +46,24 @@ fn run(options: Options) {
       and limits.prayer_wait == options.prayer_wait
   }
 
-  claim before report.render(_, shown, wait) {
-    wait == options.prayer_wait and any planner.replan(_, _) returned planned { planned == shown }
+  claim before planner.replan(everyone, _) {
+    any roster.parse(_) returned listed { everyone.members.map(member => member.agent) == listed }
   }
 
-  claim if succeeds {
-    any report.render(_, _, _) returned text { io.printed() == text.bytes }
+  claim before report.render(shown, limits) {
+    any planner.replan(_, used) returned planned { planned == shown and used == limits }
   }
+
+  claim if succeeds or fails Failure.left_out(_) {
+    any report.render(_, _) returned text { io.printed() == text.bytes }
+  }
+
+  // A run only succeeds if everyone has a card, and a mistake in the input prints nothing.
+  claim if succeeds {
+    every planner.replan(_, _) returned planned { planned.left_out.is_empty() }
+  }
+
+  claim if fails Failure.bad_input(_) { io.printed() == "".bytes }
 
   agents = read(options.roster, roster.parse)
   needs = read(options.forecast, forecast.parse)
@@ -66,20 +77,22 @@ fn run(options: Options) {
     prayer_wait: options.prayer_wait,
   }
 
-  cards = planner.replan(center, policy) catch e {
-    fail Failure.no_plan(
-      "the breaks can't keep every stretch within {policy.max_stretch} minutes for {e.agents.join(", ")}"
-    )
-  }
-
-  output = report.render(center, cards, policy.prayer_wait)
+  plan = planner.replan(center, policy)
+  output = report.render(plan, policy)
   io.with_stdout(printer => printer(output)) catch e {
     fail Failure.lost_output("the output is incomplete: {e.text()}")
   }
 
-  for warning in warnings.about_forecast(agents, needs)
-      + warnings.about_prayers(cards, policy.prayer_wait) {
+  for warning in warnings.about_forecast(plan.cards.map(card => card.agent), needs)
+      + warnings.about_prayers(plan.cards, policy.prayer_wait) {
     Log.line("breaks: warning: {system.unquoted_line(warning)}")
+  }
+
+  if not plan.left_out.is_empty() {
+    names = plan.left_out.map(member => member.agent.name).join(", ")
+    fail Failure.left_out(
+      "the breaks can't keep every stretch within {policy.max_stretch} minutes for {names}"
+    )
   }
 }
 
@@ -87,7 +100,7 @@ fn main() -> u8 {
   options = cli.read<Options>("breaks") catch e { return cli.report(e) }
   run(options) catch failure {
     (exit_code, message): (u8, Str) = match failure {
-      :no_plan(message) => (1, message)
+      :left_out(message) => (1, message)
       :bad_input(message) => (2, message)
       :lost_output(message) => (3, message)
     }

@@ -93,11 +93,13 @@ test "a hole in the forecast is a warning, even if only bilingual agents serve t
   })
 }
 
-test "no card is printed if someone's stretch can't be kept" with scenarios {
-  stderr = "breaks: the breaks can't keep every stretch within 100 minutes for Omar\n"
+test "only the agent whose stretch can't be kept goes without a card" with scenarios {
   with_tool(() => {
-    expect run_command("roster forecast --max-stretch 100")
-      == CommandResult { exit_code: 1, stderr }
+    result = run_command("roster forecast --max-stretch 100")
+    expect result.exit_code == 1
+    expect result.stderr.lines().last()
+      == "breaks: the breaks can't keep every stretch within 100 minutes for Omar"
+    expect result.stdout.count("NO CARD") == 1 and result.stdout.count("  shift\n") == 2
   })
 }
 
@@ -299,6 +301,39 @@ test "everyone gets a card if they have a legal day, as if those who don't weren
   })
 }
 
+test "an agent who has no card doesn't decide a tie between the others' queues" with scenarios {
+  others: List<Text> = [
+    "Ali,Arabic;English,9:00,10:00,,", "Nour,Arabic;French,9:00,10:00,,",
+    "Omar,Arabic,9:00,10:00,,",
+  ]
+  with_tool(() => {
+    write_file(
+      "forecast",
+      "time,language,calls,handle_seconds\n9:00,Arabic,2,180\n9:00,English,0.5,180\n9:00,French,0.5,180",
+    )
+    write_roster(others)
+    without = run_command("roster forecast")
+    expect without.exit_code == 0
+
+    write_roster(["Mona,Arabic;French,9:00,17:00,12:30-13:30,"] + others)
+    expect run_command("roster forecast").stdout.ends_with(without.stdout)
+  })
+}
+
+test "the warnings are about those who get cards" with scenarios {
+  with_tool(() => {
+    write_day([
+      "Mona,Arabic;Frnch;Thai,09:00,17:00,12:30-13:30,10:00",
+      "Omar,Arabic;Frnch,09:00,10:00,,09:10",
+    ])
+    expect run_command("roster forecast").stderr.lines() == [
+      "breaks: warning: Omar speaks Frnch, which isn't in the forecast",
+      "breaks: warning: Omar has no break for the 09:10 prayer",
+      "breaks: the breaks can't keep every stretch within 180 minutes for Mona",
+    ]
+  })
+}
+
 test "a mistake in the input prints nothing, even after an agent who has no day" with scenarios {
   with_tool(() => {
     write_day([stuck_mona, "Omar,Arabic,09:00,12:00,10:00-10:30,"])
@@ -339,13 +374,15 @@ test "a damaged file is planned or refused, with no crash" (
   with_tool(() => {
     write_file(if in_roster { "roster" } else { "forecast" }, input)
     result = run_command("roster forecast")
-    expect result.exit_code <= 2 and result.stdout.is_empty() == (result.exit_code != 0)
+    expect result.exit_code <= 2 and result.stdout.is_empty() == (result.exit_code == 2)
+    expect result.stdout.starts_with("NO CARD for ") == (result.exit_code == 1)
   })
 }
 
-test "a reader that goes away ends the tool with 141" with scenarios {
+test "a reader that goes away ends the tool with 141, even if someone has no card" with scenarios {
+  max_stretch = each(180, 100)
   with_tool(() => {
-    process = start_command("roster forecast")
+    process = start_command("roster forecast --max-stretch {max_stretch}")
     process.close_output()
     expect process.wait_for_exit(1m) == 141
   })

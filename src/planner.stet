@@ -4,35 +4,69 @@ import ./center { Center, Member }
 import ./clock { Span }
 import ./cost { Cost, Policy, Prices }
 import ./coverage { Coverage }
+import ./roster { Agent }
 import ./search
 
 // Breaks start on quarter hours, unless an agent's day needs one of the finer grids.
 const grids = [15, 5, 1]
 
-// These agents' breaks can't keep every stretch within the limit.
-pub data Unplannable { agents: List<Text> }
+pub data Plan {
+  left_out: List<Member>,  // those who have no legal day, in roster order
+  center: Center,          // everyone else
+  cards: List<Card>,       // one for each of that center's members, in order
+}
 
-// Returns a card for each member, in order.
-pub fn replan(center: Center, policy: Policy) -> List<Card> {
+pub fn replan(everyone: Center, policy: Policy) -> Plan {
   claim terminates
-  claim if succeeds {
-    result.size == center.members.size and every i, card in result {
-      card.agent == center.members[i].agent
-        and card.old_breaks == center.members[i].old_breaks
-        and card.max_stretch == policy.max_stretch
+
+  // Everyone gets one card or is left out, never both and never neither.
+  claim every agent: Agent {
+    result.cards.count(card => card.agent == agent)
+        + result.left_out.count(member => member.agent == agent)
+      == everyone.members.count(member => member.agent == agent)
+  }
+
+  // Nobody is left out who has a day, at any minutes at all, whoever else is on the roster.
+  claim every member in result.left_out {
+    everyone.members.has(member) and not search.has_day(member, policy.max_stretch)
+  }
+
+  claim result.cards.map(card => card.agent) == result.center.members.map(member => member.agent)
+  claim every card in result.cards {
+    card.max_stretch == policy.max_stretch and any member in everyone.members {
+      card.agent == member.agent and card.old_breaks == member.old_breaks
     }
   }
 
-  // A refusal names someone, and nobody who has a day, at any minutes at all.
-  claim if fails Unplannable { agents } {
-    not agents.is_empty() and every name in agents {
-      any member in center.members {
-        member.agent.name == name and not search.has_day(member, policy.max_stretch)
-      }
+  var planned = List<Member>(), grid_of = List<Int>(), left_out = List<Member>()
+  for at, member in everyone.members {
+    invariant every agent: Agent {
+      planned.count(each => each.agent == agent) + left_out.count(each => each.agent == agent)
+        == everyone.members[..at].count(each => each.agent == agent)
+    }
+
+    if choose_grid(member, policy) is some(grid) {
+      planned.push(member)
+      grid_of.push(grid)
+    } else {
+      left_out.push(member)
     }
   }
 
-  days = best_days(center, policy)
+  center = everyone.with_only(planned)
+  cards = cards_for(center, policy, grid_of)
+  prove cards.map(card => card.agent) == planned.map(member => member.agent)
+  Plan { left_out, center, cards }
+}
+
+fn cards_for(center: Center, policy: Policy, grid_of: [Int]) -> List<Card> {
+  claim result.size == center.members.size and every i, card in result {
+    card.agent == center.members[i].agent
+      and card.old_breaks == center.members[i].old_breaks
+      and card.max_stretch == policy.max_stretch
+  }
+
+  days = best_days(center, policy, grid_of)
   var cards = List<Card>()
   for i, member in center.members {
     card = Card.checked(member.agent, member.old_breaks, days[i], policy.max_stretch)
@@ -43,9 +77,7 @@ pub fn replan(center: Center, policy: Policy) -> List<Card> {
   cards
 }
 
-fn best_days(center: Center, policy: Policy) -> List<List<Span>> {
-  grid_of = choose_grids(center, policy)
-
+fn best_days(center: Center, policy: Policy, grid_of: [Int]) -> List<List<Span>> {
   // Starting from the old plan means that a break only moves for a reason.
   var days = center.members.map(member => member.old_breaks), coverage = Coverage.empty(center)
   for member in center.members {
@@ -133,19 +165,6 @@ fn is_legal(member: Member, breaks: [Span], policy: Policy) -> Bool {
 
 fn cost_of(member: Member, breaks: [Span], policy: Policy, prices: Prices) -> Cost {
   cost.of_day(member.agent, member.old_breaks, breaks, policy, prices)
-}
-
-fn choose_grids(center: Center, policy: Policy) -> List<Int> {
-  var chosen = List<Int>(), stuck = List<Text>()
-  for member in center.members {
-    match choose_grid(member, policy) {
-      some(grid) => chosen.push(grid)
-      none => stuck.push(member.agent.name)
-    }
-  }
-
-  if not stuck.is_empty() { fail Unplannable { agents: stuck } }
-  chosen
 }
 
 // Returns the coarsest grid that misses no more prayers and splits no more breaks than any other,

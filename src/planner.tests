@@ -17,7 +17,13 @@ fn total_shortage(center: Center, days: [List<Span>]) -> Int {
 fn old_days(center: Center) -> List<List<Span>> { center.members.map(member => member.old_breaks) }
 
 fn new_days(center: Center, policy: Policy = usual) -> List<List<Span>> {
-  replan(center, policy).map(card => card.breaks)
+  plan = replan(center, policy)
+  expect plan.left_out.is_empty()
+  plan.cards.map(card => card.breaks)
+}
+
+fn refused(center: Center, policy: Policy) -> List<Text> {
+  replan(center, policy).left_out.map(member => member.agent.name)
 }
 
 test "a shift with one agent to spare stops going to lunch together" {
@@ -84,7 +90,8 @@ test "everyone whose stretch can't be kept is named" {
     ],
     [],
   )
-  expect replan(center, usual) fails Unplannable { agents: ["a", "c"] }
+  expect refused(center, usual) == ["a", "c"]
+  expect replan(center, usual).cards.map(card => card.agent.name) == ["b"]
 }
 
 fn random_center(edit rng: random.Rng, has_requests: Bool) -> Center {
@@ -132,12 +139,14 @@ test "whatever spacing is preferred, a plan that kept every rule and prayer isn'
   )
 
   // The old plan is hardest to match where its breaks are in the only dips.
-  var dips = List.filled(96, List.filled(drawn.languages.size, members.size))
-  for rest in members.flat_map(member => member.old_breaks) {
-    dips[rest.start / 15 % 96] = List.filled(drawn.languages.size, 0)
-  }
+  quiet = members.flat_map(member => member.old_breaks).map(rest => rest.start / 15 % 96)
+  dips = drawn.forecast.map(need => Need {
+    ..need,
+    agents: if quiet.has(need.quarter) { 0 } else { u32(members.size) },
+  })
 
-  for center in [Center { ..drawn, members }, Center { ..drawn, members, needs: dips }] {
+  for forecast in [drawn.forecast, dips] {
+    center = Center { ..drawn, forecast }.with_only(members)
     expect total_shortage(center, new_days(center, policy))
       <= total_shortage(center, old_days(center))
   }
@@ -164,11 +173,6 @@ test "every day keeps the rules" (seed: u64) {
     expect rested == member.old_breaks.sum(rest => rest.end - rest.start)
     expect member.agent.pinned.all(pin => breaks.has(pin))
   }
-}
-
-fn refused(center: Center, policy: Policy) -> List<Text> {
-  _ = replan(center, policy) catch e { return e.agents }
-  []
 }
 
 // Compares the plan for a small center with every day at every minute, and says what it met.

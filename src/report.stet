@@ -1,16 +1,40 @@
-// The text that's printed: personal break cards, and then both plans' shortages.
+// The text that's printed: who has no card, the personal break cards, and both plans' shortages.
 import printf
 import unicode
-import ./card { Card, longest_stretch }
-import ./center { Center }
+import ./card { Card, longest_stretch, total_minutes }
+import ./center { Center, Member }
 import ./clock { Minute, minutes_per_quarter }
+import ./cost { Policy }
 import ./floor { Queue }
+import ./planner { Plan }
 import ./prayer { PrayerTime }
 import ./shortage { Shortages }
 
 const bar_width = 20
 
-pub fn render(center: Center, cards: [Card], prayer_wait: Minute) -> Text {
+pub fn render(plan: Plan, policy: Policy) -> Text {
+  proved require plan.cards.map(card => card.agent)
+    == plan.center.members.map(member => member.agent)
+  claim every member in plan.left_out { result.contains(no_card_text(member, policy.max_stretch)) }
+  claim every card in plan.cards { result.contains(card_text(card, policy.prayer_wait)) }
+  claim result.ends_with(cards_and_tables(plan.center, plan.cards, policy.prayer_wait))
+
+  var sections = plan.left_out.map(member => no_card_text(member, policy.max_stretch))
+  sections.push(cards_and_tables(plan.center, plan.cards, policy.prayer_wait))
+
+  proof join_keeps_parts(sections)
+  sections.join("\n")
+}
+
+fn no_card_text(member: Member, max_stretch: Minute) -> Text {
+  pinned = total_minutes(member.agent.pinned)
+  free = total_minutes(member.old_breaks) - pinned
+  "NO CARD for {printf.replace_control_chars(member.agent.name)}, who is left out of the tables\n"
+    + "  No day was found that keeps every stretch within {max_stretch} minutes.\n"
+    + "  Break minutes: {pinned} pinned, {free} free to move.\n"
+}
+
+fn cards_and_tables(center: Center, cards: [Card], prayer_wait: Minute) -> Text {
   proved require cards.map(card => card.agent) == center.members.map(member => member.agent)
   claim every card in cards { result.contains(card_text(card, prayer_wait)) }
 

@@ -17,6 +17,15 @@ test "a card shows the shift, the breaks and what became of each request" {
   ]
 }
 
+test "a NO CARD block shows the name as a card does, and adds up the pins" {
+  member = center_of(["Mona\x1b,Arabic,9:00,17:00,9:00-9:07;10:00-10:30,"], []).members[0]
+  expect no_card_text(member, max_stretch: 1000).lines() == [
+    "NO CARD for Mona\u{fffd}, who is left out of the tables",
+    "  No day was found that keeps every stretch within 1000 minutes.",
+    "  Break minutes: 37 pinned, 23 free to move.",
+  ]
+}
+
 test "the table has each quarter hour and language that has calls" {
   center = center_of(
     ["a,Arabic;Italian,9:00,12:00,,", "b,Arabic,9:00,12:00,,"],
@@ -59,4 +68,4 @@ test "a quarter hour shows each language's worst minute, and its bar adds those 
 }
 
 expect [0, 1, 50, 100].map(count => bar(count, longest: 100).size) == [0, 1, 10, 20]
-expect render(center_of([], []), [], prayer_wait: 30).contains("No calls are forecast.")
+expect cards_and_tables(center_of([], []), [], prayer_wait: 30).contains("No calls are forecast.")

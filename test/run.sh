@@ -13,5 +13,11 @@ grep -qE '^Prayer times missed +7 +0$' out
 code=0
 "$PROGRAM" --max-stretch 45 "$example/roster.csv" "$example/forecast.csv" > out 2> err || code=$?
 test "$code" = 1
-test ! -s out
+test "$(grep -c '^NO CARD for ' out)" -gt 0
+test "$(grep -c -e '^NO CARD for ' -e '  shift$' out)" = 16
 grep -qF 'within 45 minutes for Mona Adel' err
+
+# Lost output comes before the 1.
+code=0
+"$PROGRAM" --max-stretch 45 "$example/roster.csv" "$example/forecast.csv" > /dev/full 2> err || code=$?
+test "$code" = 3
