@@ -363,6 +363,39 @@ test "a mistake in the input is named" with scenarios {
   })
 }
 
+test "a cell under a blank heading is a mistake, in either file" with scenarios {
+  with_tool(() => {
+    write_day(["Omar,Arabic,09:00,10:00,,"])
+    write_file(
+      "forecast",
+      "time,language,calls,handle_seconds,\n09:00,Arabic,1,180,\n09:15,Arabic,1,5,240\n",
+    )
+    expect run_command("roster forecast")
+      == refusal(`forecast: line 3: "240" is in a column that has no heading`)
+
+    write_day([])
+    write_file(
+      "roster",
+      "agent,languages,start,end,pinned,prayers,,\nMona,Arabic,09:00,17:00,,12:02,14:53,\n",
+    )
+    expect run_command("roster forecast")
+      == refusal(`roster: line 2: "14:53" is in a column that has no heading`)
+  })
+}
+
+test "empty cells under blank headings are fine, and so are other columns" with scenarios {
+  blanks = each(",,", ", , ")
+  stdout = "BREAK CARDS\n\nOmar (Arabic)\n  09:00-10:00  shift\n\n{never_short}"
+  with_tool(() => {
+    write_day([])
+    write_file(
+      "roster",
+      "agent,team,languages,start,end,pinned,prayers{blanks}\nOmar,Blue,Arabic,09:00,10:00,,, ,\n",
+    )
+    expect run_command("roster forecast") == CommandResult { stdout }
+  })
+}
+
 test "a damaged file is planned or refused, with no crash" (
   in_roster: Bool,
   position: u16,
