@@ -48,3 +48,41 @@ test "a joiner stays in a name, since it changes how the letters look" {
   name = each("علي\u{200c}رضا", "ه\u{200d}. سمير")
   expect rows("agent\n{name}", ["agent"])[0].cell("agent") == name
 }
+
+test "what's typed in a cell is read or refused, unless it's under some other heading" (seed: u64) {
+  var rng = random.new(seed), headings: List<Text> = ["agent", "prayers", "team"]
+  headings += List.filled(1 + rng.below(3), "")
+  rng.shuffle(edit headings)
+
+  // Blank headings may all be alike, as a spreadsheet would save them.
+  blanks = ["", " ", lookalike(edit rng, "")]
+  header = headings.map(name => if name.is_empty() { blanks[rng.below(3)] } else { name }).join(",")
+  for at, heading in headings {
+    name = if rng.below(2) == 0 { "Mona" } else { "" }
+    var cells = headings.map(each => lookalike(edit rng, if each == "agent" { name } else { "" }))
+    empty_rows = "\n{headings.map(_ => blanks[rng.below(3)]).join(",")}".repeat(at)
+    cells[at] = lookalike(edit rng, "14:53")
+    text = "{header}{empty_rows}\n{cells.join(",")}"
+
+    if heading.is_empty() {
+      message = `"14:53" is in a column that has no heading`
+      expect rows(text, ["agent", "prayers"]) fails Mistake { line: 2 + at, message }
+    } else if heading == "team" {
+      read = rows(text, ["agent", "prayers"]).map(row => "{row.cell("agent")}{row.cell("prayers")}")
+      expect read.join("") == name
+    } else {
+      expect rows(text, ["agent", "prayers"]).map(row => "{row.cell(heading)}") == ["14:53"]
+    }
+  }
+}
+
+test "a repeated heading, or a row of the wrong length, is a mistake" {
+  (text, line, message) = each(
+    ("agent,team,Team ", 1, "two columns have the same name"),
+    ("\nagent,agent", 2, "two columns have the same name"),
+    ("agent,\nMona", 2, "a row has a different number of cells than the header"),
+    ("agent,\n\n\"Mona\nAdel\",,", 3, "a row has a different number of cells than the header"),
+    ("", 1, "there's no column named agent"),
+  )
+  expect rows(text, ["agent"]) fails Mistake { line, message }
+}
