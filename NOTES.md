@@ -49,3 +49,4 @@ None.
   the center lacks at any one minute.
 - Names and languages are matched whatever their case, and a name can be on the roster only once.
   Extra spaces and invisible marks in a cell are ignored, except the joiners that shape letters.
+  That goes for deciding whether a heading or a cell is blank, too.

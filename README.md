@@ -50,6 +50,8 @@ times take about a minute.
 
 ## The two files
 Both are CSV in UTF-8, and need all of these columns. A cell may list several items, with `;` between.
+Columns with other headings are ignored. A cell that has something in it under a blank heading is a
+mistake in the input.
 
     agent,languages,start,end,pinned,prayers
     Mona Adel,Arabic;English,09:00,17:00,,12:02;14:53

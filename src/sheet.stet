@@ -9,7 +9,8 @@ pub data Mistake { line: Int, message: Text }
 pub type Row { pub readonly line: Int, cells: Map<Text, Text> }
 
 // Returns the rows that aren't blank. The header has to name every one of `columns`, so that a
-// misspelled heading can't silently drop everyone's pinned breaks. Other columns are ignored.
+// misspelled heading can't silently drop everyone's pinned breaks. Other columns are ignored, but
+// one that has no heading has to be empty, since its cells may have slipped out of another.
 pub fn rows(text: Str, columns: [Str]) -> List<Row> {
   read_rows(text, columns) catch csv.ParseError(e) {
     fail Mistake { line: e.line, message: "{e.kind.message()}" }
@@ -17,25 +18,46 @@ pub fn rows(text: Str, columns: [Str]) -> List<Row> {
 }
 
 fn read_rows(text: Str, columns: [Str]) -> List<Row> {
-  var reader = csv.named_reader(text, ',')
-  reader.rename_columns(name => as_seen(name).lower_ascii())
+  var reader = csv.reader(text, ',')
+  headings = read_headings(edit reader)
   for column in columns {
-    if not reader.names.has(column) {
+    if not headings.has(column) {
       fail Mistake { line: 1, message: "there's no column named {column}" }
     }
   }
 
   var found = List<Row>()
   while reader.next() {
+    if reader.row.size != headings.size {
+      fail csv.ParseError { line: reader.line, kind: :wrong_cell_count }
+    }
+
     var cells = Map<Text, Text>()
-    for column in columns {
-      cells[column] = as_seen(reader.get(column) else panic("the header has this column"))
+    for at, heading in headings {
+      cell = as_seen(reader.row[at])
+      if heading.is_empty() and not cell.is_empty() {
+        fail Mistake { line: reader.line, message: "\"{cell}\" is in a column that has no heading" }
+      }
+
+      if columns.has(heading) { cells[heading] = cell }
     }
 
     if cells.any((_, cell) => not cell.is_empty()) { found.push(Row { line: reader.line, cells }) }
   }
 
   found
+}
+
+// Any number of headings may be blank. csv.named_reader would refuse two that are each a space.
+fn read_headings(edit reader: csv.Reader) -> List<Text> {
+  if not reader.next() { return [] }
+  headings = reader.row.map(cell => as_seen(cell).lower_ascii())
+  named = headings.filter(heading => not heading.is_empty())
+  if Set.of(named).size < named.size {
+    fail csv.ParseError { line: reader.line, kind: :duplicate_column }
+  }
+
+  headings
 }
 
 // Leaves out what a spreadsheet doesn't show, such as the direction marks in pasted Arabic, and
