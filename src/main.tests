@@ -344,6 +344,30 @@ test "a mistake in the input prints nothing, even after an agent who has no day"
   })
 }
 
+test "a shift of 9:00 to 5:00 is planned as it's typed, with a warning" with scenarios {
+  with_tool(() => {
+    write_day(["Mona,Arabic,9:00,5:00,,"])
+    result = run_command("--max-stretch 600 roster forecast")
+    expect result.exit_code == 0
+    expect result.stdout == """
+      BREAK CARDS
+
+      Mona (Arabic)
+        09:00-05:00  shift
+        11:00-11:15  15-minute break
+        13:00-13:30  30-minute break
+        15:15-15:30  15-minute break
+        17:15-17:45  30-minute break
+        19:15-19:30  15-minute break
+
+      {never_short}
+      """
+    expect result.stderr.lines().has(
+      "breaks: warning: Mona's shift, 09:00-05:00, is over 12 hours; times are on the 24-hour clock"
+    )
+  })
+}
+
 fn refusal(message: Str) -> CommandResult {
   CommandResult { exit_code: 2, stderr: "breaks: {message}\n" }
 }
