@@ -368,6 +368,31 @@ test "a shift of 9:00 to 5:00 is planned as it's typed, with a warning" with sce
   })
 }
 
+test "each shift of over 12 hours gets a warning, card or no card, and no other does" (seed: u64)
+    with scenarios {
+  var rng = random.new(seed), rows = List<Text>(), expected = List<Text>()
+  for name, minutes in [1, 719, 720, 721, 1439, 1 + rng.below(1439), 1 + rng.below(1439)] {
+    start = rng.below(1440)
+    (from, to) = (clock.format(start), clock.format(start + minutes))
+    rows.push("{name},Arabic,{from},{to},,")
+    if minutes > 720 {
+      expected.push(
+        "breaks: warning: {name}'s shift, {from}-{to}, is over 12 hours; times are on the 24-hour clock"
+      )
+    }
+  }
+
+  with_tool(() => {
+    write_day(rows)
+    for (max_stretch, exit_code) in [(60, 1), (1440, 0)] {
+      result = run_command("--max-stretch {max_stretch} roster forecast")
+      expect result.exit_code == exit_code
+      expect result.stderr.lines().filter(line => line.contains("'s shift")).join("\n")
+        == expected.join("\n")
+    }
+  })
+}
+
 fn refusal(message: Str) -> CommandResult {
   CommandResult { exit_code: 2, stderr: "breaks: {message}\n" }
 }
