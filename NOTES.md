@@ -18,7 +18,8 @@ None.
   offsets, its break allowances and its target, which is 80% of calls answered in 20 seconds.
 - The allowed stretch is 180 minutes, unless `--max-stretch` says otherwise.
 - If a prayer can't be honored along with rules 1 to 4, those win, and it's reported as missed.
-- The warnings about the forecast and about prayers leave out the agents who get NO CARD.
+- The warnings about the forecast and about prayers leave out the agents who get NO CARD. A shift
+  of more than 12 hours gets its warning either way.
 - A day is judged first by missed prayers, then by split breaks, then by how many stretches are
   shorter than `--min-stretch`, then by the shortage that it adds, and last by how busy its breaks'
   minutes are. So a break that moves may pass up a better dip to be well spaced. But an agent keeps

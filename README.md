@@ -42,7 +42,11 @@ of it is what the roster would give without their row.
 
 The command then names them on standard error, and exits with 1. It exits with 2, and prints no
 report, for a mistake in the input. It exits with 3 if output was lost, or 141 if a pipe was closed,
-even if someone has no card. Missed prayers and holes in the forecast are warnings on standard error.
+even if someone has no card.
+
+Missed prayers, holes in the forecast and shifts of more than 12 hours are warnings on standard error,
+which don't change the exit code. Times are on the 24-hour clock, so 9:00 to 5:00 is planned as a
+shift of 20 hours.
 
 A day for 500 agents takes a few seconds, and one for 5,000 about 15. Times that aren't on quarter
 hours make it several times slower, and so do many languages: 1,000 agents with 20 languages and odd

@@ -83,7 +83,8 @@ fn run(options: Options) {
     fail Failure.lost_output("the output is incomplete: {e.text()}")
   }
 
-  for warning in warnings.about_forecast(plan.cards.map(card => card.agent), needs)
+  for warning in warnings.about_shifts(agents)
+      + warnings.about_forecast(plan.cards.map(card => card.agent), needs)
       + warnings.about_prayers(plan.cards, policy.prayer_wait) {
     Log.line("breaks: warning: {system.unquoted_line(warning)}")
   }

@@ -6,6 +6,19 @@ import ./forecast { Need }
 import ./prayer
 import ./roster { Agent }
 
+const long_shift_hours = 12
+
+// A shift that's typed as 9:00 to 5:00 is read as 20 hours, and the roster can't say what was
+// meant.
+pub fn about_shifts(agents: [Agent]) -> List<Text> {
+  agents
+    .filter(agent => agent.shift.minutes() > long_shift_hours * 60)
+    .map(
+      agent => "{agent.name}'s shift, {agent.shift}, is over {long_shift_hours} hours; "
+        + "times are on the 24-hour clock"
+    )
+}
+
 // A missing row counts as no calls, which looks like the best dip of the day. So a misspelled
 // language, or a forecast that's hourly or stops early, would quietly spoil the plan.
 pub fn about_forecast(agents: [Agent], needs: [Need]) -> List<Text> {
