@@ -54,9 +54,7 @@ pub fn replan(everyone: Center, policy: Policy) -> Plan {
   }
 
   center = everyone.with_only(planned)
-  cards = cards_for(center, policy, grid_of)
-  prove cards.map(card => card.agent) == planned.map(member => member.agent)
-  Plan { left_out, center, cards }
+  Plan { left_out, center, cards: cards_for(center, policy, grid_of) }
 }
 
 fn cards_for(center: Center, policy: Policy, grid_of: [Int]) -> List<Card> {

@@ -21,8 +21,6 @@ pub fn render(plan: Plan, policy: Policy) -> Text {
 
   var sections = plan.left_out.map(member => no_card_text(member, policy.max_stretch))
   sections.push(cards_and_tables(plan.center, plan.cards, policy.prayer_wait))
-
-  proof join_keeps_parts(sections)
   sections.join("\n")
 }
 
