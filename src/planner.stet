@@ -31,6 +31,13 @@ pub fn replan(everyone: Center, policy: Policy) -> Plan {
     everyone.members.has(member) and not search.has_day(member, policy.max_stretch)
   }
 
+  // Both lists are in roster order, and which one an agent is in depends on nobody else.
+  claim result.left_out == everyone.members.filter(member => choose_grid(member, policy) is none)
+  claim result.cards.map(card => card.agent)
+    == everyone.members
+      .filter(member => choose_grid(member, policy) is not none)
+      .map(member => member.agent)
+
   claim result.cards.map(card => card.agent) == result.center.members.map(member => member.agent)
   claim every card in result.cards {
     card.max_stretch == policy.max_stretch and any member in everyone.members {
