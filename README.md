@@ -94,11 +94,11 @@ it's proved that the replanning ends. If a check fails, the command crashes and 
   whoever else is on the roster. That's among the days whose breaks keep their lengths and order, or
   are split as NOTES.md says. So nobody is left out whose old breaks kept the rules.
 - In every minute of both plans, the shortage counts each agent at work toward exactly one queue,
-  and counts nobody who's on a break or off shift. No group of queues has more places filled than
-  there are agents at work who speak its languages. That each speaks their own queue's language is
-  checked on every run. Both tables are given those counts, for the breaks on the cards, and a
-  language's worst minute and whole-day figure are their maximum and their sum. Putting each figure
-  in its cell is only tested.
+  and counts nobody who's on a break, off shift or without a card. No group of queues has more places
+  filled than there are agents at work who speak its languages. That each speaks their own queue's
+  language is checked on every run. Both tables are given those counts, for the breaks on the cards,
+  and a language's worst minute and whole-day figure are their maximum and their sum. Putting each
+  figure in its cell is only tested.
 - A prayer is called missed exactly when the shift goes on past the wait, and none of the agent's
   breaks leaves ten minutes to pray from some minute of the wait. Each missed prayer has a NO BREAK
   line on the card. That no other prayer has such a line is only tested.
