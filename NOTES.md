@@ -1,7 +1,10 @@
 # Notes
 
 ## Open questions
-None.
+- Is a pinned break "taken" if its time has passed, but it isn't on the card that was handed out? For
+  now it's added to the card, and a NO CARD block doesn't count it among the minutes taken.
+- Should a legal card change if the agent's best day only spaces it out, but a worse-spaced day would
+  lower the shortage? For now only the best day is considered, as in a first plan, so the card stays.
 
 ## Rules that must always hold
 1. My shift starts and ends when the roster says, and all my breaks are inside it.
@@ -12,10 +15,16 @@ None.
 6. I get a break for each prayer time that I asked for, or my card says that I don't.
 7. Everyone on the roster gets one card or one NO CARD block, never both and never neither.
 8. I get NO CARD only if I have no legal day, whoever else is on the roster.
+9. A break that I've begun never changes, and I'm never given one in the past unless it's pinned.
+10. If I get a card in a replan, CHANGES names me exactly when my breaks differ.
+11. Replanning again from the saved cards, with nothing else changed, changes nothing.
+
+In a replan, these cover the whole shift, its past included.
 
 ## Other rules
-- The stand-in, legacy/workforce.py, is this project's old module. Every "old" figure comes from its
-  offsets, its break allowances and its target, which is 80% of calls answered in 20 seconds.
+- The stand-in, legacy/workforce.py, is this project's old module. The needs come from its target,
+  which is 80% of calls answered in 20 seconds, and the break minutes from its allowances. The "old"
+  figures are for its offsets, or in a replan for the cards handed out, less the dropped breaks.
 - The allowed stretch is 180 minutes, unless `--max-stretch` says otherwise.
 - If a prayer can't be honored along with rules 1 to 4, those win, and it's reported as missed.
 - The warnings about the forecast and about prayers leave out the agents who get NO CARD. A shift
@@ -33,7 +42,7 @@ None.
   that would need any other order or cut isn't a legal day.
 - A break that moves starts on a quarter hour. An agent gets five-minute marks, or else any minute,
   only if that keeps the stretch, honors another prayer or saves a split.
-- Planning starts from the old breaks, and an agent's day changes only when that improves it.
+- A first plan starts from the old breaks, and an agent's day changes only when that improves it.
 - A break of any length, pinned or not, ends a stretch of work.
 - Pinned minutes come out of the shift's break minutes, and pinning more than those is refused. The
   old plan has the pinned breaks too. Both are the stand-in module's choices.
@@ -51,3 +60,21 @@ None.
 - Names and languages are matched whatever their case, and a name can be on the roster only once.
   Extra spaces and invisible marks in a cell are ignored, except the joiners that shape letters.
   That goes for deciding whether a heading or a cell is blank, too.
+
+### Saving and replanning
+- The cards are saved after the report is printed. If the report is lost, nothing is saved, since the
+  next replan couldn't list those changes again. A failed save exits with 3 even if someone has no card.
+- `--save` may not name the roster or the forecast. That's a mistake in the input.
+- An agent with no row in the cards file was handed no breaks. A break that isn't wholly inside the
+  present shift is dropped, even if its time has passed. Any other that starts before `--now` is taken.
+- The times in that file are on the 24-hour clock, in any order. Breaks that overlap are a mistake even
+  if they'd be dropped, or if the agent is no longer on the roster.
+- Taken minutes that aren't pinned come off the front of the old module's unpinned breaks, and what's
+  left keeps the rules on order and cuts. A card whose later breaks don't keep them isn't legal.
+- A taken break is pinned only if it has a pin's exact times. One that overlaps a pin in any other way
+  leaves no legal day.
+- A card that's still legal, less its dropped breaks, changes only if the agent's best day is better
+  and misses fewer prayers or lowers the shortage. In the end, putting any one changed card back would
+  be illegal, miss more prayers or raise the shortage. A card that changes anyway gets the best day.
+- An agent who gets NO CARD keeps their whole row in the saved file, dropped breaks included, or has
+  none if they had none. Names that are no longer on the roster aren't saved again.
