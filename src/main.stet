@@ -8,7 +8,8 @@ import ./center { Center }
 import ./clock { Minute }
 import ./cost { Policy }
 import ./forecast
-import ./planner
+import ./handout
+import ./planner { Plan }
 import ./report
 import ./roster
 import ./sheet { Mistake }
@@ -21,6 +22,7 @@ data Options {
   max_stretch: Minute = 180,  // the longest that anyone may work without a break
   min_stretch: Minute = 60,   // the least work between breaks, which is only a preference
   prayer_wait: Minute = 30,   // how long after its time a prayer may start
+  save: cli.File?,            // also write the cards to this CSV
 }
 
 Options is cli.Cli {
@@ -28,14 +30,20 @@ Options is cli.Cli {
   forecast as "FORECAST",
   max_stretch as "--max-stretch MINUTES",
   min_stretch as "--min-stretch MINUTES",
-  prayer_wait as "--prayer-wait MINUTES"
+  prayer_wait as "--prayer-wait MINUTES",
+  save as "--save FILE"
 }
 
-type Failure = left_out(Text) | bad_input(Text) | lost_output(Text)
+type Failure = left_out(Text) | bad_input(Text) | lost_output(Text) | not_saved(Text)
 
 fn read<T: Owned>(file: cli.File, parse: fn(Str) -> T fails Mistake) -> T {
   text = io.read_text(file.path()) catch e { fail Failure.bad_input(e.unquoted()) }
   parse(text) catch e { fail Failure.bad_input("{file}: line {e.line}: {e.message}") }
+}
+
+// If the file can't be looked at, saving it will fail too, and that's reported in its turn.
+fn would_replace(save: cli.File, input: cli.File) -> Bool {
+  io.is_same_file(save.path(), input.path()) catch _ { false }
 }
 
 fn run(options: Options) {
@@ -54,16 +62,22 @@ fn run(options: Options) {
     any planner.replan(_, used) returned planned { planned == shown and used == limits }
   }
 
-  claim if succeeds or fails Failure.left_out(_) {
+  claim if succeeds or fails Failure.left_out(_) or fails Failure.not_saved(_) {
     any report.render(_, _) returned text { io.printed() == text.bytes }
   }
 
-  // A run only succeeds if everyone has a card, and a mistake in the input prints nothing.
+  // A run only succeeds if everyone has a card, and a mistake in the input prints and saves
+  // nothing.
   claim if succeeds {
     every planner.replan(_, _) returned planned { planned.left_out.is_empty() }
   }
 
-  claim if fails Failure.bad_input(_) { io.printed() == "".bytes }
+  claim if fails Failure.bad_input(_) { io.printed() == "".bytes and io.save never called }
+
+  if options.save is some(file)
+      and (would_replace(file, options.roster) or would_replace(file, options.forecast)) {
+    fail Failure.bad_input("{file}: --save can't replace the roster or the forecast")
+  }
 
   agents = read(options.roster, roster.parse)
   needs = read(options.forecast, forecast.parse)
@@ -89,12 +103,24 @@ fn run(options: Options) {
     Log.line("breaks: warning: {system.unquoted_line(warning)}")
   }
 
-  if not plan.left_out.is_empty() {
-    names = plan.left_out.map(member => member.agent.name).join(", ")
-    fail Failure.left_out(
-      "the breaks can't keep every stretch within {policy.max_stretch} minutes for {names}"
-    )
+  // This comes after the report, so that the file never has cards that nobody was shown.
+  if options.save is some(file) {
+    io.save(file.path(), handout.file_for(plan.cards)) catch e {
+      if about_left_out(plan, policy) is some(message) {
+        Log.line("breaks: {system.unquoted_line(message)}")
+      }
+
+      fail Failure.not_saved("the cards weren't saved: {e.unquoted()}")
+    }
   }
+
+  if about_left_out(plan, policy) is some(message) { fail Failure.left_out(message) }
+}
+
+fn about_left_out(plan: Plan, policy: Policy) -> Text? {
+  if plan.left_out.is_empty() { return none }
+  names = plan.left_out.map(member => member.agent.name).join(", ")
+  "the breaks can't keep every stretch within {policy.max_stretch} minutes for {names}"
 }
 
 fn main() -> u8 {
@@ -103,7 +129,7 @@ fn main() -> u8 {
     (exit_code, message): (u8, Str) = match failure {
       :left_out(message) => (1, message)
       :bad_input(message) => (2, message)
-      :lost_output(message) => (3, message)
+      :lost_output(message) | :not_saved(message) => (3, message)
     }
 
     return io.report(exit_code, "breaks: {system.unquoted_line(message)}")

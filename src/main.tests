@@ -1,6 +1,8 @@
 // These tests run the real main, and the real Python, on a simulated machine.
 import random
-import server/scenarios { CommandResult, run_command, start_command, write_file }
+import server/scenarios {
+  CommandResult, check_all_or_nothing, read_file, run_command, start_command, write_file,
+}
 import ./clock
 import ./model
 import ./samples { center_of, span }
@@ -467,5 +469,54 @@ test "a reader that goes away ends the tool with 141, even if someone has no car
     process = start_command("roster forecast --max-stretch {max_stretch}")
     process.close_output()
     expect process.wait_for_exit(1m) == 141
+  })
+}
+
+test "--save writes the cards in roster order, and leaves the report as it is" with scenarios {
+  with_tool(() => {
+    write_day([
+      `"Zeinab ""Z"", Jr",Arabic,22:00,04:00,23:50-00:05;02:00-02:30,`,
+      stuck_mona,
+      "Omar,Arabic,09:00,10:00,,",
+    ])
+    expect run_command("--save cards roster forecast") == run_command("roster forecast")
+    expect read_file("cards")
+      == "agent,breaks\n" + `"Zeinab ""Z"", Jr",23:50-00:05;02:00-02:30` + "\nOmar,\n"
+  })
+}
+
+test "a save that fails exits with 3 after the report, even if someone has no card" with scenarios {
+  max_stretch = each(180, 100)
+  with_tool(() => {
+    unsaved = run_command("--max-stretch {max_stretch} roster forecast")
+    failure = "breaks: the cards weren't saved: missing/cards: no such file or folder\n"
+    expect run_command("--max-stretch {max_stretch} --save missing/cards roster forecast")
+      == CommandResult { exit_code: 3, stdout: unsaved.stdout, stderr: unsaved.stderr + failure }
+  })
+}
+
+test "a save replaces the earlier file whole or not at all, whatever fails" with scenarios {
+  with_tool(() => {
+    write_file("cards", "agent,breaks\nMona,13:00-13:15\n")
+    check_all_or_nothing("--save cards roster forecast")
+  })
+}
+
+test "nothing is saved after a mistake in the input, or if the report is lost" with scenarios {
+  with_tool(() => {
+    expect run_command("--save cards forecast roster").exit_code == 2
+    process = start_command("--save cards roster forecast")
+    process.close_output()
+    expect process.wait_for_exit(1m) == 141
+    expect read_file("cards") is none
+  })
+}
+
+test "--save doesn't replace the roster or the forecast" with scenarios {
+  name = each("roster", "./forecast")
+  with_tool(() => {
+    expect run_command("--save {name} roster forecast")
+      == refusal("{name}: --save can't replace the roster or the forecast")
+    expect read_file("roster") == roster_text and read_file("forecast") == forecast_text
   })
 }
