@@ -34,14 +34,32 @@ pub fn next_at(time: TimeOfDay, earliest: TimeOfDay) -> Minute {
 // Reads a time such as 9:05 or 17:30. Midnight may be written as 24:00.
 pub fn parse(text: Str) -> TimeOfDay? {
   if text == "24:00" { return 0 }
+  TimeOfDay.of(try parse_two_days(text))
+}
+
+fn parse_two_days(text: Str) -> Minute? {
   (hour_digits, some(minute_digits)) = text.cut(':') else return none
   if minute_digits.size != 2 { return none }
   hour = try hour_digits.parse_digits(10)
   minute = try minute_digits.parse_digits(10)
-  if hour < 24 and minute < 60 { Int(hour) * 60 + Int(minute) } else { none }
+  if hour < 48 and minute < 60 { Int(hour) * 60 + Int(minute) } else { none }
 }
 
-pub fn format(minute: Int) -> Text {
-  time = time_of_day(minute)
-  "{(time / 60).zero_pad(2)}:{(time % 60).zero_pad(2)}"
+pub fn format(minute: Int) -> Text { format_two_days(time_of_day(minute)) }
+
+fn format_two_days(minute: Minute) -> Text {
+  "{(minute / 60).zero_pad(2)}:{(minute % 60).zero_pad(2)}"
+}
+
+// The time of a replan. It counts on past midnight, so 26:00 is two the next morning.
+pub data Now { minute: Minute }
+
+pub Now is Shown {
+  fn text(self) -> Text { format_two_days(@minute) }
+}
+
+pub Now is FromText {
+  misfit = "must be a time from 0:00 to 47:59"
+
+  fn read(text: Str) -> Now? { Now { minute: try parse_two_days(text) } }
 }

@@ -8,3 +8,9 @@ test "anything else isn't a time" {
 test "a printed time reads back" {
   for time in 0..minutes_per_day { expect parse(format(time)) == time }
 }
+
+test "the time of a replan counts on to 47:59" {
+  (text, minute) = each(("00:00", 0), ("09:10", 550), ("24:00", 1440), ("47:59", 2879))
+  expect Now.read(text) == Now { minute } and "{Now { minute }}" == text
+  expect Now.read(each("", "9", "48:00", "26:60", "-1:00", "26:5")) is none
+}

@@ -1,6 +1,49 @@
-// The file of the cards that were handed out, which --save writes.
+// The file of the cards that were handed out, which --save writes and --cards reads.
 import csv
+import unicode
 import ./card { Card }
+import ./clock { Span, minutes_per_day }
+import ./roster
+import ./sheet { Row }
+
+// A row of the file. It doesn't say which day a break is on, so each starts on the first.
+pub data Entry { name: Text, breaks: List<Span> }
+
+// In the file's order, by the key of each name.
+pub type Entries = Map<Text, Entry>
+
+pub fn parse(text: Str) -> Entries {
+  var entries = Entries()
+  for row in sheet.rows(text, ["agent", "breaks"]) {
+    name = row.cell("agent")
+    if name.is_empty() { fail row.mistake("the agent has no name") }
+
+    key = unicode.name_key(name)
+    if entries.has(key) { fail row.mistake("{name} already has a card") }
+    entries[key] = Entry { name, breaks: parse_breaks(row) }
+  }
+
+  entries
+}
+
+fn parse_breaks(row: Row) -> List<Span> {
+  var breaks = List<Span>()
+  for item in row.items("breaks") {
+    (from, some(to)) = item.cut('-')
+      else fail row.mistake("expected a break such as 13:00-13:30, but got \"{item}\"")
+    breaks.push(roster.parse_span(row, from.trim(), to.trim(), earliest: 0))
+  }
+
+  // The day is a circle, so the last break may run into the first.
+  sorted = breaks.sorted_by(rest => rest.start)
+  for i, rest in sorted {
+    next = sorted[(i + 1) % sorted.size]
+    next_start = next.start + if i + 1 == sorted.size { minutes_per_day } else { 0 }
+    if next_start < rest.end { fail row.mistake("the breaks {rest} and {next} overlap") }
+  }
+
+  breaks
+}
 
 // Returns the file that has a row for each card.
 pub fn file_for(cards: [Card]) -> Text {

@@ -52,7 +52,7 @@ fn parse_agent(row: Row) -> Agent {
 }
 
 // Reads the first span with these times that starts at `earliest` or later.
-fn parse_span(row: Row, from: Str, to: Str, earliest: clock.TimeOfDay) -> Span {
+pub fn parse_span(row: Row, from: Str, to: Str, earliest: clock.TimeOfDay) -> Span {
   start = clock.next_at(row.parse_time(from), earliest)
   minutes = (row.parse_time(to) - start).floor_mod(minutes_per_day)
   if minutes == 0 {
