@@ -1,13 +1,18 @@
 // An agent's new day. This module has the rules that every day has to keep, and no other can make
 // a Card, so the search is free to propose anything.
-import ./clock { Span }
+import ./clock { Minute, Span }
 import ./roster { Agent }
+
+// The breaks that an agent was handed, in order and less the dropped ones, and the time of the
+// replan. Those that start before it are taken.
+pub data Held { breaks: List<Span>, now: Minute }
 
 pub type Card {
   pub readonly agent: Agent,
   pub readonly old_breaks: List<Span>,
   pub readonly breaks: List<Span>,
   pub readonly max_stretch: Int,
+  pub readonly held: Held?,  // none in a first plan
 }
   // Breaks are inside the shift, in order, and don't overlap.
   claim every rest in @breaks {
@@ -24,21 +29,47 @@ pub type Card {
   // No stretch of work is too long.
   claim every i in 0..=@breaks.size { stretch_before(@agent.shift, @breaks, i) <= @max_stretch }
 
+  // A break that was begun never changes, and no other is in the past unless it's pinned.
+  claim if @held is some(held) { leaves_the_past(held, @agent.pinned, @breaks) }
+
+pub spec fn leaves_the_past(held: Held, pinned: [Span], breaks: [Span]) -> Bool {
+  every rest in held.breaks { rest.start >= held.now or breaks.has(rest) }
+    and every rest in breaks {
+      rest.start >= held.now or held.breaks.has(rest) or pinned.has(rest)
+    }
+}
+
 // Returns none if `breaks` would break a rule.
-pub fn Card.checked(agent: Agent, old_breaks: [Span], breaks: [Span], max_stretch: Int) -> Card? {
+pub fn Card.checked(
+  agent: Agent,
+  old_breaks: [Span],
+  breaks: [Span],
+  max_stretch: Int,
+  held: Held? = none,
+) -> Card? {
   claim if result is some(card) {
     card.agent == agent
       and card.old_breaks == old_breaks
       and card.breaks == breaks
       and card.max_stretch == max_stretch
+      and card.held == held
   }
 
   // No day that keeps the rules is turned down.
-  claim if keeps_rules(agent, old_breaks, breaks, max_stretch) { result is not none }
+  claim if keeps_rules(agent, old_breaks, breaks, max_stretch)
+      and (held is not some(was) or leaves_the_past(was, agent.pinned, breaks)) {
+    result is not none
+  }
 
   if not fits(agent, breaks) or total_minutes(breaks) != total_minutes(old_breaks) { return none }
   if longest_stretch(agent.shift, breaks) > max_stretch { return none }
-  Card { agent, old_breaks, breaks, max_stretch }
+  if held is some(was) and was.is_past_changed_by(breaks, agent.pinned) { return none }
+  Card { agent, old_breaks, breaks, max_stretch, held }
+}
+
+fn Held.is_past_changed_by(self, breaks: [Span], pinned: [Span]) -> Bool {
+  @breaks.any(rest => rest.start < @now and not breaks.has(rest))
+    or breaks.any(rest => rest.start < @now and not @breaks.has(rest) and not pinned.has(rest))
 }
 
 spec fn keeps_rules(agent: Agent, old_breaks: [Span], breaks: [Span], max_stretch: Int) -> Bool {

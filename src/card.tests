@@ -29,3 +29,19 @@ test "the first, a middle and the last stretch may reach the limit, but not pass
   )
   expect is_accepted(breaks, max_stretch: 150) and not is_accepted(breaks, max_stretch: 149)
 }
+
+fn is_accepted_at(now: Minute, breaks: [Span]) -> Bool {
+  agent = Agent { name: "Mona", languages: ["Arabic"], shift: span(540, 480), pinned: [lunch] }
+  held = Held { breaks: [span(600, 15), span(900, 15)], now }
+  Card.checked(agent, [span(660, 15), lunch, span(915, 15)], breaks, 480, held) is not none
+}
+
+test "a break can't move once it has begun" {
+  moved = [span(615, 15), lunch, span(900, 15)]
+  expect is_accepted_at(600, moved) and not is_accepted_at(601, moved)
+}
+
+test "only a pinned break can be added in the past" {
+  breaks = [span(600, 15), lunch, span(840, 15)]
+  expect is_accepted_at(840, breaks) and not is_accepted_at(841, breaks)
+}

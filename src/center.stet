@@ -1,13 +1,20 @@
 // The roster and the forecast joined by language, with each agent's breaks from the old module.
 import unicode
-import ./card
+import ./card { Held }
 import ./clock { Minute, Span, minutes_per_quarter, quarters_per_day }
 import ./floor { Floor, Queue, Team, Teams }
 import ./forecast { Need }
+import ./handout { Handout }
 import ./old_module { OldModule }
 import ./roster { Agent }
 
-pub data Member { agent: Agent, queues: List<Queue>, team: Team, old_breaks: List<Span> }
+pub data Member {
+  agent: Agent,
+  queues: List<Queue>,
+  team: Team,
+  old_breaks: List<Span>,
+  held: Held? = none,
+}
 
 pub data Center {
   forecast: List<Need>,
@@ -19,7 +26,7 @@ pub data Center {
 
 pub data NoOldBreaks { agent: Text, reason: Text }
 
-pub fn Center.new(agents: [Agent], forecast: [Need]) -> Center {
+pub fn Center.new(agents: [Agent], forecast: [Need], handout: Handout? = none) -> Center {
   // Everyone on the roster is a member once, with their own shift and the old module's breaks for
   // it.
   claim if succeeds { result.members.map(member => member.agent) == agents }
@@ -33,25 +40,37 @@ pub fn Center.new(agents: [Agent], forecast: [Need]) -> Center {
     }
   }
 
-  var old_days = List<(Agent, List<Span>)>()
-  for agent in agents { old_days.push((agent, old_breaks(agent))) }
+  // In a replan, each holds their own card.
+  claim if succeeds {
+    every member in result.members {
+      member.held == handout.map(given => given.held_by(member.agent))
+    }
+  }
+
+  var old_days = List<(Agent, List<Span>, Held?)>()
+  for agent in agents {
+    old_days.push((agent, old_breaks(agent), handout.map(given => given.held_by(agent))))
+  }
+
   assemble(old_days, forecast)
 }
 
 // Returns the center of a roster that has only these members' rows. The order of the queues and the
 // teams decides ties, so they're numbered afresh.
 pub fn Center.with_only(self, members: [Member]) -> Center {
-  assemble(members.map(member => (member.agent, member.old_breaks)), @forecast)
+  assemble(members.map(member => (member.agent, member.old_breaks, member.held)), @forecast)
 }
 
-fn assemble(old_days: [(Agent, List<Span>)], forecast: [Need]) -> Center {
+fn assemble(old_days: [(Agent, List<Span>, Held?)], forecast: [Need]) -> Center {
   claim result.members.size == old_days.size and every i, member in result.members {
-    member.agent == old_days[i].0 and member.old_breaks == old_days[i].1
+    member.agent == old_days[i].0
+      and member.old_breaks == old_days[i].1
+      and member.held == old_days[i].2
   }
 
   var languages = Languages {}
   for need in forecast { languages.add(need.language) }
-  for (agent, _) in old_days {
+  for (agent, _, _) in old_days {
     for language in agent.languages { languages.add(language) }
   }
 
@@ -61,10 +80,10 @@ fn assemble(old_days: [(Agent, List<Span>)], forecast: [Need]) -> Center {
   }
 
   var teams = Teams.new(languages.names.size), members = List<Member>()
-  for (agent, breaks) in old_days {
+  for (agent, breaks, held) in old_days {
     var queues = agent.languages.map(language => languages.queue(language)).sorted()
     queues.dedup()
-    members.push(Member { agent, queues, team: teams.enroll(queues), old_breaks: breaks })
+    members.push(Member { agent, queues, team: teams.enroll(queues), old_breaks: breaks, held })
   }
 
   Center { forecast, languages: languages.names, needs, members, teams: Frozen.of(teams) }

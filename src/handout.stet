@@ -1,9 +1,9 @@
 // The file of the cards that were handed out, which --save writes and --cards reads.
 import csv
 import unicode
-import ./card { Card }
-import ./clock { Span, minutes_per_day }
-import ./roster
+import ./card { Card, Held }
+import ./clock { Now, Span, minutes_per_day }
+import ./roster { Agent, Shift }
 import ./sheet { Row }
 
 // A row of the file. It doesn't say which day a break is on, so each starts on the first.
@@ -11,6 +11,27 @@ pub data Entry { name: Text, breaks: List<Span> }
 
 // In the file's order, by the key of each name.
 pub type Entries = Map<Text, Entry>
+
+// What a replan starts from.
+pub data Handout { entries: Entries, now: Now }
+
+// An agent with no row was handed no breaks.
+pub fn Handout.breaks_of(self, agent: Agent) -> [Span] {
+  entry = @entries.get(unicode.name_key(agent.name)) else return []
+  entry.breaks
+}
+
+pub fn Handout.held_by(self, agent: Agent) -> Held {
+  breaks = @breaks_of(agent).filter_map(rest => within(agent.shift, rest))
+  Held { breaks: breaks.sorted_by(rest => rest.start), now: @now.minute }
+}
+
+// Returns the break that has these times in the shift, or none if it isn't wholly inside.
+pub fn within(shift: Shift, rest: Span) -> Span? {
+  start = clock.next_at(clock.time_of_day(rest.start), shift.start)
+  end = start + rest.minutes()
+  if end <= shift.end { Span { start, end } } else { none }
+}
 
 pub fn parse(text: Str) -> Entries {
   var entries = Entries()
