@@ -16,6 +16,11 @@ pub data Member {
   held: Held? = none,
 }
 
+pub fn Member.taken(self) -> List<Span> {
+  held = @held else return []
+  held.breaks.filter(rest => rest.start < held.now)
+}
+
 pub data Center {
   forecast: List<Need>,
   languages: List<Text>,   // by queue

@@ -18,6 +18,8 @@ pub fn Span.has(self, minute: Int) -> Bool { @start <= minute < @end }
 
 pub fn Span.encloses(self, other: Span) -> Bool { @start <= other.start and other.end <= @end }
 
+pub fn Span.overlaps(self, other: Span) -> Bool { @start < other.end and other.start < @end }
+
 Span is Shown {
   fn text(self) -> Text { "{format(@start)}-{format(@end)}" }
 }

@@ -4,6 +4,7 @@ import ./center { Center, Member }
 import ./clock { Span }
 import ./cost { Cost, Policy, Prices }
 import ./coverage { Coverage }
+import ./remainder { Remainder }
 import ./roster { Agent }
 import ./search
 
@@ -177,12 +178,13 @@ fn cost_of(member: Member, breaks: [Span], policy: Policy, prices: Prices) -> Co
 fn choose_grid(member: Member, policy: Policy) -> Int? {
   claim if search.has_day(member, policy.max_stretch) { result is not none }
 
+  fewest_breaks = (try Remainder.of(member)).fewest_breaks()
   free = Prices.free(member.agent.shift)
   var outcomes = List<(Int, (Int, Int))>()
   for grid in grids {
     day = search.best_day(member, policy, free, grid) else continue
     found = cost_of(member, day, policy, free)
-    if found.missed_prayers == 0 and found.splits == 0 { return grid }
+    if found.missed_prayers == 0 and day.size == fewest_breaks { return grid }
     outcomes.push((grid, (found.missed_prayers, found.splits)))
   }
 

@@ -1,6 +1,7 @@
 // Short ways for tests to write times and centers.
 import random
-import ./center { Center }
+import ./card { Held }
+import ./center { Center, Member }
 import ./clock { Minute, Span }
 import ./cost { Policy }
 import ./forecast { Need }
@@ -68,4 +69,46 @@ fn small_day(edit rng: random.Rng, name: Str) -> (Agent, List<Span>) {
 // Limits that are tight for the shifts of `small_center`.
 pub fn small_policy(edit rng: random.Rng) -> Policy {
   Policy { max_stretch: 12 + rng.below(24), min_stretch: rng.below(12), prayer_wait: rng.below(12) }
+}
+
+// A card that was handed out: the old breaks, some of them moved, cut, resized, swapped or missing.
+pub fn drawn_card(edit rng: random.Rng, member: Member) -> List<Span> {
+  var drawn = List<Span>()
+  for rest in member.old_breaks {
+    start = max(rest.start + rng.below(13) - 6, 0)
+    match rng.below(12) {
+      0 => {}
+      1 => drawn.push(span(rest.start, 1 + rng.below(rest.minutes() + 8)))
+      2 | 3 if rest.minutes() > 15 =>
+        drawn += [span(start, 15), span(start + 15 + rng.below(5), rest.minutes() - 15)]
+      4..=6 if not member.agent.pinned.has(rest) => drawn.push(span(start, rest.minutes()))
+      else => drawn.push(rest)
+    }
+  }
+
+  if drawn.size >= 2 and rng.below(6) == 0 {
+    (first, second) = (drawn[0], drawn[1])
+    drawn[0] = span(first.start, second.minutes())
+    drawn[1] = span(max(second.end - first.minutes(), 0), first.minutes())
+  }
+
+  var breaks = List<Span>()
+  for rest in drawn {
+    is_next = breaks.all(earlier => earlier.end <= rest.start)
+    if is_next and member.agent.shift.encloses(rest) { breaks.push(rest) }
+  }
+
+  breaks
+}
+
+// The center at some minute of its first member's shift, with a drawn card in everyone's hand.
+pub fn midway(edit rng: random.Rng, center: Center) -> Center {
+  shift = center.members[0].agent.shift
+  now = shift.start + rng.below(1 + rng.below(shift.minutes() + 1))
+  members = center.members.map(member => Member {
+    ..member,
+    held: Held { breaks: drawn_card(edit rng, member), now },
+  })
+
+  Center { ..center, members }
 }

@@ -1,5 +1,6 @@
 // Finds one agent's cheapest whole day, by dynamic programming over the times when work resumes.
-// The breaks that aren't pinned keep their order, so lunch stays between the short ones.
+// The breaks that aren't pinned keep their order, so lunch stays between the short ones. In a
+// replan, a break that's taken is treated as a pinned one.
 part proofs/search
 
 import ./card { Card }
@@ -7,9 +8,7 @@ import ./center { Member }
 import ./clock { Minute, Span }
 import ./cost { Cost, Policy, Prices }
 import ./prayer { PrayerTime }
-
-// A break is never split into pieces shorter than this.
-const piece_minutes = 15
+import ./remainder { Remainder, piece_minutes }
 
 // A break that can move is made of pieces, which are usually taken together.
 data Piece { minutes: Int, ends_break: Bool }
@@ -28,6 +27,7 @@ type Search {
   shift: Span,
   pinned: [Span],
   pieces: List<Piece>,
+  earliest: Minute,
   prayers: List<PrayerTime>,
   policy: Policy,
   prices: read Prices,
@@ -80,17 +80,19 @@ pub spec fn left_after(lengths: [Int], minutes: Int) -> [Int] {
   if minutes == length { lengths[1..] } else { [length - minutes] + lengths[1..] }
 }
 
-// Returns the breaks of the cheapest day, or none if every day has a stretch that's too long.
-// Those that aren't pinned start at a multiple of `grid` minutes.
+// Returns the breaks of the cheapest day, or none if there's no legal day.
+// Those that aren't pinned or taken start at a multiple of `grid` minutes.
 pub fn best_day(member: Member, policy: Policy, prices: Prices, grid: Int) -> List<Span>? {
   require grid > 0
   claim if grid == 1 and has_day(member, policy.max_stretch) { result is not none }
 
   agent = member.agent
+  left = try Remainder.of(member)
   var search = Search {
     shift: agent.shift,
-    pinned: agent.pinned,
-    pieces: pieces_of(member.old_breaks.filter(rest => not agent.pinned.has(rest))),
+    pinned: left.fixed,
+    pieces: pieces_of(left.lengths),
+    earliest: left.earliest,
     prayers: agent.prayers.filter(
       time => prayer.needs_break(agent.shift, time, policy.prayer_wait)
     ),
@@ -126,17 +128,17 @@ pub fn best_day(member: Member, policy: Policy, prices: Prices, grid: Int) -> Li
   search.breaks_before(place)
 }
 
-fn pieces_of(breaks: [Span]) -> List<Piece> {
-  claim result == cut_up(lengths_of(breaks))
+fn pieces_of(lengths: [Int]) -> List<Piece> {
+  claim result == cut_up(lengths)
 
   var pieces = List<Piece>()
-  for at, rest in breaks {
-    invariant pieces + cut_up(lengths_of(breaks)[at..]) == cut_up(lengths_of(breaks))
+  for at, length in lengths {
+    invariant pieces + cut_up(lengths[at..]) == cut_up(lengths)
 
-    var left = rest.minutes()
+    var left = length
     while left >= 2 * piece_minutes {
       invariant left > 0
-      invariant pieces + cut_up([left] + lengths_of(breaks)[at + 1..]) == cut_up(lengths_of(breaks))
+      invariant pieces + cut_up([left] + lengths[at + 1..]) == cut_up(lengths)
 
       pieces.push(Piece { minutes: piece_minutes, ends_break: false })
       left -= piece_minutes
@@ -179,7 +181,7 @@ fn Search.try_next_breaks(edit self, from: Place) {
     piece = @pieces[i]
     minutes += piece.minutes
     splits = if piece.ends_break { 0 } else { 1 }
-    var start = from.resumed.round_up(@grid)
+    var start = max(from.resumed, @earliest).round_up(@grid)
     while start <= latest_start and start + minutes <= latest_end {
       invariant @only_grew_after(old self, from.resumed) and start >= from.resumed
       invariant @has_tried(from.resumed, taken, i, start)

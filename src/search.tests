@@ -2,7 +2,7 @@ import random
 import ./card { Card }
 import ./model
 import ./roster { Agent }
-import ./samples { center_of, small_center, small_policy, span }
+import ./samples { center_of, midway, small_center, small_policy, span }
 
 const usual = Policy { max_stretch: 180, min_stretch: 60, prayer_wait: 30 }
 
@@ -95,6 +95,18 @@ test "on each grid, the day that's found is the cheapest that the model has" (se
   var rng = random.new(seed)
   member = small_center(edit rng, size: 1).members[0]
   policy = small_policy(edit rng)
+  check_cheapest(edit rng, member, policy)
+}
+
+test "so is the day that's found partway through a shift" (seed: u64) {
+  var rng = random.new(seed)
+  center = small_center(edit rng, size: 1)
+  member = midway(edit rng, center).members[0]
+  policy = small_policy(edit rng)
+  check_cheapest(edit rng, member, policy)
+}
+
+fn check_cheapest(edit rng: random.Rng, member: Member, policy: Policy) {
   shift = member.agent.shift
   gaps = List.filled_by(shift.minutes(), _ => rng.below(7) - 3)
   for grid in [15, 5, 1] {
