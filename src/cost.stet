@@ -26,6 +26,12 @@ pub fn Cost.improves_on(self, current: Cost) -> Bool {
   self < current and (@missed_prayers < current.missed_prayers or @shortage <= current.shortage)
 }
 
+// Whether to take back a legal card that was handed out, for a day that has this cost. Someone has
+// to carry the new card to a desk, so better spacing or a deeper dip isn't enough.
+pub fn Cost.is_worth_replacing(self, held: Cost) -> Bool {
+  self < held and (@missed_prayers < held.missed_prayers or @shortage < held.shortage)
+}
+
 // A short stretch costs the same however short it is. If it cost by the minute, everyone who prays
 // near the start of a shift would take the last possible break, all together.
 pub fn Policy.crowding(self, worked: Int) -> Int {

@@ -42,7 +42,9 @@ pub fn replan(everyone: Center, policy: Policy) -> Plan {
   claim result.cards.map(card => card.agent) == result.center.members.map(member => member.agent)
   claim every card in result.cards {
     card.max_stretch == policy.max_stretch and any member in everyone.members {
-      card.agent == member.agent and card.old_breaks == member.old_breaks
+      card.agent == member.agent
+        and card.old_breaks == member.old_breaks
+        and card.held == member.held
     }
   }
 
@@ -69,13 +71,14 @@ fn cards_for(center: Center, policy: Policy, grid_of: [Int]) -> List<Card> {
   claim result.size == center.members.size and every i, card in result {
     card.agent == center.members[i].agent
       and card.old_breaks == center.members[i].old_breaks
+      and card.held == center.members[i].held
       and card.max_stretch == policy.max_stretch
   }
 
   days = best_days(center, policy, grid_of)
   var cards = List<Card>()
   for i, member in center.members {
-    card = Card.checked(member.agent, member.old_breaks, days[i], policy.max_stretch)
+    card = Card.checked(member.agent, member.old_breaks, days[i], policy.max_stretch, member.held)
       else panic("the search only proposes days that keep the rules")
     cards.push(card)
   }
@@ -85,19 +88,19 @@ fn cards_for(center: Center, policy: Policy, grid_of: [Int]) -> List<Card> {
 
 fn best_days(center: Center, policy: Policy, grid_of: [Int]) -> List<List<Span>> {
   // Starting from the old plan means that a break only moves for a reason.
-  var days = center.members.map(member => member.old_breaks), coverage = Coverage.empty(center)
-  for member in center.members {
-    coverage.add_day(member.team, member.agent.shift, member.old_breaks)
-  }
+  var days = center.members.map(member => copy member.starting_breaks())
+  var coverage = Coverage.empty(center)
+  for i, member in center.members { coverage.add_day(member.team, member.agent.shift, days[i]) }
 
   var standing = standing_of(center, policy, days, coverage)
   loop {
     decreases (
       standing.illegal_days,
       standing.missed_prayers,
+      standing.shortage,
+      standing.changed_cards,
       standing.breaks,
       standing.crowding,
-      standing.shortage,
       standing.unevenness,
     )
 
@@ -126,13 +129,16 @@ fn best_days(center: Center, policy: Policy, grid_of: [Int]) -> List<List<Span>>
   }
 }
 
-// What's wrong with the whole center's plan. Like a Cost, it compares field by field.
+// What's wrong with the whole center's plan. Like a Cost, it compares field by field, but the
+// shortage comes sooner: no move adds to it just for spacing, and putting a card back may undo some
+// spacing.
 data Standing {
   illegal_days: Size = 0,
   missed_prayers: Size = 0,
+  shortage: Int,
+  changed_cards: Size = 0,
   breaks: Size = 0,
   crowding: Size = 0,
-  shortage: Int,
   unevenness: i128,
 } where shortage >= 0 and unevenness >= 0
 
@@ -144,6 +150,7 @@ fn standing_of(center: Center, policy: Policy, days: [List<Span>], coverage: Cov
   for i, member in center.members {
     own = cost_of(member, days[i], policy, Prices.free(member.agent.shift))
     if not is_legal(member, days[i], policy) { standing.illegal_days += 1 }
+    if member.held is some(held) and days[i] != held.breaks { standing.changed_cards += 1 }
     standing.missed_prayers += own.missed_prayers
     standing.breaks += days[i].size
     standing.crowding += own.crowding
@@ -160,13 +167,23 @@ fn better_day(
   grid: Int,
 ) -> List<Span>? {
   best = search.best_day(member, policy, prices, grid) else panic("this grid has a legal day")
-  is_better =
-    cost_of(member, best, policy, prices).improves_on(cost_of(member, current, policy, prices))
+  best_cost = cost_of(member, best, policy, prices)
+
+  // This also puts a card back, if others' changes have taken away the reason to replace it.
+  if member.held is some(held)
+      and is_legal(member, held.breaks, policy)
+      and not best_cost.is_worth_replacing(cost_of(member, held.breaks, policy, prices)) {
+    return if current == held.breaks { none } else { held.breaks }
+  }
+
+  is_better = best_cost.improves_on(cost_of(member, current, policy, prices))
   if is_better or not is_legal(member, current, policy) { best } else { none }
 }
 
 fn is_legal(member: Member, breaks: [Span], policy: Policy) -> Bool {
-  Card.checked(member.agent, member.old_breaks, breaks, policy.max_stretch) is not none
+  Card.checked(member.agent, member.old_breaks, breaks, policy.max_stretch, member.held) is not none
+    and Remainder.of(member) is some(left)
+    and left.is_kept_by(breaks)
 }
 
 fn cost_of(member: Member, breaks: [Span], policy: Policy, prices: Prices) -> Cost {

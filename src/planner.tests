@@ -1,8 +1,9 @@
 import random
+import ./card { Held }
 import ./clock
 import ./forecast { Need }
 import ./model
-import ./samples { center_of, small_center, small_policy, span, steady }
+import ./samples { center_of, midway, small_center, small_policy, span, steady }
 import ./shortage { Shortages }
 
 const usual = Policy { max_stretch: 180, min_stretch: 60, prayer_wait: 30 }
@@ -257,19 +258,7 @@ test "every day keeps the rules at the tightest limit that a whole center can me
 // Tries every other day on the grid for one member, while everyone else keeps theirs.
 fn check_no_day_is_better(center: Center, policy: Policy, days: [List<Span>], i: Size, grid: Int) {
   member = center.members[i]
-  shift = member.agent.shift
-  var present = copy days, absent = copy days
-  present[i] = []
-  absent[i] = [shift]
-
-  // What the whole center loses in each minute that this member is away.
-  losses = List.filled_by(shift.minutes(), at => {
-    time = (shift.start + at) % 1440
-    (short, uneven) = model.least_strain(center, present, time)
-    (shorter, more_uneven) = model.least_strain(center, absent, time)
-    (shorter - short, more_uneven - uneven)
-  })
-
+  losses = losses_of(center, days, i)
   planned = rank(member, days[i], policy, losses)
   others = model.every_day(member, policy.max_stretch, grid)
   best = others.map(day => rank(member, day, policy, losses)).min() else return
@@ -280,6 +269,21 @@ fn check_no_day_is_better(center: Center, policy: Policy, days: [List<Span>], i:
     and (missed, splits) == (planned.0.0, planned.0.1)
     and shortage > planned.1
   expect planned <= best or is_kept
+}
+
+// What the whole center loses in each minute that this member is away.
+fn losses_of(center: Center, days: [List<Span>], i: Size) -> List<(Int, Int)> {
+  shift = center.members[i].agent.shift
+  var present = copy days, absent = copy days
+  present[i] = []
+  absent[i] = [shift]
+
+  List.filled_by(shift.minutes(), at => {
+    time = (shift.start + at) % 1440
+    (short, uneven) = model.least_strain(center, present, time)
+    (shorter, more_uneven) = model.least_strain(center, absent, time)
+    (shorter - short, more_uneven - uneven)
+  })
 }
 
 fn rank(
@@ -319,4 +323,115 @@ test "no agent has a better day on quarter hours, with whole shifts" (seed: u64)
   policy = with_limit_met(center, usual)
   days = new_days(center, policy)
   for i in 0..days.size { check_no_day_is_better(center, policy, days, i, grid: 15) }
+}
+
+fn holding(center: Center, days: [List<Span>], now: Int) -> Center {
+  var members = copy center.members
+  for i, day in days { members[i].held = Held { breaks: day, now } }
+  Center { ..center, members }
+}
+
+test "a legal card isn't changed for spacing or a deeper dip, even if it's off the grid" {
+  center = center_of(["a,Arabic,9:00,12:00,,", "b,Arabic,9:00,12:00,,"], steady("Arabic", 9, 10, 1))
+  days: List<List<Span>> = [[span(547, 15)], [span(700, 15)]]
+  expect new_days(holding(center, days, now: 540)) == days
+}
+
+test "a card whose later breaks are in another order isn't legal" {
+  center = center_of(["a,Arabic,9:00,15:00,,"], [])
+  day = new_days(holding(center, [[span(660, 30), span(780, 15)]], now: 600))[0]
+  expect day.map(rest => rest.minutes()) == [15, 30]
+}
+
+test "a card is put back when someone else's change takes away the reason to replace it" {
+  center =
+    center_of(["a,Arabic,9:00,12:00,,", "b,Arabic,9:00,12:00,,10:30"], steady("Arabic", 9, 12, 1))
+  expect new_days(holding(center, [[span(555, 15)], [span(555, 15)]], now: 540))
+    == [[span(555, 15)], [span(630, 15)]]
+}
+
+test "a card that's still legal isn't changed for a better spaced day that adds to the shortage" {
+  center = center_of(["a,Arabic,9:00,12:00,,"], steady("Arabic", 10, 11, 1))
+  expect new_days(holding(center, [[span(555, 15)]], now: 540)) == [[span(555, 15)]]
+}
+
+// Compares a small center's replan with every day at every minute, and says what it met.
+fn check_small_replan(seed: u64) -> Set<Text> {
+  var rng = random.new(seed), met = Set<Text>()
+  morning = small_center(edit rng, size: 1 + rng.below(5))
+  policy = with_limit_met(morning, small_policy(edit rng))
+  everyone = midway(edit rng, morning)
+  plan = replan(everyone, policy)
+  expect plan.left_out
+    == everyone.members.filter(member => model.every_day(member, policy.max_stretch, 1).is_empty())
+  if not plan.left_out.is_empty() { met.add("left out") }
+
+  days = plan.cards.map(card => card.breaks)
+  for i, member in plan.center.members {
+    held = member.held else panic("everyone holds a card")
+    legal_days = model.every_day(member, policy.max_stretch, 1)
+    expect legal_days.has(days[i]) and model.keeps_rules(member, days[i], policy.max_stretch)
+
+    losses = losses_of(plan.center, days, i)
+    grid = model.grid_needed(member, policy) else panic("this member has a day")
+    others = model.every_day(member, policy.max_stretch, grid)
+    best = others.map(day => rank(member, day, policy, losses)).min() else panic("so has this grid")
+    was = rank(member, held.breaks, policy, losses)
+    reason = if not legal_days.has(held.breaks) {
+      "illegal"
+    } else if best.0.0 < was.0.0 {
+      "prayer"
+    } else if best < was and best.1 < was.1 {
+      "shortage"
+    } else if best < was {
+      "not worth it"
+    } else {
+      "none"
+    }
+
+    // So putting a changed card back would be illegal, miss more prayers or raise the shortage.
+    if reason is "not worth it" | "none" {
+      expect days[i] == held.breaks
+    } else {
+      expect rank(member, days[i], policy, losses) == best
+    }
+
+    met.add(reason)
+  }
+
+  met
+}
+
+test "a card gets the best day if there's a reason to change it, and otherwise stays" (seed: u64) {
+  _ = check_small_replan(seed)
+}
+
+test "the small replans include each reason" {
+  var met = Set<Text>()
+  for seed in 0..150 { met.add_all(check_small_replan(u64(seed))) }
+  expect met == Set.of(["left out", "illegal", "prayer", "shortage", "not worth it", "none"])
+}
+
+test "replanning from a replan's own cards changes nothing" (seed: u64, is_small: Bool) {
+  var rng = random.new(seed)
+  morning = if is_small {
+    small_center(edit rng, size: 1 + rng.below(8))
+  } else {
+    random_center(edit rng, has_requests: true)
+  }
+
+  policy = with_limit_met(morning, if is_small { small_policy(edit rng) } else { usual })
+  center = midway(edit rng, morning)
+  now = center.members[0].held?.now else panic("everyone holds a card")
+  plan = replan(center, policy)
+  days = plan.cards.map(card => card.breaks)
+  expect new_days(holding(plan.center, days, now), policy) == days
+}
+
+test "replanning from a first plan, before any shift starts, changes nothing" (seed: u64) {
+  var rng = random.new(seed)
+  center = random_center(edit rng, has_requests: true)
+  policy = with_limit_met(center, usual)
+  days = new_days(center, policy)
+  expect new_days(holding(center, days, now: 0), policy) == days
 }

@@ -40,3 +40,22 @@ fn lengths_less(breaks: [Span], minutes: Int) -> List<Int> {
 
 // How many breaks the day has if none of those that are left is split.
 pub fn Remainder.fewest_breaks(self) -> Int { @fixed.size + @lengths.size }
+
+// Whether the day's breaks that aren't fixed are those that are left, in their order. One may be
+// cut at multiples of 15 minutes, into pieces of at least 15.
+pub fn Remainder.is_kept_by(self, breaks: [Span]) -> Bool {
+  var lengths = copy @lengths
+  for rest in breaks {
+    if @fixed.has(rest) { continue }
+    length = lengths.first() else return false
+    if rest.minutes() == length {
+      _ = lengths.remove(0)
+    } else if rest.minutes() % piece_minutes == 0 and length - rest.minutes() >= piece_minutes {
+      lengths[0] -= rest.minutes()
+    } else {
+      return false
+    }
+  }
+
+  lengths.is_empty()
+}
