@@ -82,6 +82,11 @@ spec fn keeps_rules(agent: Agent, old_breaks: [Span], breaks: [Span], max_stretc
     and every i in 0..=breaks.size { stretch_before(agent.shift, breaks, i) <= max_stretch }
 }
 
+// The breaks that the report calls old.
+pub fn Card.replaced_breaks(self) -> List<Span> {
+  if @held is some(held) { held.breaks } else { @old_breaks }
+}
+
 // Whether the breaks are in order, inside the shift, and include the pinned ones.
 pub fn fits(agent: Agent, breaks: [Span]) -> Bool {
   breaks.all(rest => agent.shift.encloses(rest))

@@ -6,7 +6,7 @@ import ./clock { Now, Span, minutes_per_day }
 import ./roster { Agent, Shift }
 import ./sheet { Row }
 
-// A row of the file. It doesn't say which day a break is on, so each starts on the first.
+// A row of the file. It doesn't say which day a break is on, so only their times of day count.
 pub data Entry { name: Text, breaks: List<Span> }
 
 // In the file's order, by the key of each name.
@@ -66,12 +66,21 @@ fn parse_breaks(row: Row) -> List<Span> {
   breaks
 }
 
-// Returns the file that has a row for each card.
-pub fn file_for(cards: [Card]) -> Text {
+// Returns the file to save. An agent who got no card keeps their row, if they had one.
+pub fn file_for(agents: [Agent], cards: [Card], earlier: Handout?) -> Text {
+  var entries = earlier?.entries else Entries()
+  for card in cards {
+    entries[unicode.name_key(card.agent.name)] = Entry {
+      name: card.agent.name,
+      breaks: card.breaks,
+    }
+  }
+
   var writer = csv.Writer.for_programs(',', line_ending: :lf)
   writer.write_row(["agent", "breaks"])
-  for card in cards {
-    writer.write_row([card.agent.name, card.breaks.map(rest => "{rest}").join(";")])
+  for agent in agents {
+    entry = entries.get(unicode.name_key(agent.name)) else continue
+    writer.write_row([entry.name, entry.breaks.map(rest => "{rest}").join(";")])
   }
 
   writer.take_text()

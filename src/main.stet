@@ -5,10 +5,10 @@ import cli
 import io
 import system
 import ./center { Center }
-import ./clock { Minute }
+import ./clock { Minute, Now }
 import ./cost { Policy }
 import ./forecast
-import ./handout
+import ./handout { Handout }
 import ./planner { Plan }
 import ./report
 import ./roster
@@ -23,7 +23,9 @@ data Options {
   min_stretch: Minute = 60,   // the least work between breaks, which is only a preference
   prayer_wait: Minute = 30,   // how long after its time a prayer may start
   save: cli.File?,            // also write the cards to this CSV
-}
+  cards: cli.File?,           // replan from these cards, a CSV of agent, breaks
+  now: Now?,                  // the time of the replan, where 26:00 is two the next morning
+} where (cards is none) == (now is none), "--cards and --now have to be given together"
 
 Options is cli.Cli {
   roster as "ROSTER",
@@ -31,7 +33,9 @@ Options is cli.Cli {
   max_stretch as "--max-stretch MINUTES",
   min_stretch as "--min-stretch MINUTES",
   prayer_wait as "--prayer-wait MINUTES",
-  save as "--save FILE"
+  save as "--save FILE",
+  cards as "--cards FILE",
+  now as "--now TIME"
 }
 
 type Failure = left_out(Text) | bad_input(Text) | lost_output(Text) | not_saved(Text)
@@ -58,12 +62,12 @@ fn run(options: Options) {
     any roster.parse(_) returned listed { everyone.members.map(member => member.agent) == listed }
   }
 
-  claim before report.render(shown, limits) {
+  claim before report.render(shown, limits, _) {
     any planner.replan(_, used) returned planned { planned == shown and used == limits }
   }
 
   claim if succeeds or fails Failure.left_out(_) or fails Failure.not_saved(_) {
-    any report.render(_, _) returned text { io.printed() == text.bytes }
+    any report.render(_, _, _) returned text { io.printed() == text.bytes }
   }
 
   // A run only succeeds if everyone has a card, and a mistake in the input prints and saves
@@ -81,7 +85,13 @@ fn run(options: Options) {
 
   agents = read(options.roster, roster.parse)
   needs = read(options.forecast, forecast.parse)
-  center = Center(agents, needs) catch e {
+  handed_out: Handout? = if options.cards is some(file) and options.now is some(now) {
+    Handout { entries: read(file, handout.parse), now }
+  } else {
+    none
+  }
+
+  center = Center(agents, needs, handed_out) catch e {
     fail Failure.bad_input("the old module couldn't place the breaks of {e.agent}: {e.reason}")
   }
 
@@ -92,7 +102,7 @@ fn run(options: Options) {
   }
 
   plan = planner.replan(center, policy)
-  output = report.render(plan, policy)
+  output = report.render(plan, policy, handed_out)
   io.with_stdout(printer => printer(output)) catch e {
     fail Failure.lost_output("the output is incomplete: {e.text()}")
   }
@@ -105,8 +115,8 @@ fn run(options: Options) {
 
   // This comes after the report, so that the file never has cards that nobody was shown.
   if options.save is some(file) {
-    io.save(file.path(), handout.file_for(plan.cards)) catch e {
-      if about_left_out(plan, policy) is some(message) {
+    io.save(file.path(), handout.file_for(agents, plan.cards, handed_out)) catch e {
+      if about_left_out(plan, options) is some(message) {
         Log.line("breaks: {system.unquoted_line(message)}")
       }
 
@@ -114,13 +124,14 @@ fn run(options: Options) {
     }
   }
 
-  if about_left_out(plan, policy) is some(message) { fail Failure.left_out(message) }
+  if about_left_out(plan, options) is some(message) { fail Failure.left_out(message) }
 }
 
-fn about_left_out(plan: Plan, policy: Policy) -> Text? {
+fn about_left_out(plan: Plan, options: Options) -> Text? {
   if plan.left_out.is_empty() { return none }
   names = plan.left_out.map(member => member.agent.name).join(", ")
-  "the breaks can't keep every stretch within {policy.max_stretch} minutes for {names}"
+  if options.now is some(now) { return "no legal day is left at {now} for {names}" }
+  "the breaks can't keep every stretch within {options.max_stretch} minutes for {names}"
 }
 
 fn main() -> u8 {

@@ -1,35 +1,74 @@
-// The text that's printed: who has no card, the personal break cards, and both plans' shortages.
+// The text that's printed: who has no card, what a replan changed, the personal break cards, and
+// both plans' shortages.
 import printf
 import unicode
 import ./card { Card, longest_stretch, total_minutes }
 import ./center { Center, Member }
-import ./clock { Minute, minutes_per_quarter }
+import ./changes { Change }
+import ./clock { Minute, Now, Span, minutes_per_quarter }
 import ./cost { Policy }
 import ./floor { Queue }
+import ./handout { Handout }
 import ./planner { Plan }
 import ./prayer { PrayerTime }
 import ./shortage { Shortages }
 
 const bar_width = 20
 
-pub fn render(plan: Plan, policy: Policy) -> Text {
+// `handout` is what a replan started from.
+pub fn render(plan: Plan, policy: Policy, handout: Handout?) -> Text {
   proved require plan.cards.map(card => card.agent)
     == plan.center.members.map(member => member.agent)
   claim every member in plan.left_out { result.contains(no_card_text(member, policy.max_stretch)) }
+  claim if handout is some(given) { result.contains(changes_text(plan, given)) }
   claim every card in plan.cards { result.contains(card_text(card, policy.prayer_wait)) }
   claim result.ends_with(cards_and_tables(plan.center, plan.cards, policy.prayer_wait))
 
   var sections = plan.left_out.map(member => no_card_text(member, policy.max_stretch))
+  if handout is some(given) { sections.push(changes_text(plan, given)) }
   sections.push(cards_and_tables(plan.center, plan.cards, policy.prayer_wait))
   sections.join("\n")
 }
 
 fn no_card_text(member: Member, max_stretch: Minute) -> Text {
+  heading =
+    "NO CARD for {printf.replace_control_chars(member.agent.name)}, who is left out of the tables\n"
+  allowed = total_minutes(member.old_breaks)
+  if member.held is some(held) {
+    return heading
+      + "  No legal day is left at {Now { minute: held.now }}.\n"
+      + "  Break minutes: {total_minutes(member.taken())} taken, {allowed} allowed.\n"
+  }
+
   pinned = total_minutes(member.agent.pinned)
-  free = total_minutes(member.old_breaks) - pinned
-  "NO CARD for {printf.replace_control_chars(member.agent.name)}, who is left out of the tables\n"
+  heading
     + "  No day was found that keeps every stretch within {max_stretch} minutes.\n"
-    + "  Break minutes: {pinned} pinned, {free} free to move.\n"
+    + "  Break minutes: {pinned} pinned, {allowed - pinned} free to move.\n"
+}
+
+fn changes_text(plan: Plan, handout: Handout) -> Text {
+  var lines = List<Text>()
+  for card in plan.cards {
+    if changes.of_card(card, handout.breaks_of(card.agent)) is some(change) {
+      lines.push(change_line(card.agent.name, change))
+    }
+  }
+
+  agents = plan.cards.map(card => card.agent) + plan.left_out.map(member => member.agent)
+  for entry in changes.departed(handout, agents) {
+    lines.push("  {printf.replace_control_chars(entry.name)}: no longer on the roster\n")
+  }
+
+  if lines.is_empty() { lines.push("  None.\n") }
+  "CHANGES, as of {handout.now}\n" + lines.join("")
+}
+
+fn change_line(name: Str, change: Change) -> Text {
+  "  {printf.replace_control_chars(name)}: was {listed(change.was)}; now {listed(change.now)}\n"
+}
+
+fn listed(breaks: [Span]) -> Text {
+  if breaks.is_empty() { "none" } else { breaks.map(rest => "{rest}").join(", ") }
 }
 
 fn cards_and_tables(center: Center, cards: [Card], prayer_wait: Minute) -> Text {
@@ -40,7 +79,7 @@ fn cards_and_tables(center: Center, cards: [Card], prayer_wait: Minute) -> Text 
   claim before quarters_table(_, was, now) { are_shortages_of(center, cards, was, now) }
   claim before totals_table(_, was, now, _, _) { are_shortages_of(center, cards, was, now) }
 
-  before = Shortages(center, cards.map(card => card.old_breaks))
+  before = Shortages(center, cards.map(card => card.replaced_breaks()))
   after = Shortages(center, cards.map(card => card.breaks))
 
   var sections: List<Text> = ["BREAK CARDS\n"]
@@ -59,7 +98,7 @@ spec fn are_shortages_of(
   before: Shortages,
   after: Shortages,
 ) -> Bool {
-  before.are_of(center, cards.map(card => card.old_breaks))
+  before.are_of(center, cards.map(card => card.replaced_breaks()))
     and after.are_of(center, cards.map(card => card.breaks))
 }
 
@@ -178,14 +217,16 @@ fn totals_table(
   rows.push(
     totals_row(
       "Prayer times missed",
-      cards.sum(card => prayer.missed(card.agent, card.old_breaks, prayer_wait).size),
+      cards.sum(card => prayer.missed(card.agent, card.replaced_breaks(), prayer_wait).size),
       cards.sum(card => prayer.missed(card.agent, card.breaks, prayer_wait).size),
     )
   )
   rows.push(
     totals_row(
       "Agents over the allowed stretch",
-      cards.count(card => longest_stretch(card.agent.shift, card.old_breaks) > card.max_stretch),
+      cards.count(
+        card => longest_stretch(card.agent.shift, card.replaced_breaks()) > card.max_stretch
+      ),
       cards.count(card => longest_stretch(card.agent.shift, card.breaks) > card.max_stretch),
     )
   )

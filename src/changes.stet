@@ -1,0 +1,23 @@
+// How a replan's cards differ from the ones that were handed out.
+import unicode
+import ./card { Card }
+import ./clock { Span }
+import ./handout { Entry, Handout, within }
+import ./roster { Agent }
+
+// The breaks that went, in the file's order, and the new ones, in the card's.
+pub data Change { was: List<Span>, now: List<Span> }
+
+// Returns none if the card has just the breaks that were handed out.
+pub fn of_card(card: Card, handed: [Span]) -> Change? {
+  shift = card.agent.shift
+  was = handed.filter(rest => not (within(shift, rest) is some(kept) and card.breaks.has(kept)))
+  now = card.breaks.filter(rest => not handed.any(given => within(shift, given) == rest))
+  if was.is_empty() and now.is_empty() { none } else { Change { was, now } }
+}
+
+// The file's rows for those who are no longer on the roster, in its order.
+pub fn departed(handout: Handout, agents: [Agent]) -> List<Entry> {
+  listed = Set.of(agents.map(agent => unicode.name_key(agent.name)))
+  handout.entries.filter_map((key, entry) => if listed.has(key) { none } else { entry })
+}
