@@ -943,3 +943,84 @@ test "overlapping breaks in the cards are a mistake" with scenarios {
       == refusal("cards: line 3: the breaks 10:30-10:45 and 10:40-10:55 overlap")
   })
 }
+
+test "--cards and --now come together, and a mistake leaves the file as it was" with scenarios {
+  (options, message) = each(
+    ("--cards cards", "--cards and --now have to be given together"),
+    ("--now 10:00", "--cards and --now have to be given together"),
+    ("--cards cards --now 48:00", "must be a time from 0:00 to 47:59"),
+    ("--cards missing --now 10:00", "missing: no such file or folder"),
+    ("--cards roster --now 10:00", "roster: line 1: there's no column named breaks"),
+  )
+  with_tool(() => {
+    write_cards(["Mona,12:00-12:15"])
+    result = run_command("{options} --save cards roster forecast")
+    expect result.exit_code == 2 and result.stdout.is_empty() and result.stderr.contains(message)
+    expect read_file("cards") == "agent,breaks\nMona,12:00-12:15"
+  })
+}
+
+test "whoever has no card keeps their row, and whoever has left loses theirs" with scenarios {
+  with_tool(() => {
+    write_day([
+      "Nour,Arabic,09:00,15:00,09:30-09:45,", "Omar,Arabic,09:00,10:00,,",
+      "Sara,Arabic,06:00,12:00,,", "Hala,Arabic,09:00,10:00,,",
+    ])
+    write_cards([
+      "Zeinab\x1b,", "OMAR,14:00-14:15;09:50-10:05", "Adel,10:00-10:15",
+      "Nour,16:00-16:15;09:30-09:45;10:00-10:31",
+    ])
+    result = run_command("--cards cards --now 11:20 --save cards roster forecast")
+    expect result.exit_code == 1
+    expect result.stderr == "breaks: no legal day is left at 11:20 for Nour, Sara\n"
+    expect result.stdout.cut_text("BREAK CARDS").0 == """
+      NO CARD for Nour, who is left out of the tables
+        No legal day is left at 11:20.
+        Break minutes: 46 taken, 45 allowed.
+
+      NO CARD for Sara, who is left out of the tables
+        No legal day is left at 11:20.
+        Break minutes: 0 taken, 45 allowed.
+
+      CHANGES, as of 11:20
+        Omar: was 14:00-14:15, 09:50-10:05; now none
+        Zeinab\u{fffd}: no longer on the roster
+        Adel: no longer on the roster
+
+
+      """
+    expect read_file("cards")
+      == "agent,breaks\nNour,16:00-16:15;09:30-09:45;10:00-10:31\nOmar,\nHala,\n"
+  })
+}
+
+test "a pinned break that wasn't on the card is added, even in the past" with scenarios {
+  with_tool(() => {
+    write_day(["Mona,Arabic,09:00,12:00,10:00-10:15,"])
+    write_cards([])
+    expect run_command("--cards cards --now 24:00 roster forecast").stdout
+      .starts_with("CHANGES, as of 24:00\n  Mona: was none; now 10:00-10:15\n\nBREAK CARDS\n")
+  })
+}
+
+test "any name that's on the roster finds its saved card again" (drawn: Text) with scenarios {
+  name = "\"{drawn.replace("\"", "\"\"")}x\""
+  with_tool(() => {
+    write_day(["{name},Arabic,09:00,12:00,,"])
+    expect run_command("--save cards roster forecast").exit_code == 0
+    expect run_command("--cards cards --now 9:00 roster forecast").stdout
+      .starts_with("CHANGES, as of 09:00\n  None.\n\n")
+  })
+}
+
+test "a damaged file of cards is replanned or refused, with no crash" (position: u16, new_byte: u8?)
+    with scenarios {
+  var input = copy "agent,breaks\nMona,12:00-12:15\nOmar,12:45-13:00\nNour,11:10-11:25\n".bytes
+  index = Int(position) % input.size
+  if new_byte is some(byte) { input[index] = byte } else { input.truncate(index) }
+  with_tool(() => {
+    write_file("cards", input)
+    result = run_command("--cards cards --now 12:05 roster forecast")
+    expect result.exit_code <= 2 and result.stdout.is_empty() == (result.exit_code == 2)
+  })
+}
