@@ -1,6 +1,7 @@
 #!/usr/bin/env python3
-"""Plans a day for 1,000 agents, and for some small centers whose times are at any minute. Checks
-every card and every figure that's printed, with none of the program's own code."""
+"""Plans a day for 1,000 agents, and for some small centers whose times are at any minute, and
+then replans it. Checks every card and every figure that's printed, with none of the program's own
+code."""
 import collections
 import fractions
 import functools
@@ -194,18 +195,23 @@ def check_table(table, needs, plans):
     return languages
 
 
-def check_center(agents, calls_per_agent, max_stretch):
-    """Returns the total shortage under the old plan and under the new."""
-    write_roster(agents)
-    needs = write_forecast(agents, calls_per_agent)
-    command = [os.environ["PROGRAM"], "roster.csv", "forecast.csv"]
+def run_program(max_stretch, *options):
+    command = [os.environ["PROGRAM"], "roster.csv", "forecast.csv", "--save", "cards.csv", *options]
     command += [] if max_stretch == 180 else ["--max-stretch", str(max_stretch)]
-    run = subprocess.run(command, capture_output=True, text=True)
-    assert run.returncode == 0, run.stderr
-    _, *cards, _, table, last = run.stdout.split("\n\n")
+    return subprocess.run(command, capture_output=True, text=True)
 
-    old = [workforce.place_breaks(agent.start, agent.end, agent.pinned) for agent in agents]
-    new = [check_card(*each, max_stretch) for each in zip(agents, cards, old, strict=True)]
+
+def fixed_breaks(agent):
+    return workforce.place_breaks(agent.start, agent.end, agent.pinned)
+
+
+def check_report(report, agents, old, needs, max_stretch):
+    """Returns the new days, and the total shortage under the old plan and under the new."""
+    _, *cards, _, table, last = report.split("\n\n")
+    new = [
+        check_card(agent, card, fixed_breaks(agent), max_stretch)
+        for agent, card in zip(agents, cards, strict=True)
+    ]
     totals, plans = zip(*(count_day(agents, days, needs) for days in (old, new)))
     languages = check_table(table, needs, plans)
 
@@ -224,12 +230,106 @@ def check_center(agents, calls_per_agent, max_stretch):
         overworked = sum(longest_stretch(*each) > max_stretch for each in zip(agents, days))
         assert figures["Prayer times missed"][column] == missed, (last, missed)
         assert figures["Agents over the allowed stretch"][column] == overworked, (last, overworked)
+    return new, totals
+
+
+def listed(breaks, separator):
+    return separator.join(f"{clock(start)}-{clock(end)}" for start, end in breaks)
+
+
+def cards_file(days):
+    return "agent,breaks\n" + "".join(f"{name},{listed(day, ';')}\n" for name, day in days.items())
+
+
+def check_center(agents, calls_per_agent, max_stretch, now):
+    """Returns the total shortage under the old plan and under the first new one."""
+    write_roster(agents)
+    needs = write_forecast(agents, calls_per_agent)
+    run = run_program(max_stretch)
+    assert run.returncode == 0, run.stderr
+    old = [fixed_breaks(agent) for agent in agents]
+    new, totals = check_report(run.stdout, agents, old, needs, max_stretch)
+
+    handed = {agent.name: day for agent, day in zip(agents, new)}
+    assert pathlib.Path("cards.csv").read_text() == cards_file(handed)
+
+    # A card that was legal this morning still is, unless it or its shift has changed.
+    present, cards = disturbed(agents, handed)
+    left_out = check_replan(present, cards, needs, max_stretch, now)
+    for agent in present:
+        if agent.name in left_out:
+            assert agent not in agents or cards.get(agent.name) != handed[agent.name], agent
     return totals
 
 
-before, after = check_center([random_agent(number) for number in range(1000)], 5, 180)
+def disturbed(agents, handed):
+    """Returns the roster and the cards, once some have left, come late or taken a long break."""
+    draw = random.Random(len(agents))
+    present, cards = [], dict(handed)
+    for agent in agents:
+        event = draw.randrange(12)
+        if event == 0:
+            continue
+        if event == 1:
+            del cards[agent.name]
+        if event == 2 and not agent.pinned:
+            agent = agent._replace(start=agent.start + 50, end=agent.end + draw.choice([-50, 50]))
+        if event == 3:
+            (start, end), *later = cards[agent.name]
+            cards[agent.name] = later + [(start - 4, end)]
+        present.append(agent)
+    return present, cards
+
+
+def held_by(agent, handed):
+    row = handed.get(agent.name, [])
+    return sorted((start, end) for start, end in row if agent.start <= start and end <= agent.end)
+
+
+def check_replan(agents, handed, needs, max_stretch, now):
+    """Returns the names of those who have no card."""
+    write_roster(agents)
+    saved = pathlib.Path("cards.csv")
+    saved.write_text(cards_file(handed))
+    time = f"{now // 60}:{now % 60:02}"
+    run = run_program(max_stretch, "--cards", "cards.csv", "--now", time)
+    left_out = re.findall(r"^NO CARD for (.*), who", run.stdout, re.MULTILINE)
+    assert run.returncode == (1 if left_out else 0), run.stderr
+    *blocks, changes, report = run.stdout.split("\n\n", len(left_out) + 1)
+
+    carded = [agent for agent in agents if agent.name not in left_out]
+    old = [held_by(agent, handed) for agent in carded]
+    new, _ = check_report(report, carded, old, needs, max_stretch)
+
+    lines, days = [], dict(handed)
+    for agent, held, day in zip(carded, old, new):
+        past = {rest for rest in held + agent.pinned if rest[0] < now}
+        assert past == {rest for rest in day if rest[0] < now}, (agent, held, day)
+
+        row = handed.get(agent.name, [])
+        if set(row) != set(day):
+            went = listed([rest for rest in row if rest not in day], ", ") or "none"
+            came = listed([rest for rest in day if rest not in row], ", ") or "none"
+            lines.append(f"  {agent.name}: was {went}; now {came}")
+        days[agent.name] = day
+
+    names = [agent.name for agent in agents]
+    lines += [f"  {name}: no longer on the roster" for name in handed if name not in names]
+    heading = f"CHANGES, as of {time}"
+    assert changes.splitlines() == [heading] + lines, changes
+    expected_file = cards_file({name: days[name] for name in names if name in days})
+    assert saved.read_text() == expected_file
+
+    again = run_program(max_stretch, "--cards", "cards.csv", "--now", time)
+    assert again.stdout.split("\n\n")[: len(blocks) + 1] == blocks + [heading + "\n  None."]
+    assert saved.read_text() == expected_file
+    return left_out
+
+
+before, after = check_center([random_agent(number) for number in range(1000)], 5, 180, 680)
 assert after < before / 2, (before, after)
 
 # Where everyone speaks one language there are no ties, so every figure is checked exactly.
 for most_languages, max_stretch in itertools.product([1, 2, 3], [140, 160, 180]):
-    check_center([odd_agent(number, most_languages) for number in range(30)], 3, max_stretch)
+    agents = [odd_agent(number, most_languages) for number in range(30)]
+    check_center(agents, 3, max_stretch, now=[650, 797, 1460][most_languages - 1])
