@@ -2,7 +2,7 @@
 import unicode
 import ./card { Card }
 import ./clock { Span }
-import ./handout { Entry, Handout, within }
+import ./handout { Entry, Handout, same_times, within }
 import ./roster { Agent }
 
 // The breaks that went, in the file's order, and the new ones, in the card's.
@@ -10,6 +10,14 @@ pub data Change { was: List<Span>, now: List<Span> }
 
 // Returns none if the card has just the breaks that were handed out.
 pub fn of_card(card: Card, handed: [Span]) -> Change? {
+  claim (result is none)
+    == (every given in handed {
+      any rest in card.breaks { same_times(rest, given) }
+    }
+      and every rest in card.breaks {
+        any given in handed { same_times(rest, given) }
+      })
+
   shift = card.agent.shift
   was = handed.filter(rest => not (within(shift, rest) is some(kept) and card.breaks.has(kept)))
   now = card.breaks.filter(rest => not handed.any(given => within(shift, given) == rest))

@@ -22,12 +22,28 @@ pub fn Handout.breaks_of(self, agent: Agent) -> [Span] {
 }
 
 pub fn Handout.held_by(self, agent: Agent) -> Held {
+  // Just the breaks that aren't wholly inside the shift are dropped.
+  claim every rest: Span {
+    result.breaks.has(rest) == any given in @breaks_of(agent) { within(agent.shift, given) == rest }
+  }
+
+  claim result.now == @now.minute
+
   breaks = @breaks_of(agent).filter_map(rest => within(agent.shift, rest))
   Held { breaks: breaks.sorted_by(rest => rest.start), now: @now.minute }
 }
 
+// Whether the clock shows the same when both breaks start, and they're as long as each other.
+pub spec fn same_times(one: Span, other: Span) -> Bool {
+  one.start % 1440 == other.start % 1440 and one.end - one.start == other.end - other.start
+}
+
 // Returns the break that has these times in the shift, or none if it isn't wholly inside.
 pub fn within(shift: Shift, rest: Span) -> Span? {
+  claim every found: Span {
+    (result == found) == (shift.encloses(found) and same_times(found, rest))
+  }
+
   start = clock.next_at(clock.time_of_day(rest.start), shift.start)
   end = start + rest.minutes()
   if end <= shift.end { Span { start, end } } else { none }

@@ -66,6 +66,19 @@ fn run(options: Options) {
     any planner.replan(_, used) returned planned { planned == shown and used == limits }
   }
 
+  // A replan is planned and reported from the cards that were read, at the time that was given.
+  claim before Center.new(_, _, given) {
+    (given is none) == (options.cards is none)
+      and if given is some(cards) {
+        options.now == cards.now
+          and any handout.parse(_) returned entries { entries == cards.entries }
+      }
+  }
+
+  claim before report.render(_, _, shown) {
+    any Center.new(_, _, given) returned _ { given == shown }
+  }
+
   claim if succeeds or fails Failure.left_out(_) or fails Failure.not_saved(_) {
     any report.render(_, _, _) returned text { io.printed() == text.bytes }
   }

@@ -195,6 +195,7 @@ fn cost_of(member: Member, breaks: [Span], policy: Policy, prices: Prices) -> Co
 fn choose_grid(member: Member, policy: Policy) -> Int? {
   claim if search.has_day(member, policy.max_stretch) { result is not none }
 
+  proof search.a_day_has_no_clash(member, policy.max_stretch)
   fewest_breaks = (try Remainder.of(member)).fewest_breaks()
   free = Prices.free(member.agent.shift)
   var outcomes = List<(Int, (Int, Int))>()

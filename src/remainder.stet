@@ -12,11 +12,65 @@ pub data Remainder {
   earliest: Minute,    // when the first of those may start
 }
 
+pub spec fn lengths_of(breaks: [Span]) -> [Int] { breaks.map(rest => rest.end - rest.start) }
+
+pub spec fn unpinned(member: Member, breaks: [Span]) -> [Span] {
+  breaks.filter(rest => not member.agent.pinned.has(rest))
+}
+
+pub spec fn taken_by(member: Member) -> [Span] {
+  held = member.held else return []
+  held.breaks.filter(rest => rest.start < held.now)
+}
+
+// The minutes that aren't pinned, and that the member hasn't taken. It's negative after too many.
+pub spec fn minutes_left(member: Member) -> Int {
+  unpinned(member, member.old_breaks).sum(rest => rest.end - rest.start) - minutes_taken(member)
+}
+
+pub spec fn minutes_taken(member: Member) -> Int {
+  unpinned(member, taken_by(member)).sum(rest => rest.end - rest.start)
+}
+
+// Taken minutes that aren't pinned come off the front of the old module's unpinned breaks.
+pub spec fn lengths_left(member: Member) -> [Int] {
+  less_minutes(lengths_of(unpinned(member, member.old_breaks)), minutes_taken(member))
+}
+
+pub spec fn less_minutes(lengths: [Int], minutes: Int) -> [Int] {
+  length = lengths.first() else return []
+  if minutes < length {
+    [length - minutes] + lengths[1..]
+  } else {
+    less_minutes(lengths[1..], minutes - length)
+  }
+}
+
+pub spec fn has_clash(member: Member) -> Bool {
+  any rest in unpinned(member, taken_by(member)) {
+    any pin in member.agent.pinned { pin.start < rest.end and rest.start < pin.end }
+  }
+}
+
+pub spec fn Remainder.is_of(self, member: Member) -> Bool {
+  every i in 1..@fixed.size { @fixed[i - 1].start <= @fixed[i].start }
+    and every rest: Span {
+      @fixed.has(rest) == (member.agent.pinned + taken_by(member)).has(rest)
+    }
+    and @lengths == lengths_left(member)
+    and @earliest == (member.held?.now else 0)
+}
+
 // Returns none if too many minutes were taken, or a taken break is in the way of a pinned one.
 pub fn Remainder.of(member: Member) -> Remainder? {
+  claim (result is none) == (minutes_left(member) < 0 or has_clash(member))
+  claim if result is some(left) { left.is_of(member) }
+
   pinned = member.agent.pinned
   taken = member.taken().filter(rest => not pinned.has(rest))
   free = member.old_breaks.filter(rest => not pinned.has(rest))
+  prove taken == unpinned(member, taken_by(member)) and free == unpinned(member, member.old_breaks)
+  prove total_minutes(taken) == minutes_taken(member)
   if total_minutes(taken) > total_minutes(free) { return none }
   if taken.any(rest => pinned.any(pin => pin.overlaps(rest))) { return none }
 
@@ -29,8 +83,15 @@ pub fn Remainder.of(member: Member) -> Remainder? {
 
 // The lengths that are left when `minutes` come off the front of these breaks.
 fn lengths_less(breaks: [Span], minutes: Int) -> List<Int> {
+  require minutes >= 0
+  claim result == less_minutes(lengths_of(breaks), minutes)
+
   var lengths = List<Int>(), owed = minutes
-  for rest in breaks {
+  for at, rest in breaks {
+    invariant owed >= 0
+    invariant lengths + less_minutes(lengths_of(breaks)[at..], owed)
+      == less_minutes(lengths_of(breaks), minutes)
+
     if rest.minutes() > owed { lengths.push(rest.minutes() - owed) }
     owed = max(owed - rest.minutes(), 0)
   }

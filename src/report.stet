@@ -47,19 +47,31 @@ fn no_card_text(member: Member, max_stretch: Minute) -> Text {
 }
 
 fn changes_text(plan: Plan, handout: Handout) -> Text {
+  claim every card in plan.cards {
+    if changes.of_card(card, handout.breaks_of(card.agent)) is some(change) {
+      result.contains(change_line(card.agent.name, change))
+    }
+  }
+
   var lines = List<Text>()
-  for card in plan.cards {
+  for at, card in plan.cards {
+    invariant every done in plan.cards[..at] {
+      if changes.of_card(done, handout.breaks_of(done.agent)) is some(change) {
+        lines.has(change_line(done.agent.name, change))
+      }
+    }
+
     if changes.of_card(card, handout.breaks_of(card.agent)) is some(change) {
       lines.push(change_line(card.agent.name, change))
     }
   }
 
   agents = plan.cards.map(card => card.agent) + plan.left_out.map(member => member.agent)
-  for entry in changes.departed(handout, agents) {
-    lines.push("  {printf.replace_control_chars(entry.name)}: no longer on the roster\n")
-  }
+  lines += changes.departed(handout, agents)
+    .map(entry => "  {printf.replace_control_chars(entry.name)}: no longer on the roster\n")
 
   if lines.is_empty() { lines.push("  None.\n") }
+  proof join_keeps_lines(lines)
   "CHANGES, as of {handout.now}\n" + lines.join("")
 }
 
@@ -239,4 +251,8 @@ fn totals_row(label: Str, before: Int, after: Int) -> List<Text> {
 
 proof fn join_keeps_parts(parts: [Text]) {
   claim every text in parts { parts.join("\n").contains(text) }
+}
+
+proof fn join_keeps_lines(lines: [Text]) {
+  claim every line in lines { lines.join("").contains(line) }
 }

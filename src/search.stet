@@ -8,7 +8,7 @@ import ./center { Member }
 import ./clock { Minute, Span }
 import ./cost { Cost, Policy, Prices }
 import ./prayer { PrayerTime }
-import ./remainder { Remainder, piece_minutes }
+import ./remainder { Remainder, lengths_left, lengths_of, piece_minutes, taken_by }
 
 // A break that can move is made of pieces, which are usually taken together.
 data Piece { minutes: Int, ends_break: Bool }
@@ -49,17 +49,12 @@ pub spec fn has_day(member: Member, max_stretch: Int) -> Bool {
 }
 
 pub spec fn is_day_for(card: Card, member: Member, max_stretch: Int) -> Bool {
-  pinned = member.agent.pinned
   card.agent == member.agent
     and card.max_stretch == max_stretch
-    and keeps_lengths(
-      card.breaks,
-      pinned,
-      lengths_of(member.old_breaks.filter(rest => not pinned.has(rest))),
-    )
+    and card.held == member.held
+    and remainder.minutes_left(member) >= 0
+    and keeps_lengths(card.breaks, member.agent.pinned + taken_by(member), lengths_left(member))
 }
-
-pub spec fn lengths_of(breaks: [Span]) -> [Int] { breaks.map(rest => rest.end - rest.start) }
 
 // Whether the breaks that aren't pinned have these lengths in this order, though one may be cut at
 // multiples of 15 minutes into pieces of at least 15.
@@ -87,6 +82,7 @@ pub fn best_day(member: Member, policy: Policy, prices: Prices, grid: Int) -> Li
   claim if grid == 1 and has_day(member, policy.max_stretch) { result is not none }
 
   agent = member.agent
+  proof a_day_has_no_clash(member, policy.max_stretch)
   left = try Remainder.of(member)
   var search = Search {
     shift: agent.shift,
@@ -106,7 +102,7 @@ pub fn best_day(member: Member, policy: Policy, prices: Prices, grid: Int) -> Li
 
   spec fresh = search
   spec is_possible = grid == 1 and has_day(member, policy.max_stretch)
-  proof a_day_can_be_finished(member, search.task())
+  proof a_day_can_be_finished(member, left, search.task())
 
   var best: (Cost, Place)? = none
   for resumed in agent.shift.start..agent.shift.end + 1 {
@@ -129,6 +125,7 @@ pub fn best_day(member: Member, policy: Policy, prices: Prices, grid: Int) -> Li
 }
 
 fn pieces_of(lengths: [Int]) -> List<Piece> {
+  require lengths.all(length => length > 0)
   claim result == cut_up(lengths)
 
   var pieces = List<Piece>()

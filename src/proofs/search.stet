@@ -3,10 +3,22 @@
 part of search
 
 // The part of a search that decides which days are allowed.
-spec data Task { shift: Span, pinned: List<Span>, pieces: List<Piece>, max_stretch: Int }
+spec data Task {
+  shift: Span,
+  pinned: List<Span>,
+  pieces: List<Piece>,
+  earliest: Int,
+  max_stretch: Int,
+}
 
 spec fn Search.task(self) -> Task {
-  Task { shift: @shift, pinned: @pinned, pieces: @pieces, max_stretch: @policy.max_stretch }
+  Task {
+    shift: @shift,
+    pinned: @pinned,
+    pieces: @pieces,
+    earliest: @earliest,
+    max_stretch: @policy.max_stretch,
+  }
 }
 
 spec fn pin_after(task: Task, resumed: Int) -> Span? {
@@ -54,7 +66,7 @@ spec fn break_works(task: Task, resumed: Int, taken: Int, upto: Int, start: Int)
   if not is_one_break(task.pieces, taken, upto) { return false }
   end = start + task.pieces[taken..upto].sum(piece => piece.minutes)
   resumed < end <= task.shift.end
-    and start <= resumed + task.max_stretch
+    and task.earliest <= start <= resumed + task.max_stretch
     and (pin_after(task, resumed) is not some(pin) or end <= pin.start)
     and can_finish(task, end, upto)
 }
@@ -144,11 +156,25 @@ proof fn in_order(spans: [Span]) {
   }
 }
 
+proof fn start_in_order(spans: [Span]) {
+  require every i in 1..spans.size { spans[i - 1].start <= spans[i].start }
+  claim every j in 0..spans.size {
+    every i in 0..j { spans[i].start <= spans[j].start }
+  }
+}
+
+// The task's pins are some of the card's breaks, in order, and none of the others is too early.
+spec fn is_task_of(task: Task, card: Card) -> Bool {
+  task.shift == card.agent.shift
+    and task.max_stretch == card.max_stretch
+    and every i in 1..task.pinned.size { task.pinned[i - 1].start <= task.pinned[i].start }
+    and every pin in task.pinned { card.breaks.has(pin) }
+    and every rest in card.breaks { rest.start >= task.earliest or task.pinned.has(rest) }
+}
+
 // The card's breaks from `next` on are a way to finish.
 proof fn a_card_finishes(card: Card, task: Task, next: Int, taken: Int, lengths: [Int]) {
-  require task.shift == card.agent.shift
-    and task.pinned == card.agent.pinned
-    and task.max_stretch == card.max_stretch
+  require is_task_of(task, card)
   require 0 <= next <= card.breaks.size and keeps_lengths(card.breaks[next..], task.pinned, lengths)
   require 0 <= taken <= task.pieces.size and task.pieces[taken..] == cut_up(lengths)
   decreases card.breaks.size - next
@@ -177,7 +203,7 @@ proof fn a_card_finishes(card: Card, task: Task, next: Int, taken: Int, lengths:
 
 // The next pin is the card's next break, or else comes after it.
 proof fn the_next_pin(card: Card, task: Task, next: Int) {
-  require task.pinned == card.agent.pinned and 0 <= next <= card.breaks.size
+  require is_task_of(task, card) and 0 <= next <= card.breaks.size
   claim if next == card.breaks.size {
     pin_after(task, resumes(card, next)) is none
   } else if task.pinned.has(card.breaks[next]) {
@@ -186,31 +212,49 @@ proof fn the_next_pin(card: Card, task: Task, next: Int) {
     pin_after(task, resumes(card, next)) is not some(pin) or card.breaks[next].end <= pin.start
   }
 
-  in_order(task.pinned)
+  in_order(card.breaks)
+  start_in_order(task.pinned)
 }
 
-proof fn a_day_can_be_finished(member: Member, task: Task) {
-  require task.shift == member.agent.shift and task.pinned == member.agent.pinned
-  require task.pieces
-    == cut_up(lengths_of(member.old_breaks.filter(rest => not task.pinned.has(rest))))
+proof fn a_day_can_be_finished(member: Member, left: Remainder, task: Task) {
+  require left.is_of(member) and task.shift == member.agent.shift and task.pinned == left.fixed
+  require task.pieces == cut_up(left.lengths) and task.earliest == left.earliest
   claim if has_day(member, task.max_stretch) { can_finish(task, task.shift.start, 0) }
 
   prove every card: Card {
     if is_day_for(card, member, task.max_stretch) { can_finish(task, task.shift.start, 0) }
   } by {
-    a_card_finishes(
-      card,
-      task,
-      0,
-      0,
-      lengths_of(member.old_breaks.filter(rest => not task.pinned.has(rest))),
-    )
+    any_order_of_pins(card.breaks, member.agent.pinned + taken_by(member), left.fixed, left.lengths)
+    a_card_finishes(card, task, 0, 0, left.lengths)
   }
 }
 
-// In particular, an agent whose old breaks keep the rules has a day, and so is never refused.
+proof fn any_order_of_pins(breaks: [Span], pins: [Span], reordered: [Span], lengths: [Int]) {
+  require every rest: Span { pins.has(rest) == reordered.has(rest) }
+  claim keeps_lengths(breaks, pins, lengths) == keeps_lengths(breaks, reordered, lengths)
+
+  if breaks.first() is some(rest) {
+    any_order_of_pins(breaks[1..], pins, reordered, lengths)
+    any_order_of_pins(breaks[1..], pins, reordered, left_after(lengths, rest.end - rest.start))
+  }
+}
+
+// A card has both the pinned and the taken breaks, so they can't overlap.
+pub proof fn a_day_has_no_clash(member: Member, max_stretch: Int) {
+  claim if has_day(member, max_stretch) { not remainder.has_clash(member) }
+
+  prove every card: Card {
+    if is_day_for(card, member, max_stretch) { not remainder.has_clash(member) }
+  } by {
+    in_order(card.breaks)
+  }
+}
+
+// In particular, an agent whose old breaks keep the rules has a day, and so is never left out
+// of a first plan.
 pub proof fn a_legal_old_day_will_do(member: Member, card: Card) {
   require card.agent == member.agent and card.breaks == member.old_breaks
+  require member.held is none and card.held is none
   claim has_day(member, card.max_stretch)
 
   breaks_keep_their_lengths(card.breaks, member.agent.pinned)
