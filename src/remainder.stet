@@ -88,7 +88,6 @@ fn lengths_less(breaks: [Span], minutes: Int) -> List<Int> {
 
   var lengths = List<Int>(), owed = minutes
   for at, rest in breaks {
-    invariant owed >= 0
     invariant lengths + less_minutes(lengths_of(breaks)[at..], owed)
       == less_minutes(lengths_of(breaks), minutes)
 

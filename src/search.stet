@@ -172,6 +172,8 @@ fn Search.try_next_breaks(edit self, from: Place) {
   for i in taken..@pieces.size {
     invariant @only_grew_after(old self, from.resumed)
     invariant i > @pieces.size or minutes == @pieces[taken..i].sum(piece => piece.minutes)
+
+    // The pieces so far are one break, and every shorter break has been tried at every start.
     invariant every earlier in taken..i { not @pieces[earlier].ends_break }
     invariant @has_tried(from.resumed, taken, i, from.resumed)
 
@@ -180,7 +182,6 @@ fn Search.try_next_breaks(edit self, from: Place) {
     splits = if piece.ends_break { 0 } else { 1 }
     var start = max(from.resumed, @earliest).round_up(@grid)
     while start <= latest_start and start + minutes <= latest_end {
-      invariant @only_grew_after(old self, from.resumed) and start >= from.resumed
       invariant @has_tried(from.resumed, taken, i, start)
 
       @extend(from, Span { start, end: start + minutes }, pieces_taken: i + 1, splits)

@@ -156,13 +156,6 @@ proof fn in_order(spans: [Span]) {
   }
 }
 
-proof fn start_in_order(spans: [Span]) {
-  require every i in 1..spans.size { spans[i - 1].start <= spans[i].start }
-  claim every j in 0..spans.size {
-    every i in 0..j { spans[i].start <= spans[j].start }
-  }
-}
-
 // The task's pins are some of the card's breaks, in order, and none of the others is too early.
 spec fn is_task_of(task: Task, card: Card) -> Bool {
   task.shift == card.agent.shift
@@ -211,9 +204,6 @@ proof fn the_next_pin(card: Card, task: Task, next: Int) {
   } else {
     pin_after(task, resumes(card, next)) is not some(pin) or card.breaks[next].end <= pin.start
   }
-
-  in_order(card.breaks)
-  start_in_order(task.pinned)
 }
 
 proof fn a_day_can_be_finished(member: Member, left: Remainder, task: Task) {
