@@ -84,6 +84,8 @@ spec fn keeps_rules(agent: Agent, old_breaks: [Span], breaks: [Span], max_stretc
 
 // The breaks that the report calls old.
 pub fn Card.replaced_breaks(self) -> List<Span> {
+  claim result == (@held?.breaks else @old_breaks)
+
   if @held is some(held) { held.breaks } else { @old_breaks }
 }
 

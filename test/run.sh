@@ -21,3 +21,19 @@ grep -qF 'within 45 minutes for Mona Adel' err
 code=0
 "$PROGRAM" --max-stretch 45 "$example/roster.csv" "$example/forecast.csv" > /dev/full 2> err || code=$?
 test "$code" = 3
+
+# Cards that nobody was shown aren't saved.
+code=0
+"$PROGRAM" --save cards.csv "$example/roster.csv" "$example/forecast.csv" > /dev/full 2> err || code=$?
+test "$code" = 3
+test ! -e cards.csv
+
+# Wherever a save fails, the report is still printed.
+mkdir folder
+for file in missing/cards.csv folder err/cards.csv; do
+  code=0
+  "$PROGRAM" --save "$file" "$example/roster.csv" "$example/forecast.csv" > out 2> err || code=$?
+  test "$code" = 3
+  test "$(grep -c '  shift$' out)" = 16
+  grep -qF "the cards weren't saved" err
+done
