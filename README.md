@@ -3,6 +3,7 @@ Moves a contact center's breaks into the dips in demand, and leaves everyone's s
 Python module still estimates the agents that each language needs, and says how many break minutes
 each shift gets. This command replans each agent's whole day against everyone else's until it can
 improve none. It then prints personal break cards, and the shortages under the old and the new plan.
+Later in the day, it can replan from the cards that were handed out, and say whose have changed.
 
 ## Running it
 Building needs Python 3.11 or later and a C compiler. Keep the folder main.foreign beside the program.
@@ -32,6 +33,8 @@ Here are a few lines of what that prints:
 | `--max-stretch MINUTES` | 180 | The longest that anyone may work without a break |
 | `--min-stretch MINUTES` | 60 | The least work between breaks, which is only a preference |
 | `--prayer-wait MINUTES` | 30 | How long after its time a prayer may start |
+| `--save FILE` | | Also write the cards as CSV |
+| `--cards FILE --now TIME` | | Replan from those cards, as of that time |
 
 If someone's breaks can't keep the allowed stretch, the report begins with a block for them. The rest
 of it is what the roster would give without their row.
@@ -41,8 +44,8 @@ of it is what the roster would give without their row.
       Break minutes: 60 pinned, 0 free to move.
 
 The command then names them on standard error, and exits with 1. It exits with 2, and prints no
-report, for a mistake in the input. It exits with 3 if output was lost, or 141 if a pipe was closed,
-even if someone has no card.
+report, for a mistake in the input. It exits with 3 if output was lost or the cards couldn't be saved,
+or 141 if a pipe was closed, even if someone has no card.
 
 Missed prayers, holes in the forecast and shifts of more than 12 hours are warnings on standard error,
 which don't change the exit code. Times are on the 24-hour clock, so 9:00 to 5:00 is planned as a
@@ -67,6 +70,30 @@ average handling time.
     time,language,calls,handle_seconds
     09:00,Arabic,6,180
 
+## Replanning the rest of the day
+Save the cards in the morning. When the roster or the forecast changes, replan from them:
+
+    tmp/main --save cards.csv roster.csv forecast.csv
+    tmp/main --cards cards.csv --now 11:20 --save cards.csv roster.csv forecast.csv
+
+The time counts on to 47:59, so 26:00 is two the next morning. The file is read like the other two, and
+you may correct it to show when a break was really taken. A failed save leaves it as it was.
+
+    agent,breaks
+    Mona,10:00-10:15;12:15-12:45;15:00-15:15
+
+Breaks that have begun stay as they are. A card that's still legal changes only to miss fewer prayers
+or to lower the shortage. The cards to carry to desks are listed just before BREAK CARDS:
+
+    CHANGES, as of 11:20
+      Mona: was 12:15-12:45, 15:00-15:15; now 12:45-13:15, 14:45-15:00
+      Sara: was none; now 13:15-13:30
+      Omar: no longer on the roster
+
+Cards and tables still show the whole day, and "old" means the cards handed out, less any breaks
+outside the present shift. Someone who has no legal day left, say after taking too many minutes, gets
+a NO CARD block and keeps their row in the saved file. NOTES.md has the finer rules.
+
 ## The old module
 legacy/workforce.py is a **stand-in**, since the center's own module wasn't supplied. To use the real
 one, list it in requirements.txt, and call it from the two functions in src/old_module.py. It runs in
@@ -82,6 +109,8 @@ asked for.
 - They add up to the same minutes as the old module's.
 - Every pinned break is there, unmoved.
 - Wherever in the shift you start counting, a break or the shift's end comes within the allowed stretch.
+- In a replan, each break that was begun is there, unchanged, and no other starts before `--now` unless
+  it's pinned.
 
 Each round of replanning is also checked to have improved the whole center's plan. Given that check,
 it's proved that the replanning ends. If a check fails, the command crashes and prints no cards.
@@ -92,7 +121,12 @@ it's proved that the replanning ends. If a check fails, the command crashes and 
   none twice, and no others, is only tested.
 - An agent is left out only if they have no day that keeps those rules, with breaks at any minutes,
   whoever else is on the roster. That's among the days whose breaks keep their lengths and order, or
-  are split as NOTES.md says. So nobody is left out whose old breaks kept the rules.
+  are split as NOTES.md says. In a replan, those are the lengths that are left once the taken minutes
+  come off the front. So nobody is left out of a first plan whose old breaks kept the rules.
+- A replan starts from the cards that were read and the time that was given, and drops just the breaks
+  that aren't wholly inside the agent's shift. Finding an agent's row by their name is only tested.
+- A card counts as changed exactly when its breaks differ from that row's, and each changed card has
+  a line in CHANGES. That no other card has one, and the breaks that a line lists, are only tested.
 - In every minute of both plans, the shortage counts each agent at work toward exactly one queue,
   and counts nobody who's on a break, off shift or without a card. No group of queues has more places
   filled than there are agents at work who speak its languages. That each speaks their own queue's
@@ -109,10 +143,10 @@ it's proved that the replanning ends. If a check fails, the command crashes and 
 - The center has each agent that it's given once, with the breaks that the old module returned for
   their shift. The planner gets the three options as they were given.
 - A run prints the report of its plan and nothing else, whether or not someone is left out, unless
-  output is lost or the input has a mistake. After a mistake it prints nothing, and it succeeds only
-  if nobody is left out. The exit codes themselves are only tested.
+  output is lost or the input has a mistake. After a mistake it prints and saves nothing, and it
+  succeeds only if nobody is left out. The exit codes themselves are only tested.
 
-**Only tested.** Reading the files, the Python, matching languages to queues, the report's wording
+**Only tested.** Reading and saving the files, the Python, matching languages to queues, the report's wording
 and layout, the warnings, and these:
 - From BREAK CARDS on, the report is what the roster gives without the rows of those who have no card.
 - A prayer is missed, a break is split or a finer grid is used only when no day would do. On short
@@ -121,10 +155,16 @@ and layout, the warnings, and these:
   tightest limit that can be met.
 - No single agent has a better day on their own grid, which is quarter hours unless they need a
   finer one. A day off that grid, or a change by two agents at once, may still be better. The
-  exception is an agent who keeps their old breaks, because spacing them out would add to the
-  shortage.
-- If the old plan keeps the stretch and honors every prayer, the new shortage isn't above the old.
+  exceptions are an agent who keeps their old breaks, because spacing them out would add to the
+  shortage, and one who keeps the card that they were handed.
+- If the old plan keeps the stretch and honors every prayer, a first plan's shortage isn't above it.
+- A legal card changes only to miss fewer prayers or to lower the shortage, and putting a changed card
+  back would be illegal, miss more prayers or raise the shortage. On short shifts, that's compared with
+  every day at every minute.
+- Replanning again from the saved cards changes nothing.
+- A save replaces the file whole or not at all, through simulated kills, power cuts and disk faults.
 - Bilingual agents are shared as well as they can be. Small cases are compared with every seating.
 - A separate script checks the printed cards and every figure in both tables, for 1,000 agents and
   for small centers at odd minutes. Where a bilingual agent's queues tie, it accepts either share,
-  so some of those centers have no bilingual agents. The totals always have to match exactly.
+  so some of those centers have no bilingual agents. The totals always have to match exactly. It then
+  replans each center twice, and checks the same, the past, CHANGES and the saved file.
