@@ -1,10 +1,12 @@
 # Notes
 
 ## Open questions
-- Is a pinned break "taken" if its time has passed, but it isn't on the card that was handed out? For
-  now it's added to the card, and a NO CARD block doesn't count it among the minutes taken.
-- Should a legal card change if the agent's best day only spaces it out, but a worse-spaced day would
-  lower the shortage? For now only the best day is considered, as in a first plan, so the card stays.
+- Should the notice give way if keeping it would leave someone no legal day? Say their stretch runs
+  out during it, or a break in it overlaps a new pin or has more minutes than they have left. The
+  ticket accepts a higher shortage or a missed prayer, but not a lost card. So for now rules 2 to 4 and
+  8 win: that agent's breaks change during the notice, as set out under "The notice", with a warning.
+- Should a pin that starts during the notice be added, if it isn't on the card? For now it is, by rule
+  3, with the same warning.
 
 ## Rules that must always hold
 1. My shift starts and ends when the roster says, and all my breaks are inside it.
@@ -18,8 +20,10 @@
 9. A break that I've begun never changes, and I'm never given one in the past unless it's pinned.
 10. If I get a card in a replan, CHANGES names me exactly when my breaks differ.
 11. Replanning again from the saved cards, with nothing else changed, changes nothing.
+12. A shorter queue is never a reason to change my breaks during the notice.
+13. With no notice, or a notice of 0, every report and saved file is as it was before `--notice`.
 
-In a replan, these cover the whole shift, its past included.
+In a replan, these cover the whole shift, its past included. A notice never costs anyone their card.
 
 ## Other rules
 - The stand-in, legacy/workforce.py, is this project's old module. The needs come from its target,
@@ -72,9 +76,23 @@ In a replan, these cover the whole shift, its past included.
 - Taken minutes that aren't pinned come off the front of the old module's unpinned breaks, and what's
   left keeps the rules on order and cuts. A card whose later breaks don't keep them isn't legal.
 - A taken break is pinned only if it has a pin's exact times. One that overlaps a pin in any other way
-  leaves no legal day.
+  leaves no legal day. A pin whose time has passed is added to a card that lacks it, and a NO CARD
+  block doesn't count it as taken.
 - A card that's still legal, less its dropped breaks, changes only if the agent's best day is better
   and misses fewer prayers or lowers the shortage. In the end, putting any one changed card back would
   be illegal, miss more prayers or raise the shortage. A card that changes anyway gets the best day.
+  No other day is considered, so a legal card stays if only a worse-spaced day would lower the shortage.
 - An agent who gets NO CARD keeps their whole row in the saved file, dropped breaks included, or has
   none if they had none. Names that are no longer on the roster aren't saved again.
+
+### The notice
+- `--notice` takes 0 to 2880 minutes, and is a mistake without `--cards`, even if it's 0. It starts at
+  `--now`, and may run past midnight. The heading of CHANGES gives it if it's above 0.
+- A break on the card that starts during the notice stays as it is, unless it's dropped, and its minutes
+  come off the front as taken ones do. No new break starts until the notice ends, unless it's pinned.
+  That holds even if it raises the shortage or misses a prayer.
+- The notice gives way only for an agent who would otherwise have no legal day. Their breaks in it are
+  then considered soonest first, and each stays if a legal day is left with it. As few new breaks as
+  possible start in it. Those are placed for prayers, then to save splits, and then as late as their
+  grid allows. The forecast and other agents have no say until the notice ends.
+- A NO CARD block gives the time of `--now`, and counts as taken only the breaks that start before it.
