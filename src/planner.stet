@@ -4,12 +4,10 @@ import ./center { Center, Member }
 import ./clock { Span }
 import ./cost { Cost, Policy, Prices }
 import ./coverage { Coverage }
+import ./leeway { Leeway }
 import ./remainder { Remainder }
 import ./roster { Agent }
 import ./search
-
-// Breaks start on quarter hours, unless an agent's day needs one of the finer grids.
-const grids = [15, 5, 1]
 
 pub data Plan {
   left_out: List<Member>,  // those who have no legal day, in roster order
@@ -33,10 +31,10 @@ pub fn replan(everyone: Center, policy: Policy) -> Plan {
   }
 
   // Both lists are in roster order, and which one an agent is in depends on nobody else.
-  claim result.left_out == everyone.members.filter(member => choose_grid(member, policy) is none)
+  claim result.left_out == everyone.members.filter(member => Leeway.of(member, policy) is none)
   claim result.cards.map(card => card.agent)
     == everyone.members
-      .filter(member => choose_grid(member, policy) is not none)
+      .filter(member => Leeway.of(member, policy) is not none)
       .map(member => member.agent)
 
   claim result.cards.map(card => card.agent) == result.center.members.map(member => member.agent)
@@ -48,26 +46,26 @@ pub fn replan(everyone: Center, policy: Policy) -> Plan {
     }
   }
 
-  var planned = List<Member>(), grid_of = List<Int>(), left_out = List<Member>()
+  var planned = List<Member>(), leeways = List<Leeway>(), left_out = List<Member>()
   for at, member in everyone.members {
     invariant every agent: Agent {
       planned.count(each => each.agent == agent) + left_out.count(each => each.agent == agent)
         == everyone.members[..at].count(each => each.agent == agent)
     }
 
-    if choose_grid(member, policy) is some(grid) {
+    if Leeway.of(member, policy) is some(leeway) {
       planned.push(member)
-      grid_of.push(grid)
+      leeways.push(leeway)
     } else {
       left_out.push(member)
     }
   }
 
   center = everyone.with_only(planned)
-  Plan { left_out, center, cards: cards_for(center, policy, grid_of) }
+  Plan { left_out, center, cards: cards_for(center, policy, leeways) }
 }
 
-fn cards_for(center: Center, policy: Policy, grid_of: [Int]) -> List<Card> {
+fn cards_for(center: Center, policy: Policy, leeways: [Leeway]) -> List<Card> {
   claim result.size == center.members.size and every i, card in result {
     card.agent == center.members[i].agent
       and card.old_breaks == center.members[i].old_breaks
@@ -75,7 +73,7 @@ fn cards_for(center: Center, policy: Policy, grid_of: [Int]) -> List<Card> {
       and card.max_stretch == policy.max_stretch
   }
 
-  days = best_days(center, policy, grid_of)
+  days = best_days(center, policy, leeways)
   var cards = List<Card>()
   for i, member in center.members {
     card = Card.checked(member.agent, member.old_breaks, days[i], policy.max_stretch, member.held)
@@ -86,13 +84,13 @@ fn cards_for(center: Center, policy: Policy, grid_of: [Int]) -> List<Card> {
   cards
 }
 
-fn best_days(center: Center, policy: Policy, grid_of: [Int]) -> List<List<Span>> {
+fn best_days(center: Center, policy: Policy, leeways: [Leeway]) -> List<List<Span>> {
   // Starting from the old plan means that a break only moves for a reason.
   var days = center.members.map(member => copy member.starting_breaks())
   var coverage = Coverage.empty(center)
   for i, member in center.members { coverage.add_day(member.team, member.agent.shift, days[i]) }
 
-  var standing = standing_of(center, policy, days, coverage)
+  var standing = standing_of(center, policy, leeways, days, coverage)
   loop {
     decreases (
       standing.illegal_days,
@@ -109,7 +107,7 @@ fn best_days(center: Center, policy: Policy, grid_of: [Int]) -> List<List<Span>>
       shift = member.agent.shift
       coverage.remove_day(member.team, shift, days[i])
       prices = Prices(shift, coverage.gaps_for(member.team, shift))
-      if better_day(member, days[i], policy, prices, grid_of[i]) is some(better) {
+      if better_day(member, days[i], policy, prices, leeways[i]) is some(better) {
         days[i] = better
         changed = true
       }
@@ -120,7 +118,7 @@ fn best_days(center: Center, policy: Policy, grid_of: [Int]) -> List<List<Span>>
     if not changed { return days }
 
     // If an agent's prices ever disagreed with the floor, agents could trade places forever.
-    improved = standing_of(center, policy, days, coverage)
+    improved = standing_of(center, policy, leeways, days, coverage)
     if improved >= standing {
       panic("each change makes a day legal, or lowers the center's cost")
     }
@@ -144,12 +142,18 @@ data Standing {
 
 Standing is Ordered
 
-fn standing_of(center: Center, policy: Policy, days: [List<Span>], coverage: Coverage) -> Standing {
+fn standing_of(
+  center: Center,
+  policy: Policy,
+  leeways: [Leeway],
+  days: [List<Span>],
+  coverage: Coverage,
+) -> Standing {
   (shortage, unevenness) = coverage.totals()
   var standing = Standing { shortage, unevenness }
   for i, member in center.members {
     own = cost_of(member, days[i], policy, Prices.free(member.agent.shift))
-    if not is_legal(member, days[i], policy) { standing.illegal_days += 1 }
+    if not is_legal(member, leeways[i].left, days[i], policy) { standing.illegal_days += 1 }
     if member.held is some(held) and days[i] != held.breaks { standing.changed_cards += 1 }
     standing.missed_prayers += own.missed_prayers
     standing.breaks += days[i].size
@@ -164,47 +168,28 @@ fn better_day(
   current: [Span],
   policy: Policy,
   prices: Prices,
-  grid: Int,
+  leeway: Leeway,
 ) -> List<Span>? {
-  best = search.best_day(member, policy, prices, grid) else panic("this grid has a legal day")
+  best = search.best_day(member, leeway.left, policy, prices, leeway.grid)
+    else panic("this grid has a legal day")
   best_cost = cost_of(member, best, policy, prices)
 
   // This also puts a card back, if others' changes have taken away the reason to replace it.
   if member.held is some(held)
-      and is_legal(member, held.breaks, policy)
+      and is_legal(member, leeway.left, held.breaks, policy)
       and not best_cost.is_worth_replacing(cost_of(member, held.breaks, policy, prices)) {
     return if current == held.breaks { none } else { held.breaks }
   }
 
   is_better = best_cost.improves_on(cost_of(member, current, policy, prices))
-  if is_better or not is_legal(member, current, policy) { best } else { none }
+  if is_better or not is_legal(member, leeway.left, current, policy) { best } else { none }
 }
 
-fn is_legal(member: Member, breaks: [Span], policy: Policy) -> Bool {
+fn is_legal(member: Member, left: Remainder, breaks: [Span], policy: Policy) -> Bool {
   Card.checked(member.agent, member.old_breaks, breaks, policy.max_stretch, member.held) is not none
-    and Remainder.of(member) is some(left)
     and left.is_kept_by(breaks)
 }
 
 fn cost_of(member: Member, breaks: [Span], policy: Policy, prices: Prices) -> Cost {
   cost.of_day(member.agent, member.old_breaks, breaks, policy, prices)
-}
-
-// Returns the coarsest grid that misses no more prayers and splits no more breaks than any other,
-// or none if the agent has no legal day. Neither depends on anyone else's day.
-fn choose_grid(member: Member, policy: Policy) -> Int? {
-  claim if search.has_day(member, policy.max_stretch) { result is not none }
-
-  proof search.a_day_has_no_clash(member, policy.max_stretch)
-  fewest_breaks = (try Remainder.of(member)).fewest_breaks()
-  free = Prices.free(member.agent.shift)
-  var outcomes = List<(Int, (Int, Int))>()
-  for grid in grids {
-    day = search.best_day(member, policy, free, grid) else continue
-    found = cost_of(member, day, policy, free)
-    if found.missed_prayers == 0 and day.size == fewest_breaks { return grid }
-    outcomes.push((grid, (found.missed_prayers, found.splits)))
-  }
-
-  (try outcomes.min_by(outcome => outcome.1)).0
 }

@@ -76,14 +76,20 @@ pub spec fn left_after(lengths: [Int], minutes: Int) -> [Int] {
 }
 
 // Returns the breaks of the cheapest day, or none if there's no legal day.
-// Those that aren't pinned or taken start at a multiple of `grid` minutes.
-pub fn best_day(member: Member, policy: Policy, prices: Prices, grid: Int) -> List<Span>? {
+// Those that aren't fixed start at a multiple of `grid` minutes.
+pub fn best_day(
+  member: Member,
+  left: Remainder,
+  policy: Policy,
+  prices: Prices,
+  grid: Int,
+) -> List<Span>? {
   require grid > 0
-  claim if grid == 1 and has_day(member, policy.max_stretch) { result is not none }
+  claim if grid == 1 and left.is_of(member) and has_day(member, policy.max_stretch) {
+    result is not none
+  }
 
   agent = member.agent
-  proof a_day_has_no_clash(member, policy.max_stretch)
-  left = try Remainder.of(member)
   var search = Search {
     shift: agent.shift,
     pinned: left.fixed,
@@ -101,7 +107,7 @@ pub fn best_day(member: Member, policy: Policy, prices: Prices, grid: Int) -> Li
   search.paths[0].push(Path {})
 
   spec fresh = search
-  spec is_possible = grid == 1 and has_day(member, policy.max_stretch)
+  spec is_possible = grid == 1 and left.is_of(member) and has_day(member, policy.max_stretch)
   proof a_day_can_be_finished(member, left, search.task())
 
   var best: (Cost, Place)? = none

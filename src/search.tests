@@ -6,6 +6,10 @@ import ./samples { center_of, midway, small_center, small_policy, span }
 
 const usual = Policy { max_stretch: 180, min_stretch: 60, prayer_wait: 30 }
 
+fn cheapest(member: Member, policy: Policy, prices: Prices, grid: Int) -> List<Span>? {
+  best_day(member, try Remainder.of(member), policy, prices, grid)
+}
+
 // Plans a day when the center has agents to spare only in `dips`.
 fn plan(row: Str, dips: [Span] = [], policy: Policy = usual) -> Text? {
   member = center_of([row], []).members[0]
@@ -16,7 +20,7 @@ fn plan(row: Str, dips: [Span] = [], policy: Policy = usual) -> Text? {
     1
   })
 
-  (try best_day(member, policy, Prices(shift, gaps), 15)).map(rest => "{rest}").join(" ")
+  (try cheapest(member, policy, Prices(shift, gaps), 15)).map(rest => "{rest}").join(" ")
 }
 
 test "breaks go into the dips" {
@@ -84,7 +88,7 @@ test "no day is cheaper than the one that's found" (seed: u64) {
     .filter(breaks => Card.checked(agent, old_breaks, breaks, policy.max_stretch) is not none)
     .map(breaks => cost.of_day(agent, old_breaks, breaks, policy, prices))
 
-  found = best_day(Member { agent, queues: [0], team: 0, old_breaks }, policy, prices, 15)
+  found = cheapest(Member { agent, queues: [0], team: 0, old_breaks }, policy, prices, 15)
   expect found.map(breaks => cost.of_day(agent, old_breaks, breaks, policy, prices)) == costs.min()
   if found is some(breaks) {
     expect Card.checked(agent, old_breaks, breaks, policy.max_stretch) is not none
@@ -111,7 +115,7 @@ fn check_cheapest(edit rng: random.Rng, member: Member, policy: Policy) {
   gaps = List.filled_by(shift.minutes(), _ => rng.below(7) - 3)
   for grid in [15, 5, 1] {
     days = model.every_day(member, policy.max_stretch, grid)
-    found = best_day(member, policy, Prices(shift, gaps), grid)
+    found = cheapest(member, policy, Prices(shift, gaps), grid)
     expect found.map(day => rank(member, day, policy, gaps))
       == days.map(day => rank(member, day, policy, gaps)).min()
     if found is some(day) {

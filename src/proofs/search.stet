@@ -207,12 +207,16 @@ proof fn the_next_pin(card: Card, task: Task, next: Int) {
 }
 
 proof fn a_day_can_be_finished(member: Member, left: Remainder, task: Task) {
-  require left.is_of(member) and task.shift == member.agent.shift and task.pinned == left.fixed
+  require task.shift == member.agent.shift and task.pinned == left.fixed
   require task.pieces == cut_up(left.lengths) and task.earliest == left.earliest
-  claim if has_day(member, task.max_stretch) { can_finish(task, task.shift.start, 0) }
+  claim if left.is_of(member) and has_day(member, task.max_stretch) {
+    can_finish(task, task.shift.start, 0)
+  }
 
   prove every card: Card {
-    if is_day_for(card, member, task.max_stretch) { can_finish(task, task.shift.start, 0) }
+    if left.is_of(member) and is_day_for(card, member, task.max_stretch) {
+      can_finish(task, task.shift.start, 0)
+    }
   } by {
     any_order_of_pins(card.breaks, member.agent.pinned + taken_by(member), left.fixed, left.lengths)
     a_card_finishes(card, task, 0, 0, left.lengths)
