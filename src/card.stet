@@ -3,9 +3,11 @@
 import ./clock { Minute, Span }
 import ./roster { Agent }
 
-// The breaks that an agent was handed, in order and less the dropped ones, and the time of the
-// replan. Those that start before it are taken.
-pub data Held { breaks: List<Span>, now: Minute }
+// The breaks that an agent was handed, in order and less the dropped ones, the time of the replan,
+// and the minutes of notice from then on. Breaks that start before `now` are taken.
+pub data Held { breaks: List<Span>, now: Minute, notice: Minute = 0 }
+
+pub fn Held.notice_end(self) -> Int { @now + @notice }
 
 pub type Card {
   pub readonly agent: Agent,
@@ -30,13 +32,14 @@ pub type Card {
   claim every i in 0..=@breaks.size { stretch_before(@agent.shift, @breaks, i) <= @max_stretch }
 
   // A break that was begun never changes, and no other is in the past unless it's pinned.
-  claim if @held is some(held) { leaves_the_past(held, @agent.pinned, @breaks) }
+  claim if @held is some(held) {
+    is_alike_until(held.now, held.breaks, @agent.pinned, @breaks)
+  }
 
-pub spec fn leaves_the_past(held: Held, pinned: [Span], breaks: [Span]) -> Bool {
-  every rest in held.breaks { rest.start >= held.now or breaks.has(rest) }
-    and every rest in breaks {
-      rest.start >= held.now or held.breaks.has(rest) or pinned.has(rest)
-    }
+// Whether the breaks that start before `time` are just those that were handed out, and pinned ones.
+pub spec fn is_alike_until(time: Int, handed: [Span], pinned: [Span], breaks: [Span]) -> Bool {
+  every rest in handed { rest.start >= time or breaks.has(rest) }
+    and every rest in breaks { rest.start >= time or handed.has(rest) or pinned.has(rest) }
 }
 
 // Returns none if `breaks` would break a rule.
@@ -57,7 +60,7 @@ pub fn Card.checked(
 
   // No day that keeps the rules is turned down.
   claim if keeps_rules(agent, old_breaks, breaks, max_stretch)
-      and (held is not some(was) or leaves_the_past(was, agent.pinned, breaks)) {
+      and (held is not some(was) or is_alike_until(was.now, was.breaks, agent.pinned, breaks)) {
     result is not none
   }
 

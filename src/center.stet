@@ -26,6 +26,14 @@ pub fn Member.taken(self) -> List<Span> {
   held.breaks.filter(rest => rest.start < held.now)
 }
 
+pub fn Member.notice_end(self) -> Int { @held?.notice_end() else 0 }
+
+// The breaks on the card that are taken, or that start during the notice.
+pub fn Member.settled(self) -> List<Span> {
+  held = @held else return []
+  held.breaks.filter(rest => rest.start < held.notice_end())
+}
+
 pub data Center {
   forecast: List<Need>,
   languages: List<Text>,   // by queue

@@ -21,24 +21,25 @@ pub fn keeps_rules(member: Member, breaks: [Span], max_stretch: Int) -> Bool {
   rested == member.old_breaks.sum(rest => rest.end - rest.start)
     and rested == breaks.sum(rest => rest.end - rest.start)
     and member.agent.pinned.all(pin => breaks.has(pin))
-    and taken(member).all(rest => breaks.has(rest))
-    and breaks.all(rest => rest.start >= now(member) or fixed(member).has(rest))
+    and held_before(member, now(member)).all(rest => breaks.has(rest))
+    and breaks.all(
+      rest => rest.start >= now(member)
+        or (held_before(member, now(member)) + member.agent.pinned).has(rest)
+    )
 }
 
 fn now(member: Member) -> Int { member.held?.now else 0 }
 
-fn taken(member: Member) -> List<Span> {
-  if member.held is some(held) { held.breaks.filter(rest => rest.start < held.now) } else { [] }
-}
+fn notice_end(member: Member) -> Int { now(member) + (member.held?.notice else 0) }
 
-fn fixed(member: Member) -> List<Span> {
-  (unpinned(member, taken(member)) + member.agent.pinned).sorted_by(rest => rest.start)
+fn held_before(member: Member, time: Int) -> List<Span> {
+  if member.held is some(held) { held.breaks.filter(rest => rest.start < time) } else { [] }
 }
 
 // Takes the minutes off the front one at a time, or returns none if they run out.
-fn lengths_left(member: Member) -> List<Int>? {
+fn lengths_left(member: Member, kept: [Span]) -> List<Int>? {
   var lengths = unpinned(member, member.old_breaks).map(rest => rest.end - rest.start)
-  for _ in 0..unpinned(member, taken(member)).sum(rest => rest.end - rest.start) {
+  for _ in 0..unpinned(member, kept).sum(rest => rest.end - rest.start) {
     if lengths.is_empty() { return none }
     lengths[0] -= 1
     if lengths[0] == 0 { _ = lengths.remove(0) }
@@ -78,14 +79,16 @@ pub fn unpinned(member: Member, breaks: [Span]) -> List<Span> {
   breaks.filter(rest => not member.agent.pinned.has(rest))
 }
 
-// Every day that keeps the rules, and whose breaks that can move start at multiples of `grid`.
+// Every day that keeps the rules and the notice, and whose breaks that can move start at multiples
+// of `grid`.
 pub fn every_day(member: Member, max_stretch: Int, grid: Int) -> List<List<Span>> {
-  lengths = lengths_left(member) else return []
+  kept = held_before(member, notice_end(member))
+  lengths = lengths_left(member, kept) else return []
   shift = member.agent.shift
-  pins = fixed(member)
+  pins = (unpinned(member, kept) + member.agent.pinned).sorted_by(rest => rest.start)
   cuts(lengths)
     .flat_map(cut => days_from(shift.start, shift.end, cut, pins, max_stretch, grid))
-    .filter(day => day.all(rest => rest.start >= now(member) or pins.has(rest)))
+    .filter(day => day.all(rest => rest.start >= notice_end(member) or pins.has(rest)))
 }
 
 // Every way to cut breaks of these lengths, at multiples of 15 minutes, into pieces of 15 or more.

@@ -325,9 +325,9 @@ test "no agent has a better day on quarter hours, with whole shifts" (seed: u64)
   for i in 0..days.size { check_no_day_is_better(center, policy, days, i, grid: 15) }
 }
 
-fn holding(center: Center, days: [List<Span>], now: Int) -> Center {
+fn holding(center: Center, days: [List<Span>], now: Int, notice: Int = 0) -> Center {
   var members = copy center.members
-  for i, day in days { members[i].held = Held { breaks: day, now } }
+  for i, day in days { members[i].held = Held { breaks: day, now, notice } }
   Center { ..center, members }
 }
 
@@ -353,6 +353,18 @@ test "a card is put back when someone else's change takes away the reason to rep
 test "a card that's still legal isn't changed for a better spaced day that adds to the shortage" {
   center = center_of(["a,Arabic,9:00,12:00,,"], steady("Arabic", 10, 11, 1))
   expect new_days(holding(center, [[span(555, 15)]], now: 540)) == [[span(555, 15)]]
+}
+
+test "a break stays in a rush if it starts during the notice" {
+  center = center_of(["a,Arabic,9:00,13:00,,"], steady("Arabic", 9, 11, 1))
+  days: List<List<Span>> = [[span(600, 15)]]
+  expect new_days(holding(center, days, now: 590, notice: each(11, 2880))) == days
+  expect new_days(holding(center, days, now: 590, notice: 10)) == [[span(660, 15)]]
+}
+
+test "a finer grid is used if the notice leaves no quarter hour that keeps the stretch" {
+  center = center_of(["a,Arabic,9:10,14:00,,"], [])
+  expect new_days(holding(center, [[]], now: 720, notice: 10)) == [[span(730, 15)]]
 }
 
 // Compares a small center's replan with every day at every minute, and says what it met.

@@ -1,15 +1,15 @@
 // What's left to plan of an agent's day. In a first plan, that's every break that isn't pinned.
 import ./card { total_minutes }
 import ./center { Member }
-import ./clock { Minute, Span }
+import ./clock { Span }
 
 // A break is never split into pieces shorter than this.
 pub const piece_minutes = 15
 
 pub data Remainder {
-  fixed: List<Span>,   // the breaks that are pinned or taken, in order
+  fixed: List<Span>,   // the breaks that are pinned, taken or kept for the notice, in order
   lengths: List<Int>,  // of the breaks that are still to be placed, in order
-  earliest: Minute,    // when the first of those may start
+  earliest: Int,       // when the first of those may start
 }
 
 pub spec fn lengths_of(breaks: [Span]) -> [Int] { breaks.map(rest => rest.end - rest.start) }
@@ -18,23 +18,23 @@ pub spec fn unpinned(member: Member, breaks: [Span]) -> [Span] {
   breaks.filter(rest => not member.agent.pinned.has(rest))
 }
 
-pub spec fn taken_by(member: Member) -> [Span] {
+pub spec fn settled_by(member: Member) -> [Span] {
   held = member.held else return []
-  held.breaks.filter(rest => rest.start < held.now)
+  held.breaks.filter(rest => rest.start < held.now + held.notice)
 }
 
-// The minutes that aren't pinned, and that the member hasn't taken. It's negative after too many.
+// The minutes that aren't pinned, taken or kept for the notice. It's negative after too many.
 pub spec fn minutes_left(member: Member) -> Int {
-  unpinned(member, member.old_breaks).sum(rest => rest.end - rest.start) - minutes_taken(member)
+  unpinned(member, member.old_breaks).sum(rest => rest.end - rest.start) - minutes_settled(member)
 }
 
-pub spec fn minutes_taken(member: Member) -> Int {
-  unpinned(member, taken_by(member)).sum(rest => rest.end - rest.start)
+pub spec fn minutes_settled(member: Member) -> Int {
+  unpinned(member, settled_by(member)).sum(rest => rest.end - rest.start)
 }
 
-// Taken minutes that aren't pinned come off the front of the old module's unpinned breaks.
+// Settled minutes that aren't pinned come off the front of the old module's unpinned breaks.
 pub spec fn lengths_left(member: Member) -> [Int] {
-  less_minutes(lengths_of(unpinned(member, member.old_breaks)), minutes_taken(member))
+  less_minutes(lengths_of(unpinned(member, member.old_breaks)), minutes_settled(member))
 }
 
 pub spec fn less_minutes(lengths: [Int], minutes: Int) -> [Int] {
@@ -47,7 +47,7 @@ pub spec fn less_minutes(lengths: [Int], minutes: Int) -> [Int] {
 }
 
 pub spec fn has_clash(member: Member) -> Bool {
-  any rest in unpinned(member, taken_by(member)) {
+  any rest in unpinned(member, settled_by(member)) {
     any pin in member.agent.pinned { pin.start < rest.end and rest.start < pin.end }
   }
 }
@@ -55,29 +55,30 @@ pub spec fn has_clash(member: Member) -> Bool {
 pub spec fn Remainder.is_of(self, member: Member) -> Bool {
   every i in 1..@fixed.size { @fixed[i - 1].start <= @fixed[i].start }
     and every rest: Span {
-      @fixed.has(rest) == (member.agent.pinned + taken_by(member)).has(rest)
+      @fixed.has(rest) == (member.agent.pinned + settled_by(member)).has(rest)
     }
     and @lengths == lengths_left(member)
-    and @earliest == (member.held?.now else 0)
+    and @earliest == (member.held.map(held => held.now + held.notice) else 0)
 }
 
-// Returns none if too many minutes were taken, or a taken break is in the way of a pinned one.
+// Returns none if too many minutes are settled, or a settled break is in the way of a pinned one.
 pub fn Remainder.of(member: Member) -> Remainder? {
   claim (result is none) == (minutes_left(member) < 0 or has_clash(member))
   claim if result is some(left) { left.is_of(member) }
 
   pinned = member.agent.pinned
-  taken = member.taken().filter(rest => not pinned.has(rest))
+  settled = member.settled().filter(rest => not pinned.has(rest))
   free = member.old_breaks.filter(rest => not pinned.has(rest))
-  prove taken == unpinned(member, taken_by(member)) and free == unpinned(member, member.old_breaks)
-  prove total_minutes(taken) == minutes_taken(member)
-  if total_minutes(taken) > total_minutes(free) { return none }
-  if taken.any(rest => pinned.any(pin => pin.overlaps(rest))) { return none }
+  prove settled == unpinned(member, settled_by(member))
+    and free == unpinned(member, member.old_breaks)
+  prove total_minutes(settled) == minutes_settled(member)
+  if total_minutes(settled) > total_minutes(free) { return none }
+  if settled.any(rest => pinned.any(pin => pin.overlaps(rest))) { return none }
 
   Remainder {
-    fixed: (taken + pinned).sorted_by(rest => rest.start),
-    lengths: lengths_less(free, total_minutes(taken)),
-    earliest: member.held?.now else 0,
+    fixed: (settled + pinned).sorted_by(rest => rest.start),
+    lengths: lengths_less(free, total_minutes(settled)),
+    earliest: member.notice_end(),
   }
 }
 

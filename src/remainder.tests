@@ -2,9 +2,9 @@ import ./card { Held }
 import ./samples { center_of, span }
 
 // The old module gives this shift 15, 30 and 15 minutes, less what's pinned.
-fn left_at_noon(pinned: Str, breaks: [Span]) -> Remainder? {
+fn left_at_noon(pinned: Str, breaks: [Span], notice: Int = 0) -> Remainder? {
   member = center_of(["Mona,Arabic,9:00,17:00,{pinned},"], []).members[0]
-  Remainder.of(Member { ..member, held: Held { breaks, now: 720 } })
+  Remainder.of(Member { ..member, held: Held { breaks, now: 720, notice } })
 }
 
 test "taken minutes come off the front, even those of a break that's under way" {
@@ -13,6 +13,14 @@ test "taken minutes come off the front, even those of a break that's under way" 
   expect left_at_noon("", [span(720, 20)])?.lengths == [15, 30, 15]
   expect left_at_noon("", [span(600, 60)])?.lengths == []
   expect left_at_noon("", [span(600, 61)]) is none
+}
+
+test "so do the minutes of a break that starts during the notice, but not just as it ends" {
+  breaks = [span(600, 15), span(730, 20), span(900, 15)]
+  expect left_at_noon("", breaks, notice: 11)
+    == Remainder { fixed: [span(600, 15), span(730, 20)], lengths: [10, 15], earliest: 731 }
+  expect left_at_noon("", breaks, notice: 10)
+    == Remainder { fixed: [span(600, 15)], lengths: [30, 15], earliest: 730 }
 }
 
 test "a pinned break's minutes don't come off again when it's taken" {

@@ -102,12 +102,12 @@ pub fn drawn_card(edit rng: random.Rng, member: Member) -> List<Span> {
 }
 
 // The center at some minute of its first member's shift, with a drawn card in everyone's hand.
-pub fn midway(edit rng: random.Rng, center: Center) -> Center {
+pub fn midway(edit rng: random.Rng, center: Center, notice: Minute = 0) -> Center {
   shift = center.members[0].agent.shift
   now = shift.start + rng.below(1 + rng.below(shift.minutes() + 1))
   members = center.members.map(member => Member {
     ..member,
-    held: Held { breaks: drawn_card(edit rng, member), now },
+    held: Held { breaks: drawn_card(edit rng, member), now, notice },
   })
 
   Center { ..center, members }

@@ -1,14 +1,14 @@
 // Finds one agent's cheapest whole day, by dynamic programming over the times when work resumes.
 // The breaks that aren't pinned keep their order, so lunch stays between the short ones. In a
-// replan, a break that's taken is treated as a pinned one.
+// replan, a break that's taken or kept for the notice is treated as a pinned one.
 part proofs/search
 
-import ./card { Card }
+import ./card { Card, is_alike_until }
 import ./center { Member }
 import ./clock { Minute, Span }
 import ./cost { Cost, Policy, Prices }
 import ./prayer { PrayerTime }
-import ./remainder { Remainder, lengths_left, lengths_of, piece_minutes, taken_by }
+import ./remainder { Remainder, lengths_left, lengths_of, piece_minutes, settled_by }
 
 // A break that can move is made of pieces, which are usually taken together.
 data Piece { minutes: Int, ends_break: Bool }
@@ -27,7 +27,7 @@ type Search {
   shift: Span,
   pinned: [Span],
   pieces: List<Piece>,
-  earliest: Minute,
+  earliest: Int,
   prayers: List<PrayerTime>,
   policy: Policy,
   prices: read Prices,
@@ -52,8 +52,14 @@ pub spec fn is_day_for(card: Card, member: Member, max_stretch: Int) -> Bool {
   card.agent == member.agent
     and card.max_stretch == max_stretch
     and card.held == member.held
+    and keeps_notice(card)
     and remainder.minutes_left(member) >= 0
-    and keeps_lengths(card.breaks, member.agent.pinned + taken_by(member), lengths_left(member))
+    and keeps_lengths(card.breaks, member.agent.pinned + settled_by(member), lengths_left(member))
+}
+
+pub spec fn keeps_notice(card: Card) -> Bool {
+  card.held is not some(held)
+    or is_alike_until(held.now + held.notice, held.breaks, card.agent.pinned, card.breaks)
 }
 
 // Whether the breaks that aren't pinned have these lengths in this order, though one may be cut at

@@ -110,6 +110,15 @@ test "so is the day that's found partway through a shift" (seed: u64) {
   check_cheapest(edit rng, member, policy)
 }
 
+test "and the one that's found after a notice" (seed: u64) {
+  var rng = random.new(seed)
+  center = small_center(edit rng, size: 1)
+  notice = 1 + rng.below(30)
+  member = midway(edit rng, center, notice).members[0]
+  policy = small_policy(edit rng)
+  check_cheapest(edit rng, member, policy)
+}
+
 fn check_cheapest(edit rng: random.Rng, member: Member, policy: Policy) {
   shift = member.agent.shift
   gaps = List.filled_by(shift.minutes(), _ => rng.below(7) - 3)

@@ -218,7 +218,12 @@ proof fn a_day_can_be_finished(member: Member, left: Remainder, task: Task) {
       can_finish(task, task.shift.start, 0)
     }
   } by {
-    any_order_of_pins(card.breaks, member.agent.pinned + taken_by(member), left.fixed, left.lengths)
+    any_order_of_pins(
+      card.breaks,
+      member.agent.pinned + settled_by(member),
+      left.fixed,
+      left.lengths,
+    )
     a_card_finishes(card, task, 0, 0, left.lengths)
   }
 }
@@ -233,7 +238,7 @@ proof fn any_order_of_pins(breaks: [Span], pins: [Span], reordered: [Span], leng
   }
 }
 
-// A card has both the pinned and the taken breaks, so they can't overlap.
+// A card has both the pinned and the settled breaks, so they can't overlap.
 pub proof fn a_day_has_no_clash(member: Member, max_stretch: Int) {
   claim if has_day(member, max_stretch) { not remainder.has_clash(member) }
 
