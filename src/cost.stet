@@ -11,6 +11,7 @@ pub data Policy {
 
 // Costs compare field by field, so no saving in a later field makes up for an earlier one.
 pub data Cost {
+  in_notice: Int = 0,  // how many breaks start before the notice ends, if it has to give way
   missed_prayers: Int = 0,
   splits: Int = 0,    // how many more breaks there are than the old module gave
   crowding: Int = 0,  // how many stretches of work are shorter than `min_stretch`
@@ -39,7 +40,7 @@ pub fn Policy.crowding(self, worked: Int) -> Int {
 }
 
 // What an agent's absence costs the center, as running totals from the start of the shift.
-pub type Prices { start: Minute, shortage: List<Int>, pressure: List<Int> }
+pub type Prices { start: Minute, shortage: List<Int>, pressure: List<Int>, notice_end: Int = 0 }
 
 // `gaps` has, for each minute of the shift, the largest gap that this agent could narrow.
 pub fn Prices.new(shift: Span, gaps: [Int]) -> Prices {
@@ -57,9 +58,17 @@ pub fn Prices.new(shift: Span, gaps: [Int]) -> Prices {
 // The prices for judging a day by itself, as if the agent were never missed.
 pub fn Prices.free(shift: Span) -> Prices { Prices(shift, List.filled(shift.minutes(), 0)) }
 
+// The prices for giving as much warning as possible. They know nothing of the queues: a break costs
+// more the longer before `notice_end` it comes.
+pub fn Prices.for_notice(shift: Span, notice_end: Int) -> Prices {
+  gaps = List.filled_by(shift.minutes(), at => max(notice_end - (shift.start + at), 0))
+  Prices { ..Prices(shift, gaps), notice_end }
+}
+
 pub fn Prices.charge(self, edit cost: Cost, rest: Span) {
   from = rest.start - @start
   to = rest.end - @start
+  if rest.start < @notice_end { cost.in_notice += 1 }
   cost.shortage += @shortage[to] - @shortage[from]
   cost.pressure += @pressure[to] - @pressure[from]
 }

@@ -82,13 +82,41 @@ pub fn unpinned(member: Member, breaks: [Span]) -> List<Span> {
 // Every day that keeps the rules and the notice, and whose breaks that can move start at multiples
 // of `grid`.
 pub fn every_day(member: Member, max_stretch: Int, grid: Int) -> List<List<Span>> {
-  kept = held_before(member, notice_end(member))
+  days_with(member, held_before(member, notice_end(member)), notice_end(member), max_stretch, grid)
+}
+
+// The same, if `kept` are the breaks that stay and no new one starts before `earliest`.
+fn days_with(
+  member: Member,
+  kept: [Span],
+  earliest: Int,
+  max_stretch: Int,
+  grid: Int,
+) -> List<List<Span>> {
   lengths = lengths_left(member, kept) else return []
   shift = member.agent.shift
   pins = (unpinned(member, kept) + member.agent.pinned).sorted_by(rest => rest.start)
   cuts(lengths)
     .flat_map(cut => days_from(shift.start, shift.end, cut, pins, max_stretch, grid))
-    .filter(day => day.all(rest => rest.start >= notice_end(member) or pins.has(rest)))
+    .filter(day => day.all(rest => rest.start >= earliest or pins.has(rest)))
+}
+
+// The legal days to choose from if none keeps the notice. Each break in it stays if it can, soonest
+// first.
+pub fn days_despite_notice(member: Member, max_stretch: Int) -> List<List<Span>> {
+  var kept = held_before(member, now(member))
+  for rest in held_before(member, notice_end(member))[kept.size..] {
+    if not days_with(member, kept + [rest], now(member), max_stretch, 1).is_empty() {
+      kept.push(rest)
+    }
+  }
+
+  days_with(member, kept, now(member), max_stretch, 1)
+}
+
+// The day's breaks that start before the notice ends.
+pub fn until_notice_ends(member: Member, breaks: [Span]) -> List<Span> {
+  breaks.filter(rest => rest.start < notice_end(member))
 }
 
 // Every way to cut breaks of these lengths, at multiples of 15 minutes, into pieces of 15 or more.

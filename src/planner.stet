@@ -187,6 +187,7 @@ fn better_day(
 
 fn is_legal(member: Member, left: Remainder, breaks: [Span], policy: Policy) -> Bool {
   Card.checked(member.agent, member.old_breaks, breaks, policy.max_stretch, member.held) is not none
+    and left.is_settled_in(breaks)
     and left.is_kept_by(breaks)
 }
 

@@ -367,19 +367,66 @@ test "a finer grid is used if the notice leaves no quarter hour that keeps the s
   expect new_days(holding(center, [[]], now: 720, notice: 10)) == [[span(730, 15)]]
 }
 
+// The breaks that one agent gets when the only dip is from 13:00 to 14:00.
+fn day_after_notice(row: Str, handed: [Span], now: Int, notice: Int) -> Text {
+  center = center_of([row], steady("Arabic", 9, 13, 1) + steady("Arabic", 14, 17, 1))
+  new_days(holding(center, [handed], now, notice))[0].map(rest => "{rest}").join(" ")
+}
+
+test "if the stretch runs out during the notice, a break starts as late in it as it can" {
+  expect day_after_notice("a,Arabic,9:00,12:30,,", [], now: 600, notice: each(121, 2880))
+    == "12:00-12:15"
+  expect day_after_notice("a,Arabic,11:00,15:00,,", [], now: 720, notice: 150) == "14:00-14:15"
+}
+
+test "that break is put where it honors a prayer, but a prayer gets no second one in the notice" {
+  expect day_after_notice("a,Arabic,9:00,15:00,,10:30;12:00", [], now: 600, notice: 180)
+    == "12:00-12:15 13:15-13:45"
+  expect day_after_notice("a,Arabic,9:00,15:00,,10:30", [], now: 600, notice: 180)
+    == "11:00-11:15 13:00-13:30"
+}
+
+test "a break in the notice stays in the rush, at its odd length, though a new one is needed before it" {
+  expect day_after_notice("a,Arabic,9:00,15:00,,", [span(735, 20)], now: 660, notice: 180)
+    == "11:45-12:10 12:15-12:35"
+}
+
+test "a break that's in a new pin's way moves out of the notice, and the others in it stay" {
+  handed = [span(660, 15), span(735, 30)]
+  expect day_after_notice("a,Arabic,9:00,17:00,11:05-11:10,", handed, now: 650, notice: 100)
+    == "11:05-11:10 12:15-12:45 13:45-13:55 15:00-15:15"
+}
+
+test "a break in the notice that has more minutes than are left is replaced after it" {
+  expect day_after_notice(
+    "a,Arabic,9:00,15:00,,",
+    [span(660, 20), span(735, 30)],
+    now: 720,
+    notice: 20,
+  ) == "11:00-11:20 13:00-13:25"
+}
+
 // Compares a small center's replan with every day at every minute, and says what it met.
-fn check_small_replan(seed: u64) -> Set<Text> {
+fn check_small_replan(seed: u64, notice: Int = 0) -> Set<Text> {
   var rng = random.new(seed), met = Set<Text>()
   morning = small_center(edit rng, size: 1 + rng.below(5))
   policy = with_limit_met(morning, small_policy(edit rng))
-  everyone = midway(edit rng, morning)
+  everyone = midway(edit rng, morning, notice)
   plan = replan(everyone, policy)
-  expect plan.left_out
-    == everyone.members.filter(member => model.every_day(member, policy.max_stretch, 1).is_empty())
+  expect plan.left_out == everyone.members.filter(
+    member => model.every_day(member, policy.max_stretch, 1).is_empty()
+      and model.days_despite_notice(member, policy.max_stretch).is_empty()
+  )
   if not plan.left_out.is_empty() { met.add("left out") }
 
   days = plan.cards.map(card => card.breaks)
-  for i, member in plan.center.members {
+  for i, given in plan.center.members {
+    var member = given
+    if model.every_day(given, policy.max_stretch, 1).is_empty() {
+      member = check_notice_gave_way(given, days[i], policy)
+      met.add("notice gave way")
+    }
+
     held = member.held else panic("everyone holds a card")
     legal_days = model.every_day(member, policy.max_stretch, 1)
     expect legal_days.has(days[i]) and model.keeps_rules(member, days[i], policy.max_stretch)
@@ -414,6 +461,21 @@ fn check_small_replan(seed: u64) -> Set<Text> {
   met
 }
 
+// Returns the member as if they'd been handed just the day's breaks up to the end of the notice.
+fn check_notice_gave_way(member: Member, day: [Span], policy: Policy) -> Member {
+  others = model.days_despite_notice(member, policy.max_stretch)
+  expect others.has(day) and model.keeps_rules(member, day, policy.max_stretch)
+  expect upset_by(member, day, policy) == others.map(other => upset_by(member, other, policy)).min()
+
+  held = member.held else panic("everyone holds a card")
+  Member { ..member, held: Held { ..held, breaks: model.until_notice_ends(member, day) } }
+}
+
+fn upset_by(member: Member, day: [Span], policy: Policy) -> (Int, Int, Int) {
+  (missed, splits, _) = model.faults(member, day, policy)
+  (model.until_notice_ends(member, day).size, missed, splits)
+}
+
 test "a card gets the best day if there's a reason to change it, and otherwise stays" (seed: u64) {
   _ = check_small_replan(seed)
 }
@@ -424,7 +486,26 @@ test "the small replans include each reason" {
   expect met == Set.of(["left out", "illegal", "prayer", "shortage", "not worth it", "none"])
 }
 
-test "replanning from a replan's own cards changes nothing" (seed: u64, is_small: Bool) {
+test "with a notice, that holds among the days that keep it, or that upset it least" (
+  seed: u64,
+  minutes: u8,
+) {
+  _ = check_small_replan(seed, notice: 1 + Int(minutes) % 60)
+}
+
+test "the small replans with a notice include each reason, and its giving way" {
+  var met = Set<Text>()
+  for seed in 0..150 {
+    met.add_all(check_small_replan(u64(seed), notice: 1 + seed % 40))
+  }
+
+  expect met == Set.of([
+    "left out", "notice gave way", "illegal", "prayer", "shortage", "not worth it", "none",
+  ])
+}
+
+// A small center or one with whole shifts, partway through the day.
+fn drawn_replan(seed: u64, is_small: Bool, notice: Int) -> (Center, Policy) {
   var rng = random.new(seed)
   morning = if is_small {
     small_center(edit rng, size: 1 + rng.below(8))
@@ -433,11 +514,41 @@ test "replanning from a replan's own cards changes nothing" (seed: u64, is_small
   }
 
   policy = with_limit_met(morning, if is_small { small_policy(edit rng) } else { usual })
-  center = midway(edit rng, morning)
+  (midway(edit rng, morning, notice), policy)
+}
+
+test "replanning from a replan's own cards changes nothing" (seed: u64, is_small: Bool) {
+  check_replanning_again(seed, is_small, notice: 0)
+}
+
+test "nor does it with the same notice" (seed: u64, is_small: Bool, minutes: u8) {
+  check_replanning_again(seed, is_small, notice: 1 + Int(minutes) % if is_small { 60 } else { 256 })
+}
+
+fn check_replanning_again(seed: u64, is_small: Bool, notice: Int) {
+  (center, policy) = drawn_replan(seed, is_small, notice)
   now = center.members[0].held?.now else panic("everyone holds a card")
   plan = replan(center, policy)
   days = plan.cards.map(card => card.breaks)
-  expect new_days(holding(plan.center, days, now), policy) == days
+  expect new_days(holding(plan.center, days, now, notice), policy) == days
+}
+
+test "a notice costs nobody their card, and what happens in it doesn't depend on the queues" (
+  seed: u64,
+  is_small: Bool,
+  minutes: u8,
+) {
+  notice = 1 + Int(minutes) % if is_small { 60 } else { 256 }
+  (center, policy) = drawn_replan(seed, is_small, notice)
+  plan = replan(center, policy)
+  without = refused(drawn_replan(seed, is_small, notice: 0).0, policy)
+  expect plan.left_out.all(member => without.has(member.agent.name))
+
+  for i, member in plan.center.members {
+    alone = Center { ..center, forecast: [] }.with_only([member])
+    expect model.until_notice_ends(member, plan.cards[i].breaks)
+      == model.until_notice_ends(member, new_days(alone, policy)[0])
+  }
 }
 
 test "replanning from a first plan, before any shift starts, changes nothing" (seed: u64) {

@@ -66,19 +66,21 @@ pub fn Remainder.of(member: Member) -> Remainder? {
   claim (result is none) == (minutes_left(member) < 0 or has_clash(member))
   claim if result is some(left) { left.is_of(member) }
 
+  Remainder.after(member, member.settled(), member.notice_end())
+}
+
+// The same, if it's the breaks in `kept` that are settled, and others may start from `earliest`.
+pub fn Remainder.after(member: Member, kept: [Span], earliest: Int) -> Remainder? {
   pinned = member.agent.pinned
-  settled = member.settled().filter(rest => not pinned.has(rest))
+  settled = kept.filter(rest => not pinned.has(rest))
   free = member.old_breaks.filter(rest => not pinned.has(rest))
-  prove settled == unpinned(member, settled_by(member))
-    and free == unpinned(member, member.old_breaks)
-  prove total_minutes(settled) == minutes_settled(member)
   if total_minutes(settled) > total_minutes(free) { return none }
   if settled.any(rest => pinned.any(pin => pin.overlaps(rest))) { return none }
 
   Remainder {
     fixed: (settled + pinned).sorted_by(rest => rest.start),
     lengths: lengths_less(free, total_minutes(settled)),
-    earliest: member.notice_end(),
+    earliest,
   }
 }
 
@@ -101,6 +103,12 @@ fn lengths_less(breaks: [Span], minutes: Int) -> List<Int> {
 
 // How many breaks the day has if none of those that are left is split.
 pub fn Remainder.fewest_breaks(self) -> Int { @fixed.size + @lengths.size }
+
+// Whether the day has the fixed breaks, and starts no other too early.
+pub fn Remainder.is_settled_in(self, breaks: [Span]) -> Bool {
+  @fixed.all(rest => breaks.has(rest))
+    and breaks.all(rest => rest.start >= @earliest or @fixed.has(rest))
+}
 
 // Whether the day's breaks that aren't fixed are those that are left, in their order. One may be
 // cut at multiples of 15 minutes, into pieces of at least 15.
