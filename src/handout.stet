@@ -2,7 +2,7 @@
 import csv
 import unicode
 import ./card { Card, Held }
-import ./clock { Now, Span, minutes_per_day }
+import ./clock { Minute, Now, Span, minutes_per_day }
 import ./roster { Agent, Shift }
 import ./sheet { Row }
 
@@ -13,7 +13,7 @@ pub data Entry { name: Text, breaks: List<Span> }
 pub type Entries = Map<Text, Entry>
 
 // What a replan starts from.
-pub data Handout { entries: Entries, now: Now }
+pub data Handout { entries: Entries, now: Now, notice: Minute = 0 }
 
 // An agent with no row was handed no breaks.
 pub fn Handout.breaks_of(self, agent: Agent) -> [Span] {
@@ -27,10 +27,10 @@ pub fn Handout.held_by(self, agent: Agent) -> Held {
     result.breaks.has(rest) == any given in @breaks_of(agent) { within(agent.shift, given) == rest }
   }
 
-  claim result.now == @now.minute
+  claim result.now == @now.minute and result.notice == @notice
 
   breaks = @breaks_of(agent).filter_map(rest => within(agent.shift, rest))
-  Held { breaks: breaks.sorted_by(rest => rest.start), now: @now.minute }
+  Held { breaks: breaks.sorted_by(rest => rest.start), now: @now.minute, notice: @notice }
 }
 
 // Whether the clock shows the same when both breaks start, and they're as long as each other.

@@ -25,7 +25,10 @@ data Options {
   save: cli.File?,            // also write the cards to this CSV
   cards: cli.File?,           // replan from these cards, a CSV of agent, breaks
   now: Now?,                  // the time of the replan, where 26:00 is two the next morning
-} where (cards is none) == (now is none), "--cards and --now have to be given together"
+  notice: Minute?,            // how long from --now breaks are left alone (default 0)
+}
+  where notice is none or cards is not none, "--notice can only be given with --cards",
+    (cards is none) == (now is none), "--cards and --now have to be given together"
 
 Options is cli.Cli {
   roster as "ROSTER",
@@ -35,7 +38,8 @@ Options is cli.Cli {
   prayer_wait as "--prayer-wait MINUTES",
   save as "--save FILE",
   cards as "--cards FILE",
-  now as "--now TIME"
+  now as "--now TIME",
+  notice as "--notice MINUTES"
 }
 
 type Failure = left_out(Text) | bad_input(Text) | lost_output(Text) | not_saved(Text)
@@ -66,11 +70,13 @@ fn run(options: Options) {
     any planner.replan(_, used) returned planned { planned == shown and used == limits }
   }
 
-  // A replan is planned and reported from the cards that were read, at the time that was given.
+  // A replan is planned and reported from the cards that were read, with the time and the notice
+  // that were given.
   claim before Center.new(_, _, given) {
     (given is none) == (options.cards is none)
       and if given is some(cards) {
         options.now == cards.now
+          and cards.notice == (options.notice else 0)
           and any handout.parse(_) returned entries { entries == cards.entries }
       }
   }
@@ -99,7 +105,7 @@ fn run(options: Options) {
   agents = read(options.roster, roster.parse)
   needs = read(options.forecast, forecast.parse)
   handed_out: Handout? = if options.cards is some(file) and options.now is some(now) {
-    Handout { entries: read(file, handout.parse), now }
+    Handout { entries: read(file, handout.parse), now, notice: options.notice else 0 }
   } else {
     none
   }

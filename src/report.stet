@@ -72,7 +72,8 @@ fn changes_text(plan: Plan, handout: Handout) -> Text {
 
   if lines.is_empty() { lines.push("  None.\n") }
   proof join_keeps_lines(lines)
-  "CHANGES, as of {handout.now}\n" + lines.join("")
+  notice = if handout.notice > 0 { " ({handout.notice}-minute notice)" } else { "" }
+  "CHANGES, as of {handout.now}{notice}\n" + lines.join("")
 }
 
 fn change_line(name: Str, change: Change) -> Text {
