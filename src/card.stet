@@ -9,6 +9,10 @@ pub data Held { breaks: List<Span>, now: Minute, notice: Minute = 0 }
 
 pub fn Held.notice_end(self) -> Int { @now + @notice }
 
+pub fn Held.starting_in_notice(self, breaks: [Span]) -> List<Span> {
+  breaks.filter(rest => @now <= rest.start < @notice_end())
+}
+
 pub type Card {
   pub readonly agent: Agent,
   pub readonly old_breaks: List<Span>,

@@ -41,7 +41,7 @@ fn leeway_in(member: Member, left: Remainder, policy: Policy) -> Leeway? {
 fn least_sudden_day(member: Member, held: Held, policy: Policy) -> List<Span>? {
   prices = Prices.for_notice(member.agent.shift, held.notice_end())
   var kept = member.taken(), chosen = Remainder.after(member, kept, held.now)
-  for rest in held.breaks.filter(rest => held.now <= rest.start < held.notice_end()) {
+  for rest in held.starting_in_notice(held.breaks) {
     kept.push(rest)
     if Remainder.after(member, kept, held.now) is some(left)
         and grids.any(grid => search.best_day(member, left, policy, prices, grid) is not none) {

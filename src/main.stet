@@ -128,7 +128,8 @@ fn run(options: Options) {
 
   for warning in warnings.about_shifts(agents)
       + warnings.about_forecast(plan.cards.map(card => card.agent), needs)
-      + warnings.about_prayers(plan.cards, policy.prayer_wait) {
+      + warnings.about_prayers(plan.cards, policy.prayer_wait)
+      + warnings.about_notice(plan.cards) {
     Log.line("breaks: warning: {system.unquoted_line(warning)}")
   }
 

@@ -1375,3 +1375,37 @@ test "the longest notice may start at the latest time" with scenarios {
       .starts_with("CHANGES, as of 47:59 (2880-minute notice)\n  None.\n\n")
   })
 }
+
+test "the notice gives way to the stretch, a pin and the minutes, with a warning for each"
+    with scenarios {
+  with_tool(() => {
+    write_day(
+      [
+        "Mona,Arabic,09:00,13:00,,", "Omar,Arabic,09:00,13:00,11:45-12:00,",
+        "Nour,Arabic,10:00,14:00,12:30-12:45,", "Sara,Arabic,10:00,14:00,,",
+        "Hala,Arabic,10:00,12:00,,", "Adel,Arabic,10:00,14:00,11:00-11:15,",
+      ],
+      calls: List.filled(20, 0),
+    )
+    write_cards(["Nour,11:45-12:00", "Sara,11:45-12:00", "Hala,11:50-12:05"])
+    command = "--cards cards --now 11:20 --notice 45 --save cards roster forecast"
+    result = run_command(command)
+    expect result.exit_code == 0
+    expect result.stdout.cut_text("\n\nBREAK CARDS").0 == """
+      CHANGES, as of 11:20 (45-minute notice)
+        Mona: was none; now 12:00-12:15
+        Omar: was none; now 11:45-12:00
+        Nour: was 11:45-12:00; now 12:30-12:45
+        Hala: was 11:50-12:05; now none
+        Adel: was none; now 11:00-11:15
+      """
+    expect result.stderr
+      == ["Mona", "Omar", "Nour"]
+        .map(name => "breaks: warning: {name}'s breaks have to change during the notice\n")
+        .join("")
+
+    again = run_command(command)
+    expect again.stdout.starts_with("CHANGES, as of 11:20 (45-minute notice)\n  None.\n")
+      and again.stderr.is_empty()
+  })
+}

@@ -71,3 +71,13 @@ pub fn about_prayers(cards: [Card], prayer_wait: Minute) -> List<Text> {
       .map(time => "{card.agent.name} has no break for the {clock.format(time)} prayer")
   )
 }
+
+// The heading of the changes promises a notice, so these are the desks to hurry to.
+pub fn about_notice(cards: [Card]) -> List<Text> {
+  cards
+    .filter(
+      card => card.held is some(held)
+        and held.starting_in_notice(held.breaks) != held.starting_in_notice(card.breaks)
+    )
+    .map(card => "{card.agent.name}'s breaks have to change during the notice")
+}
