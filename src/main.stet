@@ -25,7 +25,7 @@ data Options {
   save: cli.File?,            // also write the cards to this CSV
   cards: cli.File?,           // replan from these cards, a CSV of agent, breaks
   now: Now?,                  // the time of the replan, where 26:00 is two the next morning
-  notice: Minute?,            // how long from --now breaks are left alone (default 0)
+  notice: Minute?,            // how long from --now breaks are left alone, or 0 if it's not given
 }
   where notice is none or cards is not none, "--notice can only be given with --cards",
     (cards is none) == (now is none), "--cards and --now have to be given together"

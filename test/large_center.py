@@ -1,7 +1,7 @@
 #!/usr/bin/env python3
 """Plans a day for 1,000 agents, and for some small centers whose times are at any minute, and
-then replans it. Checks every card and every figure that's printed, with none of the program's own
-code."""
+then replans it, with and without a notice. Checks every card and every figure that's printed, with
+none of the program's own code."""
 import collections
 import fractions
 import functools
@@ -255,9 +255,15 @@ def check_center(agents, calls_per_agent, max_stretch, now):
 
     # A card that was legal this morning still is, unless it or its shift has changed.
     present, cards = disturbed(agents, handed)
-    left_out = check_replan(present, cards, needs, max_stretch, now)
+    left_out, _ = check_replan(present, cards, needs, max_stretch, now, 0)
+    upset = set(left_out)
+    for notice in [45, 2880]:
+        stuck, hurried = check_replan(present, cards, needs, max_stretch, now, notice)
+        assert set(stuck) <= set(left_out), (notice, stuck)
+        upset.update(hurried)
+
     for agent in present:
-        if agent.name in left_out:
+        if agent.name in upset:
             assert agent not in agents or cards.get(agent.name) != handed[agent.name], agent
     return totals
 
@@ -286,13 +292,14 @@ def held_by(agent, handed):
     return sorted((start, end) for start, end in row if agent.start <= start and end <= agent.end)
 
 
-def check_replan(agents, handed, needs, max_stretch, now):
-    """Returns the names of those who have no card."""
+def check_replan(agents, handed, needs, max_stretch, now, notice):
+    """Returns the names of those who have no card, and of those whose notice wasn't kept."""
     write_roster(agents)
     saved = pathlib.Path("cards.csv")
     saved.write_text(cards_file(handed))
     time = f"{now // 60}:{now % 60:02}"
-    run = run_program(max_stretch, "--cards", "cards.csv", "--now", time)
+    options = ["--cards", "cards.csv", "--now", time] + ["--notice", str(notice)] * (notice > 0)
+    run = run_program(max_stretch, *options)
     left_out = re.findall(r"^NO CARD for (.*), who", run.stdout, re.MULTILINE)
     assert run.returncode == (1 if left_out else 0), run.stderr
     *blocks, changes, report = run.stdout.split("\n\n", len(left_out) + 1)
@@ -301,10 +308,12 @@ def check_replan(agents, handed, needs, max_stretch, now):
     old = [held_by(agent, handed) for agent in carded]
     new, _ = check_report(report, carded, old, needs, max_stretch)
 
-    lines, days = [], dict(handed)
+    lines, days, hurried = [], dict(handed), []
     for agent, held, day in zip(carded, old, new):
         past = {rest for rest in held + agent.pinned if rest[0] < now}
         assert past == {rest for rest in day if rest[0] < now}, (agent, held, day)
+        if any(now <= start < now + notice for start, _ in set(held) ^ set(day)):
+            hurried.append(agent.name)
 
         row = handed.get(agent.name, [])
         if set(row) != set(day):
@@ -313,17 +322,19 @@ def check_replan(agents, handed, needs, max_stretch, now):
             lines.append(f"  {agent.name}: was {went}; now {came}")
         days[agent.name] = day
 
+    assert hurried == re.findall(r"warning: (.*)'s breaks have to change during", run.stderr)
+
     names = [agent.name for agent in agents]
     lines += [f"  {name}: no longer on the roster" for name in handed if name not in names]
-    heading = f"CHANGES, as of {time}"
+    heading = f"CHANGES, as of {time}" + f" ({notice}-minute notice)" * (notice > 0)
     assert changes.splitlines() == [heading] + lines, changes
     expected_file = cards_file({name: days[name] for name in names if name in days})
     assert saved.read_text() == expected_file
 
-    again = run_program(max_stretch, "--cards", "cards.csv", "--now", time)
+    again = run_program(max_stretch, *options)
     assert again.stdout.split("\n\n")[: len(blocks) + 1] == blocks + [heading + "\n  None."]
     assert saved.read_text() == expected_file
-    return left_out
+    return left_out, hurried
 
 
 before, after = check_center([random_agent(number) for number in range(1000)], 5, 180, 680)
