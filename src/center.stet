@@ -28,6 +28,10 @@ pub fn Member.taken(self) -> List<Span> {
 
 pub fn Member.notice_end(self) -> Int { @held?.notice_end() else 0 }
 
+pub fn Member.without_notice(self) -> Member {
+  Member { ..self, held: @held.map(held => Held { ..held, notice: 0 }) }
+}
+
 // The breaks on the card that are taken, or that start during the notice.
 pub fn Member.settled(self) -> List<Span> {
   held = @held else return []

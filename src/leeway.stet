@@ -1,6 +1,6 @@
 // What the planner may still do with an agent's day. Neither the forecast nor anyone else's day has
 // a say in it, so a queue is never a reason to change a break during the notice.
-import ./card { Held }
+import ./card { Card, Held }
 import ./center { Member }
 import ./clock { Span }
 import ./cost { Policy, Prices }
@@ -14,7 +14,12 @@ pub data Leeway { left: Remainder, grid: Int }
 
 // Returns none if the agent has no legal day. The notice gives way before it comes to that.
 pub fn Leeway.of(member: Member, policy: Policy) -> Leeway? {
-  claim if search.has_day(member, policy.max_stretch) { result is not none }
+  claim if search.has_day(member, policy.max_stretch) {
+    result is some(leeway) and leeway.left.is_of(member)
+  }
+
+  claim if search.has_day(member.without_notice(), policy.max_stretch) { result is not none }
+  claim if result is some(leeway) { leeway.left.earliest == member.notice_end() }
 
   proof search.a_day_has_no_clash(member, policy.max_stretch)
   if Remainder.of(member) is some(left) and leeway_in(member, left, policy) is some(leeway) {
@@ -39,20 +44,34 @@ fn leeway_in(member: Member, left: Remainder, policy: Policy) -> Leeway? {
 // A legal day for someone who has none that keeps the notice. Each break in the notice stays if it
 // can, soonest first, and the new ones in it are as few and as late as they can be.
 fn least_sudden_day(member: Member, held: Held, policy: Policy) -> List<Span>? {
+  claim if search.has_day(member.without_notice(), policy.max_stretch) { result is not none }
+
+  // Spacing is only a preference, so it's no reason to give less warning.
+  limits = Policy { ..policy, min_stretch: 0 }
   prices = Prices.for_notice(member.agent.shift, held.notice_end())
-  var kept = member.taken(), chosen = Remainder.after(member, kept, held.now)
+  unbound = member.without_notice()
+  proof search.a_day_has_no_clash(unbound, policy.max_stretch)
+  var kept = member.taken(), chosen = Remainder.of(unbound)
   for rest in held.starting_in_notice(held.breaks) {
+    invariant if search.has_day(unbound, policy.max_stretch) {
+      chosen is some(left)
+        and (left.is_of(unbound) or can_be_planned(unbound, left, limits, prices))
+    }
+
     kept.push(rest)
-    if Remainder.after(member, kept, held.now) is some(left)
-        and grids.any(grid => search.best_day(member, left, policy, prices, grid) is not none) {
+    if Remainder.after(unbound, kept, held.now) is some(left)
+        and can_be_planned(unbound, left, limits, prices) {
       chosen = left
     } else {
       _ = kept.pop()
     }
   }
 
-  // Spacing is only a preference, so it's no reason to give less warning.
-  (try choose_grid(member, try chosen, Policy { ..policy, min_stretch: 0 }, prices)).1
+  (try choose_grid(unbound, try chosen, limits, prices)).1
+}
+
+fn can_be_planned(member: Member, left: Remainder, policy: Policy, prices: Prices) -> Bool {
+  grids.any(grid => search.best_day(member, left, policy, prices, grid) is not none)
 }
 
 // Returns the coarsest grid that starts no more breaks in the notice, misses no more prayers and
@@ -64,6 +83,7 @@ fn choose_grid(
   prices: Prices,
 ) -> (Int, List<Span>)? {
   claim if left.is_of(member) and search.has_day(member, policy.max_stretch) { result is not none }
+  claim if can_be_planned(member, left, policy, prices) { result is not none }
 
   var outcomes = List<((Int, List<Span>), (Int, Int, Int))>()
   for grid in grids {
@@ -77,4 +97,27 @@ fn choose_grid(
   }
 
   (try outcomes.min_by(outcome => outcome.1)).0
+}
+
+// The card keeps the notice if any legal day does. Either way, its breaks before the notice ends
+// are those of the member's leeway, which no queue has a say in.
+pub spec fn respects_notice(member: Member, policy: Policy, card: Card) -> Bool {
+  opaque
+
+  (search.keeps_notice(card) or not search.has_day(member, policy.max_stretch))
+    and Leeway.of(member, policy) is some(leeway)
+    and every rest: Span {
+      if rest.start < member.notice_end() { card.breaks.has(rest) == leeway.left.fixed.has(rest) }
+    }
+}
+
+pub proof fn a_settled_card_respects_notice(
+  member: Member,
+  policy: Policy,
+  leeway: Leeway,
+  card: Card,
+) {
+  require card.agent == member.agent and card.held == member.held
+  require Leeway.of(member, policy) == leeway and leeway.left.is_settled_in(card.breaks)
+  claim respects_notice(member, policy, card)
 }

@@ -4,7 +4,7 @@ import ./center { Center, Member }
 import ./clock { Span }
 import ./cost { Cost, Policy, Prices }
 import ./coverage { Coverage }
-import ./leeway { Leeway }
+import ./leeway { Leeway, respects_notice }
 import ./remainder { Remainder }
 import ./roster { Agent }
 import ./search
@@ -25,9 +25,21 @@ pub fn replan(everyone: Center, policy: Policy) -> Plan {
       == everyone.members.count(member => member.agent == agent)
   }
 
-  // Nobody is left out who has a day, at any minutes at all, whoever else is on the roster.
+  // Nobody is left out who has a day, at any minutes at all, whoever else is on the roster. That
+  // includes a day that doesn't keep the notice.
   claim every member in result.left_out {
-    everyone.members.has(member) and not search.has_day(member, policy.max_stretch)
+    everyone.members.has(member)
+      and not search.has_day(member, policy.max_stretch)
+      and not search.has_day(member.without_notice(), policy.max_stretch)
+  }
+
+  // A queue is never a reason to change a break during the notice.
+  claim every card in result.cards {
+    any member in everyone.members {
+      card.agent == member.agent
+        and card.held == member.held
+        and respects_notice(member, policy, card)
+    }
   }
 
   // Both lists are in roster order, and which one an agent is in depends on nobody else.
@@ -53,16 +65,32 @@ pub fn replan(everyone: Center, policy: Policy) -> Plan {
         == everyone.members[..at].count(each => each.agent == agent)
     }
 
-    if Leeway.of(member, policy) is some(leeway) {
+    invariant planned == everyone.members[..at].filter(each => Leeway.of(each, policy) is not none)
+    invariant leeways.size == planned.size
+      and every i, each in planned { Leeway.of(each, policy) == leeways[i] }
+
+    if Leeway.of(member, policy) is some(found) {
       planned.push(member)
-      leeways.push(leeway)
+      leeways.push(found)
     } else {
       left_out.push(member)
     }
   }
 
   center = everyone.with_only(planned)
-  Plan { left_out, center, cards: cards_for(center, policy, leeways) }
+  cards = cards_for(center, policy, leeways)
+  prove every i, card in cards { respects_notice(planned[i], policy, card) } by {
+    leeway.a_settled_card_respects_notice(planned[i], policy, leeways[i], card)
+  }
+
+  prove every i, card in cards {
+    everyone.members.has(planned[i])
+      and card.agent == planned[i].agent
+      and card.held == planned[i].held
+      and card.old_breaks == planned[i].old_breaks
+  }
+
+  Plan { left_out, center, cards }
 }
 
 fn cards_for(center: Center, policy: Policy, leeways: [Leeway]) -> List<Card> {
@@ -71,6 +99,7 @@ fn cards_for(center: Center, policy: Policy, leeways: [Leeway]) -> List<Card> {
       and card.old_breaks == center.members[i].old_breaks
       and card.held == center.members[i].held
       and card.max_stretch == policy.max_stretch
+      and leeways[i].left.is_settled_in(card.breaks)
   }
 
   days = best_days(center, policy, leeways)
@@ -78,6 +107,7 @@ fn cards_for(center: Center, policy: Policy, leeways: [Leeway]) -> List<Card> {
   for i, member in center.members {
     card = Card.checked(member.agent, member.old_breaks, days[i], policy.max_stretch, member.held)
       else panic("the search only proposes days that keep the rules")
+    if not leeways[i].left.is_settled_in(card.breaks) { panic("no day changes what's settled") }
     cards.push(card)
   }
 

@@ -23,18 +23,18 @@ pub spec fn settled_by(member: Member) -> [Span] {
   held.breaks.filter(rest => rest.start < held.now + held.notice)
 }
 
-// The minutes that aren't pinned, taken or kept for the notice. It's negative after too many.
-pub spec fn minutes_left(member: Member) -> Int {
-  unpinned(member, member.old_breaks).sum(rest => rest.end - rest.start) - minutes_settled(member)
+// The minutes that aren't pinned, or in the settled breaks `kept`. It's negative after too many.
+pub spec fn minutes_left(member: Member, kept: [Span]) -> Int {
+  unpinned_minutes(member, member.old_breaks) - unpinned_minutes(member, kept)
 }
 
-pub spec fn minutes_settled(member: Member) -> Int {
-  unpinned(member, settled_by(member)).sum(rest => rest.end - rest.start)
+pub spec fn unpinned_minutes(member: Member, breaks: [Span]) -> Int {
+  unpinned(member, breaks).sum(rest => rest.end - rest.start)
 }
 
 // Settled minutes that aren't pinned come off the front of the old module's unpinned breaks.
-pub spec fn lengths_left(member: Member) -> [Int] {
-  less_minutes(lengths_of(unpinned(member, member.old_breaks)), minutes_settled(member))
+pub spec fn lengths_left(member: Member, kept: [Span]) -> [Int] {
+  less_minutes(lengths_of(unpinned(member, member.old_breaks)), unpinned_minutes(member, kept))
 }
 
 pub spec fn less_minutes(lengths: [Int], minutes: Int) -> [Int] {
@@ -46,34 +46,44 @@ pub spec fn less_minutes(lengths: [Int], minutes: Int) -> [Int] {
   }
 }
 
-pub spec fn has_clash(member: Member) -> Bool {
-  any rest in unpinned(member, settled_by(member)) {
+pub spec fn has_clash(member: Member, kept: [Span]) -> Bool {
+  any rest in unpinned(member, kept) {
     any pin in member.agent.pinned { pin.start < rest.end and rest.start < pin.end }
   }
 }
 
-pub spec fn Remainder.is_of(self, member: Member) -> Bool {
+pub spec fn Remainder.is_after(self, member: Member, kept: [Span]) -> Bool {
   every i in 1..@fixed.size { @fixed[i - 1].start <= @fixed[i].start }
-    and every rest: Span {
-      @fixed.has(rest) == (member.agent.pinned + settled_by(member)).has(rest)
-    }
-    and @lengths == lengths_left(member)
+    and every rest: Span { @fixed.has(rest) == (member.agent.pinned + kept).has(rest) }
+    and @lengths == lengths_left(member, kept)
+}
+
+pub spec fn Remainder.is_of(self, member: Member) -> Bool {
+  @is_after(member, settled_by(member))
     and @earliest == (member.held.map(held => held.now + held.notice) else 0)
 }
 
-// Returns none if too many minutes are settled, or a settled break is in the way of a pinned one.
+// What's left if the notice is kept.
 pub fn Remainder.of(member: Member) -> Remainder? {
-  claim (result is none) == (minutes_left(member) < 0 or has_clash(member))
+  claim (result is none)
+    == (minutes_left(member, settled_by(member)) < 0 or has_clash(member, settled_by(member)))
   claim if result is some(left) { left.is_of(member) }
 
+  prove member.settled() == settled_by(member)
   Remainder.after(member, member.settled(), member.notice_end())
 }
 
-// The same, if it's the breaks in `kept` that are settled, and others may start from `earliest`.
+// What's left if the breaks in `kept` are settled, and others may start from `earliest` on. It's
+// none if too many minutes are settled, or a settled break is in the way of a pinned one.
 pub fn Remainder.after(member: Member, kept: [Span], earliest: Int) -> Remainder? {
+  claim (result is none) == (minutes_left(member, kept) < 0 or has_clash(member, kept))
+  claim if result is some(left) { left.is_after(member, kept) and left.earliest == earliest }
+
   pinned = member.agent.pinned
   settled = kept.filter(rest => not pinned.has(rest))
   free = member.old_breaks.filter(rest => not pinned.has(rest))
+  prove settled == unpinned(member, kept) and free == unpinned(member, member.old_breaks)
+  prove total_minutes(settled) == unpinned_minutes(member, kept)
   if total_minutes(settled) > total_minutes(free) { return none }
   if settled.any(rest => pinned.any(pin => pin.overlaps(rest))) { return none }
 

@@ -53,8 +53,12 @@ pub spec fn is_day_for(card: Card, member: Member, max_stretch: Int) -> Bool {
     and card.max_stretch == max_stretch
     and card.held == member.held
     and keeps_notice(card)
-    and remainder.minutes_left(member) >= 0
-    and keeps_lengths(card.breaks, member.agent.pinned + settled_by(member), lengths_left(member))
+    and remainder.minutes_left(member, settled_by(member)) >= 0
+    and keeps_lengths(
+      card.breaks,
+      member.agent.pinned + settled_by(member),
+      lengths_left(member, settled_by(member)),
+    )
 }
 
 pub spec fn keeps_notice(card: Card) -> Bool {

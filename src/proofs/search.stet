@@ -240,10 +240,10 @@ proof fn any_order_of_pins(breaks: [Span], pins: [Span], reordered: [Span], leng
 
 // A card has both the pinned and the settled breaks, so they can't overlap.
 pub proof fn a_day_has_no_clash(member: Member, max_stretch: Int) {
-  claim if has_day(member, max_stretch) { not remainder.has_clash(member) }
+  claim if has_day(member, max_stretch) { not remainder.has_clash(member, settled_by(member)) }
 
   prove every card: Card {
-    if is_day_for(card, member, max_stretch) { not remainder.has_clash(member) }
+    if is_day_for(card, member, max_stretch) { not remainder.has_clash(member, settled_by(member)) }
   } by {
     in_order(card.breaks)
   }
