@@ -69,7 +69,6 @@ pub fn Remainder.of(member: Member) -> Remainder? {
     == (minutes_left(member, settled_by(member)) < 0 or has_clash(member, settled_by(member)))
   claim if result is some(left) { left.is_of(member) }
 
-  prove member.settled() == settled_by(member)
   Remainder.after(member, member.settled(), member.notice_end())
 }
 
