@@ -45,7 +45,8 @@ In a replan, these cover the whole shift, its past included. A notice never cost
   stretch limit needs that. It's cut at multiples of 15 minutes, into pieces of at least 15. A day
   that would need any other order or cut isn't a legal day.
 - A break that moves starts on a quarter hour. An agent gets five-minute marks, or else any minute,
-  only if that keeps the stretch, honors another prayer or saves a split.
+  only if that keeps the stretch, keeps a new break out of the notice, honors another prayer or saves
+  a split.
 - A first plan starts from the old breaks, and an agent's day changes only when that improves it.
 - A break of any length, pinned or not, ends a stretch of work.
 - Pinned minutes come out of the shift's break minutes, and pinning more than those is refused. The

@@ -35,6 +35,7 @@ Here are a few lines of what that prints:
 | `--prayer-wait MINUTES` | 30 | How long after its time a prayer may start |
 | `--save FILE` | | Also write the cards as CSV |
 | `--cards FILE --now TIME` | | Replan from those cards, as of that time |
+| `--notice MINUTES` | 0 | In a replan, how long from `--now` breaks are left alone, up to 2880 |
 
 If someone's breaks can't keep the allowed stretch, the report begins with a block for them. The rest
 of it is what the roster would give without their row.
@@ -47,9 +48,9 @@ The command then names them on standard error, and exits with 1. It exits with 2
 report, for a mistake in the input. It exits with 3 if output was lost or the cards couldn't be saved,
 or 141 if a pipe was closed, even if someone has no card.
 
-Missed prayers, holes in the forecast and shifts of more than 12 hours are warnings on standard error,
-which don't change the exit code. Times are on the 24-hour clock, so 9:00 to 5:00 is planned as a
-shift of 20 hours.
+Missed prayers, holes in the forecast, shifts of more than 12 hours and notices that can't be kept are
+warnings on standard error, which don't change the exit code. Times are on the 24-hour clock, so 9:00
+to 5:00 is planned as a shift of 20 hours.
 
 A day for 500 agents takes a few seconds, and one for 5,000 about 15. Times that aren't on quarter
 hours make it several times slower, and so do many languages: 1,000 agents with 20 languages and odd
@@ -94,6 +95,19 @@ Cards and tables still show the whole day, and "old" means the cards handed out,
 outside the present shift. Someone who has no legal day left, say after taking too many minutes, gets
 a NO CARD block and keeps their row in the saved file. NOTES.md has the finer rules.
 
+### Giving notice
+To have time to reach the desks, add a notice. `--now 11:20 --notice 10` covers 11:20 to 11:29. A break
+that starts then stays as it is, and no new one starts then, even if that leaves the center shorter or
+misses a prayer. A break outside the present shift is still dropped.
+
+    CHANGES, as of 11:20 (10-minute notice)
+
+A notice never costs anyone their card. If no legal day keeps it, say because someone's stretch runs
+out at 11:25, their breaks do change during it. A new pin is added during it too. Go to those desks
+first:
+
+    breaks: warning: Mona's breaks have to change during the notice
+
 ## The old module
 legacy/workforce.py is a **stand-in**, since the center's own module wasn't supplied. To use the real
 one, list it in requirements.txt, and call it from the two functions in src/old_module.py. It runs in
@@ -112,6 +126,10 @@ asked for.
 - In a replan, each break that was begun is there, unchanged, and no other starts before `--now` unless
   it's pinned.
 
+Each card's breaks up to the end of the notice are also checked to be the ones that were settled from
+that agent's own row and card, before any queue was looked at. Given that check, it's proved that the
+notice is kept, apart from new pins, for everyone who has a legal day that keeps it.
+
 Each round of replanning is also checked to have improved the whole center's plan. Given that check,
 it's proved that the replanning ends. If a check fails, the command crashes and prints no cards.
 
@@ -122,9 +140,11 @@ it's proved that the replanning ends. If a check fails, the command crashes and 
 - An agent is left out only if they have no day that keeps those rules, with breaks at any minutes,
   whoever else is on the roster. That's among the days whose breaks keep their lengths and order, or
   are split as NOTES.md says. In a replan, those are the lengths that are left once the taken minutes
-  come off the front. So nobody is left out of a first plan whose old breaks kept the rules.
-- A replan starts from the cards that were read and the time that was given, and drops just the breaks
-  that aren't wholly inside the agent's shift. Finding an agent's row by their name is only tested.
+  come off the front. So nobody is left out of a first plan whose old breaks kept the rules. With a
+  notice, an agent is left out only if they have no such day either with it or without it.
+- A replan starts from the cards that were read and the time and notice that were given, and drops just
+  the breaks that aren't wholly inside the agent's shift. Finding an agent's row by their name is only
+  tested.
 - A card counts as changed exactly when its breaks differ from that row's, and each changed card has
   a line in CHANGES. That no other card has one, and the breaks that a line lists, are only tested.
 - In every minute of both plans, the shortage counts each agent at work toward exactly one queue,
@@ -156,15 +176,20 @@ and layout, the warnings, and these:
 - No single agent has a better day on their own grid, which is quarter hours unless they need a
   finer one. A day off that grid, or a change by two agents at once, may still be better. The
   exceptions are an agent who keeps their old breaks, because spacing them out would add to the
-  shortage, and one who keeps the card that they were handed.
+  shortage, and one who keeps the card that they were handed. With a notice, this and the other rules
+  here are about the days that keep what was settled for it.
 - If the old plan keeps the stretch and honors every prayer, a first plan's shortage isn't above it.
 - A legal card changes only to miss fewer prayers or to lower the shortage, and putting a changed card
   back would be illegal, miss more prayers or raise the shortage. On short shifts, that's compared with
   every day at every minute.
-- Replanning again from the saved cards changes nothing.
+- Replanning again from the saved cards, with the same time and notice, changes nothing.
+- Where the notice gives way, each break in it stays if it can, and as few new ones as possible start in
+  it. On short shifts, that's compared with every day at every minute. That they come late in the
+  notice is only tried on examples.
 - A save replaces the file whole or not at all, through simulated kills, power cuts and disk faults.
 - Bilingual agents are shared as well as they can be. Small cases are compared with every seating.
 - A separate script checks the printed cards and every figure in both tables, for 1,000 agents and
   for small centers at odd minutes. Where a bilingual agent's queues tie, it accepts either share,
   so some of those centers have no bilingual agents. The totals always have to match exactly. It then
-  replans each center twice, and checks the same, the past, CHANGES and the saved file.
+  replans each center twice over, with no notice, a short one and a long one, and checks the same, the
+  past, the warnings about the notice, CHANGES and the saved file.
