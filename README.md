@@ -116,58 +116,55 @@ breaks in minutes since the midnight before the shift. If it returns something e
 or a break with no length, the command crashes with 101 and prints no cards.
 
 ## What's proved, and what isn't
-**Checked on every run.** Each new day is checked against these rules before it becomes a card. It's
-proved that no card can break them, and that each has its agent's own shift and the stretch that was
-asked for.
+The proofs are about the plan, and stop short of the text. Reading and saving the files is only tested.
+So is printing: that each name, time and figure in the report is the plan's, and that no card, block
+or line is extra or there twice.
+
+**Checked on every run.** If one of these checks fails, the command crashes and prints no cards.
+
+Each new day is checked against the rules below before it becomes a card. It's proved that no card
+skips the check, and that it uses the agent's own shift and the stretch that was asked for.
 - Breaks are inside the shift, and don't overlap.
 - They add up to the same minutes as the old module's.
 - Every pinned break is there, unmoved.
-- Wherever in the shift you start counting, a break or the shift's end comes within the allowed stretch.
-- In a replan, each break that was begun is there, unchanged, and no other starts before `--now` unless
-  it's pinned.
+- Nobody works longer than the allowed stretch without a break.
+- In a replan, each break that was begun is there, unchanged, unless it was dropped for not being wholly
+  inside the present shift. No other starts before `--now` unless it's pinned.
 
-Each card's breaks up to the end of the notice are also checked to be the ones that were settled from
-that agent's own row and card, before any queue was looked at. Given that check, it's proved that the
-notice is kept, apart from new pins, for everyone who has a legal day that keeps it.
-
-Each round of replanning is also checked to have improved the whole center's plan. Given that check,
-it's proved that the replanning ends. If a check fails, the command crashes and prints no cards.
+There are three more checks:
+- The breaks that start before the notice ends are those that were settled from the agent's own row
+  and card, before any queue was looked at. Given that, it's proved that the notice is kept for everyone
+  who has a legal day that keeps it, apart from new pins and dropped breaks.
+- Each pass over the agents that changes a day improves the whole center's plan. Given that, it's
+  proved that planning ends.
+- An agent is counted only toward a queue whose language they speak.
 
 **Proved.**
-- The planner gives everyone on the roster one card or leaves them out, never both and never
-  neither. The report has each card, and a NO CARD block for each agent who's left out. That it has
-  none twice, and no others, is only tested.
-- An agent is left out only if they have no day that keeps those rules, with breaks at any minutes,
-  whoever else is on the roster. That's among the days whose breaks keep their lengths and order, or
-  are split as NOTES.md says. In a replan, those are the lengths that are left once the taken minutes
-  come off the front. So nobody is left out of a first plan whose old breaks kept the rules. With a
-  notice, an agent is left out only if they have no such day either with it or without it.
-- A replan starts from the cards that were read and the time and notice that were given, and drops just
-  the breaks that aren't wholly inside the agent's shift. Finding an agent's row by their name is only
-  tested.
-- A card counts as changed exactly when its breaks differ from that row's, and each changed card has
-  a line in CHANGES. That no other card has one, and the breaks that a line lists, are only tested.
-- In every minute of both plans, the shortage counts each agent at work toward exactly one queue,
-  and counts nobody who's on a break, off shift or without a card. No group of queues has more places
-  filled than there are agents at work who speak its languages. That each speaks their own queue's
-  language is checked on every run. Both tables are given those counts, for the breaks on the cards,
-  and a language's worst minute and whole-day figure are their maximum and their sum. Putting each
-  figure in its cell is only tested.
-- A prayer is called missed exactly when the shift goes on past the wait, and none of the agent's
-  breaks leaves ten minutes to pray from some minute of the wait. Each missed prayer has a NO BREAK
-  line on the card. That no other prayer has such a line is only tested.
-- A requested time stands for every day's prayer that has any of its ten minutes in the shift, even
-  one that begins just before it. That the roster's reader keeps them all is only tested.
+- Everyone on the roster gets one card or is left out, never both and never neither. The report has
+  each card, and a NO CARD block for each agent who's left out.
+- An agent is left out only if they have no legal day, whoever else is on the roster. A legal day keeps
+  the rules above, with breaks at any minutes. Its breaks have the old module's lengths and order, less
+  the minutes already taken, or are split as NOTES.md says. So nobody is left out of a first plan if
+  their old breaks kept the rules. Nor is anyone whose only legal days don't keep the notice.
+- Planning starts from each agent's own shift and the old module's breaks for it. It uses
+  `--max-stretch`, `--min-stretch` and `--prayer-wait` as they were given.
+- A replan starts from the cards that were read and the time and notice that were given. It drops just
+  the breaks that aren't wholly inside the agent's shift.
+- A card counts as changed exactly when its breaks differ from those handed out, and each changed card
+  has a line in CHANGES.
+- In every minute of both plans, the shortage counts each agent at work toward exactly one queue. It
+  counts nobody who's on a break, off shift or without a card. Both tables draw on those counts: a
+  language's worst minute is the highest of them, and its whole-day figure is their sum.
+- A prayer is called missed exactly when the shift goes on past the wait, and no break gives ten
+  minutes to pray that start within the wait. Each missed prayer has a NO BREAK line on the card.
+- A prayer time counts if any of its ten minutes is in the shift, even if it begins just before.
 - A break is matched to a prayer only if it's the agent's own, starts in time and leaves ten minutes
   to pray.
-- The center has each agent that it's given once, with the breaks that the old module returned for
-  their shift. The planner gets the three options as they were given.
-- A run prints the report of its plan and nothing else, whether or not someone is left out, unless
-  output is lost or the input has a mistake. After a mistake it prints and saves nothing, and it
-  succeeds only if nobody is left out. The exit codes themselves are only tested.
+- Standard output has the report of the plan and nothing else, unless output is lost. After a mistake
+  in the input, no report is printed and nothing is saved. A run succeeds only if nobody is left out.
 
-**Only tested.** Reading and saving the files, the Python, matching languages to queues, the report's wording
-and layout, the warnings, and these:
+**Only tested.** The Python, finding an agent's card by their name, matching languages and the
+forecast's needs to queues, the warnings, the exit codes, and these:
 - From BREAK CARDS on, the report is what the roster gives without the rows of those who have no card.
 - A prayer is missed, a break is split or a finer grid is used only when no day would do. On short
   shifts, that's compared with every day on quarter hours, five-minute marks and single minutes.
@@ -185,7 +182,7 @@ and layout, the warnings, and these:
 - Replanning again from the saved cards, with the same time and notice, changes nothing.
 - Where the notice gives way, each break in it stays if it can, and as few new ones as possible start in
   it. On short shifts, that's compared with every day at every minute. That they come late in the
-  notice is only tried on examples.
+  notice is only tried on examples. REVIEWS.md has a rare case where a break goes that could stay.
 - A save replaces the file whole or not at all, through simulated kills, power cuts and disk faults.
 - Bilingual agents are shared as well as they can be. Small cases are compared with every seating.
 - A separate script checks the printed cards and every figure in both tables, for 1,000 agents and
