@@ -70,3 +70,54 @@ Each of these follows README.md or NOTES.md, but could hurt someone. All were tr
 - A cards file that's piped in, cut short, doubled or reached through a link, and the report given as
   one. Saving over the roster through both kinds of link, and six saves at once.
 - 5,000 agents: about 2 seconds to plan or replan, and 13 if everyone's notice gives way.
+
+## 2027-01-09, a second review, of 398330e
+No new bug was found. The code hasn't changed since the review above, so its bug is still open. This
+one looked at first plans, at whether each day is the best one, and at one replan after another.
+
+### For the owner to decide
+Each of these follows README.md or NOTES.md, but could hurt someone. All were tried. The forecast has
+no calls, unless one is given.
+1. **A card that's made with a notice can be refused by the next replan.** Mona works 10:00-18:00, holds
+   `11:30-11:45;12:45-13:15;15:45-16:00`, and gets new pins of `13:45-14:00;17:15-17:35`.
+   `--now 11:25 --notice 15 --save` gives her `11:30-11:45;13:45-14:00;15:00-15:10;17:15-17:35`. Replan
+   from that at 11:30 with no notice, and she gets NO CARD, with "0 taken, 60 allowed". At 11:31 the
+   same card is fine again. Its 15 minutes come before its 10, and only a notice or the past allows
+   that order. It hit 15 of 115,000 drawn agents whose pins or shift had changed. None of them would
+   have had a card throughout without the notice. Where there is another legal day, such a card is
+   changed just for its order. Should a card that keeps rules 1 to 4 stay legal in any order?
+2. **A break that ends a minute early earns a 1-minute break, and moves the others.** With 09:00-17:00,
+   correct the card to `11:00-11:14;13:00-13:30;15:15-15:30`, and replan at 11:20. The rest of the day
+   becomes 12:15-12:16, 13:30-14:00 and 15:00-15:15. So every break that's recorded a little short
+   means a walk to a desk, unless another ran long. Could the minute join a later break?
+3. **The cards file doesn't keep the options.** Plan 09:00-17:00 with a pin of 12:30-13:30 and
+   `--max-stretch 210`, and then replan without that option. The agent gets NO CARD, and a replan's
+   block doesn't name the stretch. README.md doesn't say that the options have to be given again.
+4. **Running the morning's command again replaces the cards that were handed out.** Save the example's
+   cards, take Omar off the roster, and run `--save cards.csv` without `--cards`. Of the other 15
+   rows, 13 change, with no CHANGES and no warning. The next replan takes those as handed out.
+5. **The time alone can change a card.** Mona works 09:00-12:00 and holds 11:00-11:15, and there are
+   calls only from 10:00 to 11:14. At `--now 10:45` her card stays. At 10:46 her break moves out of the
+   rush, since no better-spaced day is left. So rule 11 holds only for the same `--now`.
+6. **Ditto marks in a file that's typed by hand lose an agent.** If a last column such as `team` has a
+   lone `"` in two rows running, CSV reads the second row as part of the first one's cell. That agent
+   gets no card and no warning, and the exit code is 0.
+7. **`--save out.csv > out.csv` loses the report,** CHANGES included, and exits with 0.
+
+### What else was tried
+- 3,000 drawn centers with shifts of up to 15 hours, pins, prayers and varied limits, each planned and
+  then replanned four times as the day went on. A separate search over every minute agreed on who
+  gets NO CARD, on the missed prayers, splits and grids, on each moved agent's best day, and on which
+  cards stay. It didn't judge the days of those whose notice gave way.
+- Rule 13: 7,800 of those runs had no notice. Each had the same report, warnings and saved file as
+  the program built from 4f5a7a1, before `--notice`.
+- Moving each of those centers round the clock by whole quarter hours gave the same first plan, moved.
+- 5,000 centers with three to seven languages in chains, shifts of 1 to 1,439 minutes and options at
+  their limits. Nothing crashed, the new total shortage agreed with a separate matching of agents to
+  queues, and replanning again changed nothing.
+- Arabic digits and commas, AM and PM, seconds, a repeated heading row, and huge, tiny and blank
+  numbers. Each was read, refused or warned about. Also a closed standard output, a full or closed
+  standard error, `--save /dev/stdout`, and 500 Arabic names in the message about NO CARD.
+- Speed with tight stretches, no prayer wait, 20-hour shifts and 30 languages: under 4 seconds for 500
+  agents. The slowest was 45 seconds, for 2,000 agents with 12 languages and odd times, which
+  README.md warns of.
