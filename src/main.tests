@@ -1409,3 +1409,31 @@ test "the notice gives way to the stretch, a pin and the minutes, with a warning
       and again.stderr.is_empty()
   })
 }
+
+const mona_by_day = "Mona,Arabic,09:00,17:00,,"
+const nour_by_night = "Nour,Arabic,22:00,06:00,,"
+
+// Replans over the saved cards, and expects a refusal that leaves them as they were.
+fn expect_refused(options: Str, message: Str) {
+  saved = read_file("cards")
+  expect run_command("--cards cards {options} --save cards roster forecast") == refusal(message)
+  expect read_file("cards") == saved
+}
+
+test "a --now that's the clock's time after midnight, or in the afternoon, is refused"
+    with scenarios {
+  with_tool(() => {
+    write_day([mona_by_day, nour_by_night])
+    write_cards([
+      "Mona,11:00-11:15;13:00-13:30;15:15-15:30", "Nour,00:00-00:20;02:00-02:30;04:15-04:30",
+    ])
+    expect_refused("--now 01:55 --notice 10", "every shift starts after --now; did you mean 25:55?")
+    expect_refused("--now 1:55", "every shift starts after --now; did you mean 13:55 or 25:55?")
+
+    write_day([mona_by_day])
+    expect_refused(
+      "--now 1:55",
+      "every shift starts after --now; did you mean 13:55? If not, write 01:55, with a leading zero",
+    )
+  })
+}
