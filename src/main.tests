@@ -3,9 +3,9 @@ import random
 import server/scenarios {
   CommandResult, check_all_or_nothing, read_file, run_command, start_command, write_file,
 }
-import ./clock
+import ./clock { Span }
 import ./model
-import ./samples { center_of, span }
+import ./samples { center_of, roster_row, span, typed }
 
 const roster_text = """
   agent,languages,start,end,pinned,prayers
@@ -1436,4 +1436,43 @@ test "a --now that's the clock's time after midnight, or in the afternoon, is re
       "every shift starts after --now; did you mean 13:55? If not, write 01:55, with a leading zero",
     )
   })
+}
+
+test "--now is refused just when no shift has begun, and it could mean a time in one" (seed: u64)
+    with scenarios {
+  var rng = random.new(seed)
+  shifts = List.filled_by(rng.below(4), _ => span(30 * rng.below(48), 60 + 60 * rng.below(16)))
+  edges =
+    shifts.flat_map(shift => [shift.start, shift.start - 720, shift.end - 720, shift.end - 1440])
+  times = (edges + [30, 599, 600, rng.below(720)]).filter(time => time > 0)
+  with_tool(() => {
+    write_day(List.filled_by(shifts.size, name => roster_row("{name}", shifts[name])))
+    for _ in 0..4 {
+      now = times[rng.below(times.size)] - rng.below(2)
+      check_now(shifts, now, has_zero: rng.below(3) == 0)
+    }
+  })
+}
+
+fn check_now(shifts: [Span], now: Int, has_zero: Bool) {
+  is_bare = not has_zero and 60 <= now < 600
+  meant = [now + 720, now + 1440].filter(
+    later => (is_bare or later == now + 1440)
+      and shifts.any(shift => shift.start <= later < shift.end)
+  )
+  write_cards([])
+  result = run_command("--cards cards --now {typed(now, has_zero)} --save cards roster forecast")
+  if meant.is_empty() or shifts.any(shift => shift.start <= now) {
+    expect result.exit_code <= 1
+    return
+  }
+
+  expect result.exit_code == 2 and result.stdout.is_empty()
+  expect read_file("cards") == "agent,breaks\n"
+  for later in [now + 720, now + 1440] {
+    expect result.stderr.contains(typed(later, has_zero: true)) == meant.has(later)
+  }
+
+  padded = run_command("--cards cards --now {typed(now, has_zero: true)} roster forecast")
+  expect result.stderr.contains("leading zero") == (padded.exit_code != 2)
 }

@@ -11,6 +11,15 @@ import ./roster { Agent }
 
 pub fn span(start: Minute, minutes: Int) -> Span { Span { start, end: start + minutes } }
 
+// A time as someone might type it: with a leading zero before 10:00, or without.
+pub fn typed(minute: Int, has_zero: Bool) -> Text {
+  "{(minute / 60).zero_pad(if has_zero { 2 } else { 1 })}:{(minute % 60).zero_pad(2)}"
+}
+
+pub fn roster_row(name: Str, shift: Span, prayers: Str = "") -> Text {
+  "{name},Arabic,{clock.format(shift.start)},{clock.format(shift.end)},,{prayers}"
+}
+
 // The same need in each quarter hour from one hour to another.
 pub fn steady(language: Str, from_hour: Int, to_hour: Int, agents: u32) -> List<Need> {
   var needs = List<Need>()
