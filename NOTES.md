@@ -22,6 +22,7 @@
 11. Replanning again from the saved cards, with nothing else changed, changes nothing.
 12. A shorter queue is never a reason to change my breaks during the notice.
 13. With no notice, or a notice of 0, every report and saved file is as it was before `--notice`.
+14. A time that's refused prints no report, and leaves my saved cards as they were.
 
 In a replan, these cover the whole shift, its past included. A notice never costs anyone their card.
 
@@ -65,6 +66,11 @@ In a replan, these cover the whole shift, its past included. A notice never cost
 - Names and languages are matched whatever their case, and a name can be on the roster only once.
   Extra spaces and invisible marks in a cell are ignored, except the joiners that shape letters.
   That goes for deciding whether a heading or a cell is blank, too.
+
+### Slips of the clock
+- Someone is on shift from the minute that it starts until the minute before it ends. `--now` is
+  compared with everyone on the roster, even those who would get NO CARD.
+- A `--now` that's refused for the time 24 hours later can't be forced, with or without a leading zero.
 
 ### Saving and replanning
 - The cards are saved after the report is printed. If the report is lost, nothing is saved, since the

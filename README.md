@@ -108,6 +108,18 @@ first:
 
     breaks: warning: Mona's breaks have to change during the notice
 
+## Slips of the clock
+A *bare* time has an hour of 1 to 9 with no leading zero, such as 2:53. These are mistakes in the input:
+- A `--now` before every shift starts, if someone is on shift 24 hours later, or if it's bare and
+  someone is on shift 12 hours later.
+
+The message gives each later time, and says so if a leading zero would be accepted:
+
+    breaks: every shift starts after --now; did you mean 13:55? If not, write 01:55, with a leading zero
+
+All other times are taken as written. So a 12-hour slip with two digits, such as 10:30 for 22:30, isn't
+caught. Nor is any slip in `--now` if some shift has begun by then.
+
 ## The old module
 legacy/workforce.py is a **stand-in**, since the center's own module wasn't supplied. To use the real
 one, list it in requirements.txt, and call it from the two functions in src/old_module.py. It runs in

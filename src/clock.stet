@@ -39,6 +39,9 @@ pub fn parse(text: Str) -> TimeOfDay? {
   TimeOfDay.of(try parse_two_days(text))
 }
 
+// Whether a time has an hour of 1 to 9 with no leading zero, as it might on the 12-hour clock.
+pub fn is_bare(time: Str) -> Bool { time.cut(':').0.size == 1 and not time.starts_with("0") }
+
 fn parse_two_days(text: Str) -> Minute? {
   (hour_digits, some(minute_digits)) = text.cut(':') else return none
   if minute_digits.size != 2 { return none }
@@ -54,7 +57,7 @@ fn format_two_days(minute: Minute) -> Text {
 }
 
 // The time of a replan. It counts on past midnight, so 26:00 is two the next morning.
-pub data Now { minute: Minute }
+pub data Now { minute: Minute, is_bare: Bool = false }
 
 pub Now is Shown {
   fn text(self) -> Text { format_two_days(@minute) }
@@ -63,5 +66,7 @@ pub Now is Shown {
 pub Now is FromText {
   misfit = "must be a time from 0:00 to 47:59"
 
-  fn read(text: Str) -> Now? { Now { minute: try parse_two_days(text) } }
+  fn read(text: Str) -> Now? {
+    Now { minute: try parse_two_days(text), is_bare: is_bare(text) }
+  }
 }

@@ -5,6 +5,10 @@ test "anything else isn't a time" {
   expect parse(each("", "9", "9:5", ":30", "24:01", "12:60", "-1:00", "9:00 PM", "9:00:00")) is none
 }
 
+test "a bare time has an hour of 1 to 9, and no leading zero" {
+  expect is_bare(each("1:00", "9:59")) and not is_bare(each("0:30", "01:00", "001:00", "10:00"))
+}
+
 test "a printed time reads back" {
   for time in 0..minutes_per_day { expect parse(format(time)) == time }
 }

@@ -11,8 +11,9 @@ import ./forecast
 import ./handout { Handout }
 import ./planner { Plan }
 import ./report
-import ./roster
+import ./roster { Agent }
 import ./sheet { Mistake }
+import ./slip
 import ./warnings
 
 // Moves a contact center's breaks into the dips in demand.
@@ -54,6 +55,18 @@ fn would_replace(save: cli.File, input: cli.File) -> Bool {
   io.is_same_file(save.path(), input.path()) catch _ { false }
 }
 
+fn refuse_slip(now: Now, agents: [Agent]) {
+  meant = slip.of_now(now, agents)
+  if meant.is_empty() { return }
+
+  padded = Now { minute: now.minute }
+  question = slip.question(
+    meant.map(time => "{time}").join(" or "),
+    if slip.of_now(padded, agents).is_empty() { "{padded}" } else { none },
+  )
+  fail Failure.bad_input("every shift starts after --now; {question}")
+}
+
 fn run(options: Options) {
   // The limits are the ones that were asked for, and what's printed is the report of that plan.
   claim before planner.replan(_, limits) {
@@ -81,6 +94,16 @@ fn run(options: Options) {
       }
   }
 
+  // A day isn't replanned as if it hadn't begun, when the time could be that of someone's shift.
+  claim before Center.new(listed, _, _) {
+    if options.now is some(now) and every agent in listed { now.minute < agent.shift.start } {
+      every agent in listed {
+        not agent.shift.has(now.minute + 1440)
+          and not (now.is_bare and agent.shift.has(now.minute + 720))
+      }
+    }
+  }
+
   claim before report.render(_, _, shown) {
     any Center.new(_, _, given) returned _ { given == shown }
   }
@@ -103,6 +126,7 @@ fn run(options: Options) {
   }
 
   agents = read(options.roster, roster.parse)
+  if options.now is some(now) { refuse_slip(now, agents) }
   needs = read(options.forecast, forecast.parse)
   handed_out: Handout? = if options.cards is some(file) and options.now is some(now) {
     Handout { entries: read(file, handout.parse), now, notice: options.notice else 0 }

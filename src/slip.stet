@@ -1,0 +1,21 @@
+// Slips of the clock: times that make no sense as they're typed, but would 12 or 24 hours later.
+// They're refused and not corrected, since only the team leader knows what was meant.
+import ./clock { Now, minutes_per_day }
+import ./roster { Agent }
+
+pub const half_day = 720
+
+// The later times that `now` may have been typed for. Once any shift has begun, it's believed.
+pub fn of_now(now: Now, agents: [Agent]) -> List<Now> {
+  if agents.any(agent => agent.shift.start <= now.minute) { return [] }
+  delays: List<Int> = if now.is_bare { [half_day, minutes_per_day] } else { [minutes_per_day] }
+  delays
+    .filter(delay => agents.any(agent => agent.shift.has(now.minute + delay)))
+    .map(delay => Now { minute: now.minute + delay })
+}
+
+// The end of each message. `padded` is what was typed, with leading zeros, if that's accepted.
+pub fn question(meant: Str, padded: Text?) -> Text {
+  advice = if padded is some(text) { " If not, write {text}, with a leading zero" } else { "" }
+  "did you mean {meant}?{advice}"
+}
