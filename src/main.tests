@@ -1476,3 +1476,13 @@ fn check_now(shifts: [Span], now: Int, has_zero: Bool) {
   padded = run_command("--cards cards --now {typed(now, has_zero: true)} roster forecast")
   expect result.stderr.contains("leading zero") == (padded.exit_code != 2)
 }
+
+test "a prayer that's typed as 2:53 for 14:53 is refused" with scenarios {
+  with_tool(() => {
+    write_day(["Mona,Arabic,09:00,17:00,,12:02;2:53"])
+    expect run_command("roster forecast") == refusal(
+      "roster: line 2: the 2:53 prayer is outside the shift; did you mean 14:53? "
+        + "If not, write 02:53, with a leading zero"
+    )
+  })
+}
