@@ -1,3 +1,5 @@
+import random
+import ./samples { roster_row, span, typed }
 import ./sheet { Mistake }
 
 const header = "agent,languages,start,end,pinned,prayers\n"
@@ -25,6 +27,32 @@ test "a night shift runs on past midnight" {
 test "a repeated prayer time counts once, and one well before the shift is the next day's" {
   expect parse(header + "Omar,English,9:00,17:00,,05:20;12:02;12:02;17:00")[0].prayers
     == [722, 1020, 1760]
+}
+
+fn prays_on_shift(shift: Span, time: Int) -> Bool {
+  any minute in time..time + 10 { (minute - shift.start).floor_mod(1440) < shift.minutes() }
+}
+
+test "a prayer is refused just when it's bare, and is only in the shift 12 hours later" (
+  seed: u64,
+) {
+  var rng = random.new(seed)
+  shift = span(rng.below(1440), 1 + rng.below(1439))
+  has_zero = rng.below(4) == 0
+  for time in 0..720 {
+    text = header + roster_row("Mona", shift, prayers: typed(time, has_zero))
+    is_slip = not has_zero
+      and 60 <= time < 600
+      and not prays_on_shift(shift, time)
+      and prays_on_shift(shift, time + 720)
+    agents = parse(text) catch e {
+      expect is_slip and e.line == 2 and e.message.contains(clock.format(time + 720))
+      expect e.message.contains("leading zero")
+      continue
+    }
+
+    expect not is_slip and agents[0].prayers.all(at => at.floor_mod(1440) == time)
+  }
 }
 
 test "a spreadsheet's mark, capitals, extra columns and blank rows are accepted" {
