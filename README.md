@@ -112,6 +112,7 @@ first:
 A *bare* time has an hour of 1 to 9 with no leading zero, such as 2:53. These are mistakes in the input:
 - A `--now` before every shift starts, if someone is on shift 24 hours later, or if it's bare and
   someone is on shift 12 hours later.
+- A bare prayer time, if none of its ten minutes is in the shift, but some would be 12 hours later.
 
 The message gives each later time, and says so if a leading zero would be accepted:
 

@@ -24,6 +24,14 @@ pub fn times_for(shift: Shift, time: TimeOfDay) -> List<PrayerTime> {
   if shift.has(next) { [previous, next] } else { [previous] }
 }
 
+// Whether any of a daily prayer's ten minutes is in the shift.
+pub fn meets(shift: Shift, time: TimeOfDay) -> Bool {
+  claim result
+    == any at in [time - 1440, time, time + 1440] { shift.start < at + 10 and at < shift.end }
+
+  times_for(shift, time).any(at => at < shift.end)
+}
+
 pub type Outcome =
   | on_break(Span)
   | off_shift  // the time is after the shift, or the shift ends within the wait

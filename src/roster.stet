@@ -3,6 +3,7 @@ import unicode
 import ./clock { Minute, Span, minutes_per_day }
 import ./prayer { PrayerTime }
 import ./sheet { Row }
+import ./slip
 
 // A shift starts on the first day and is shorter than one, so it passes each time of day at most
 // once.
@@ -86,7 +87,13 @@ fn parse_pinned(row: Row, shift: Span) -> List<Span> {
 fn parse_prayers(row: Row, shift: Shift) -> List<PrayerTime> {
   var prayers = List<PrayerTime>()
   for item in row.items("prayers") {
-    for time in prayer.times_for(shift, row.parse_time(item)) { prayers.push_unique(time) }
+    time = row.parse_time(item)
+    if slip.of_prayer(item, time, shift) is some(meant) {
+      question = slip.question(clock.format(meant), padded: clock.format(time))
+      fail row.mistake("the {item} prayer is outside the shift; {question}")
+    }
+
+    for at in prayer.times_for(shift, time) { prayers.push_unique(at) }
   }
 
   prayers.sorted()

@@ -1,9 +1,10 @@
 // Slips of the clock: times that make no sense as they're typed, but would 12 or 24 hours later.
 // They're refused and not corrected, since only the team leader knows what was meant.
-import ./clock { Now, minutes_per_day }
-import ./roster { Agent }
+import ./clock { Now, TimeOfDay, minutes_per_day }
+import ./prayer
+import ./roster { Agent, Shift }
 
-pub const half_day = 720
+const half_day = 720
 
 // The later times that `now` may have been typed for. Once any shift has begun, it's believed.
 pub fn of_now(now: Now, agents: [Agent]) -> List<Now> {
@@ -12,6 +13,16 @@ pub fn of_now(now: Now, agents: [Agent]) -> List<Now> {
   delays
     .filter(delay => agents.any(agent => agent.shift.has(now.minute + delay)))
     .map(delay => Now { minute: now.minute + delay })
+}
+
+// The later time that a prayer may have been typed for, if `typed` was read as `time`.
+pub fn of_prayer(typed: Str, time: TimeOfDay, shift: Shift) -> TimeOfDay? {
+  meant = later_if_bare(typed, time)
+  if prayer.meets(shift, meant) and not prayer.meets(shift, time) { meant } else { none }
+}
+
+fn later_if_bare(typed: Str, time: TimeOfDay) -> TimeOfDay {
+  if clock.is_bare(typed) { time + half_day } else { time }
 }
 
 // The end of each message. `padded` is what was typed, with leading zeros, if that's accepted.
