@@ -1486,3 +1486,68 @@ test "a prayer that's typed as 2:53 for 14:53 is refused" with scenarios {
     )
   })
 }
+
+test "a break that's corrected on the 12-hour clock is refused" with scenarios {
+  (breaks, message) = each(
+    (
+      "1:00-1:30;15:15-15:30",
+      "1:00-1:30 is outside the shift; did you mean 13:00-13:30? "
+        + "If not, write 01:00-01:30, with a leading zero",
+    ),
+    (
+      "12:45-1:15",
+      "12:45-1:15 is outside the shift; did you mean 12:45-13:15? "
+        + "If not, write 12:45-01:15, with a leading zero",
+    ),
+    // With a leading zero, it would overlap the next break.
+    ("12:45-1:15;15:15-15:30", "12:45-1:15 is outside the shift; did you mean 12:45-13:15?"),
+  )
+  shift_end = if breaks == "12:45-1:15" { each("15:00", "17:00") } else { "17:00" }
+  with_tool(() => {
+    write_day(["Mona,Arabic,09:00,{shift_end},,"])
+    write_cards(["Mona,11:00-11:15;{breaks}"])
+    expect_refused("--now 13:40", "cards: line 2: {message}")
+  })
+}
+
+test "a leading zero, or a bare time that's no slip, is taken as written" with scenarios {
+  with_tool(() => {
+    write_day(
+      ["Mona,Arabic,09:00,15:00,,02:53;5:20", "Nour,Arabic,22:00,06:00,,4:15"],
+      calls: [1],
+      from_hour: 10,
+    )
+    write_cards(["Mona,01:00-01:30;9:30-9:45;12:00-12:30", "Nour,0:00-0:15;2:00-2:30;4:15-4:30"])
+    expect_report("--cards cards --now 06:00 roster forecast", 0, """
+      CHANGES, as of 06:00
+        Mona: was 01:00-01:30; now none
+
+      BREAK CARDS
+
+      Mona (Arabic)
+        09:00-15:00  shift
+        09:30-09:45  15-minute break
+        12:00-12:30  30-minute break
+        To pray outside the shift: 02:53, 05:20
+
+      Nour (Arabic)
+        22:00-06:00  shift
+        00:00-00:15  15-minute break
+        02:00-02:30  30-minute break
+        04:15-04:30  15-minute break, for the 04:15 prayer
+
+      AGENTS SHORT, at the worst minute of each quarter hour
+
+             Arabic
+       time    need  old  new  old, in all  new, in all
+      10:00       1    .    .
+
+      THE WHOLE DAY                    old  new
+      Agent-minutes short in Arabic      0    0
+      Agent-minutes short in all         0    0
+      Prayer times missed                0    0
+      Agents over the allowed stretch    0    0
+
+      """)
+  })
+}
