@@ -1551,3 +1551,58 @@ test "a leading zero, or a bare time that's no slip, is taken as written" with s
       """)
   })
 }
+
+// A time on a card: how it's typed, what that says, and what it says if it's bare and 12 hours out.
+data TypedTime { text: Text, written: Int, later: Int }
+
+fn type_time(edit rng: random.Rng, minute: Int) -> TypedTime {
+  written = minute.floor_mod(if rng.below(3) == 0 { 1440 } else { 720 })
+  has_zero = rng.below(6) == 0
+  is_bare = not has_zero and 60 <= written < 600
+  TypedTime {
+    text: typed(written, has_zero),
+    written,
+    later: written + if is_bare { 720 } else { 0 },
+  }
+}
+
+fn is_inside(shift: Span, from: Int, to: Int) -> Bool {
+  (from - shift.start).floor_mod(1440) + (to - from).floor_mod(1440) <= shift.minutes()
+}
+
+test "a break is refused if it's only in the shift 12 hours later, and else is taken as written" (
+  seed: u64,
+) with scenarios {
+  var rng = random.new(seed), breaks = List<(TypedTime, TypedTime)>()
+  shift = span(15 * rng.below(96), 180 + 60 * rng.below(12))
+  for _ in 0..1 + rng.below(3) {
+    start = shift.start - 30 + 15 * rng.below(shift.minutes() / 15 + 3)
+    breaks.push((type_time(edit rng, start), type_time(edit rng, start + 29 + rng.below(3))))
+  }
+
+  slip = breaks.first_where(
+    ((from, to)) => is_inside(shift, from.later, to.later)
+      and not is_inside(shift, from.written, to.written)
+  )
+  as_typed = breaks.map(((from, to)) => "{from.text}-{to.text}")
+  padded = breaks.map(((from, to)) => "{clock.format(from.written)}-{clock.format(to.written)}")
+  command = "--cards cards --now 23:59 --save cards roster forecast"
+  with_tool(() => {
+    // Omar has left, so there's no shift to compare his card with.
+    write_day([roster_row("Mona", shift)])
+    write_cards(["Omar,1:00-1:30", "MONA,{padded.join(";")}"])
+    with_zeros = run_command(command)
+
+    write_cards(["Omar,1:00-1:30", "MONA,{as_typed.join(";")}"])
+    saved = read_file("cards")
+    result = run_command(command)
+    if slip is some((from, to)) {
+      expect result.exit_code == 2 and result.stdout.is_empty() and read_file("cards") == saved
+      expect result.stderr.starts_with("breaks: cards: line 3: ")
+      expect result.stderr.contains("{clock.format(from.later)}-{clock.format(to.later)}")
+      expect result.stderr.contains("leading zero") == (with_zeros.exit_code != 2)
+    } else {
+      expect result == with_zeros
+    }
+  })
+}
