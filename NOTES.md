@@ -71,6 +71,9 @@ In a replan, these cover the whole shift, its past included. A notice never cost
 - Someone is on shift from the minute that it starts until the minute before it ends. `--now` is
   compared with everyone on the roster, even those who would get NO CARD.
 - A `--now` that's refused for the time 24 hours later can't be forced, with or without a leading zero.
+- A slip in a row of the cards file is reported before an overlap in it. A leading zero is offered only
+  if the row's breaks, as they're written, don't overlap. The rows of those who have left aren't checked
+  for slips.
 
 ### Saving and replanning
 - The cards are saved after the report is printed. If the report is lost, nothing is saved, since the

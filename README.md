@@ -113,6 +113,8 @@ A *bare* time has an hour of 1 to 9 with no leading zero, such as 2:53. These ar
 - A `--now` before every shift starts, if someone is on shift 24 hours later, or if it's bare and
   someone is on shift 12 hours later.
 - A bare prayer time, if none of its ten minutes is in the shift, but some would be 12 hours later.
+- A break in the cards file that isn't wholly inside its agent's shift, but would be with 12 hours added
+  to each of its bare times, such as `12:45-1:15`.
 
 The message gives each later time, and says so if a leading zero would be accepted:
 

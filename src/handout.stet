@@ -5,6 +5,7 @@ import ./card { Card, Held }
 import ./clock { Minute, Now, Span, minutes_per_day }
 import ./roster { Agent, Shift }
 import ./sheet { Row }
+import ./slip
 
 // A row of the file. It doesn't say which day a break is on, so only their times of day count.
 pub data Entry { name: Text, breaks: List<Span> }
@@ -49,7 +50,8 @@ pub fn within(shift: Shift, rest: Span) -> Span? {
   if end <= shift.end { Span { start, end } } else { none }
 }
 
-pub fn parse(text: Str) -> Entries {
+pub fn parse(text: Str, agents: [Agent]) -> Entries {
+  shifts = Map.of(agents, agent => (unicode.name_key(agent.name), agent.shift))
   var entries = Entries()
   for row in sheet.rows(text, ["agent", "breaks"]) {
     name = row.cell("agent")
@@ -57,29 +59,51 @@ pub fn parse(text: Str) -> Entries {
 
     key = unicode.name_key(name)
     if entries.has(key) { fail row.mistake("{name} already has a card") }
-    entries[key] = Entry { name, breaks: parse_breaks(row) }
+    entries[key] = Entry { name, breaks: parse_breaks(row, shifts.get(key)) }
   }
 
   entries
 }
 
-fn parse_breaks(row: Row) -> List<Span> {
-  var breaks = List<Span>()
-  for item in row.items("breaks") {
-    (from, some(to)) = item.cut('-')
-      else fail row.mistake("expected a break such as 13:00-13:30, but got \"{item}\"")
-    breaks.push(roster.parse_span(row, from.trim(), to.trim(), earliest: 0))
+// A break as it was typed, as it's read, and as it may have been meant.
+data TypedBreak { text: Str, rest: Span, meant: Span? }
+
+// Someone who's no longer on the roster has no shift.
+fn parse_breaks(row: Row, shift: Shift?) -> List<Span> {
+  typed = row.items("breaks").map(item => parse_break(row, item, shift))
+  breaks = typed.map(each => each.rest)
+  overlap = first_overlap(breaks)
+
+  // A slip is reported first, since 12:45-1:15 is read as long enough to overlap any later break.
+  for TypedBreak { text, rest, meant } in typed {
+    later = meant else continue
+    question = slip.question("{later}", padded: if overlap is none { "{rest}" } else { none })
+    fail row.mistake("{text} is outside the shift; {question}")
   }
 
+  if overlap is some((rest, next)) { fail row.mistake("the breaks {rest} and {next} overlap") }
+  breaks
+}
+
+fn parse_break(row: Row, text: Str, shift: Shift?) -> TypedBreak {
+  (before, some(after)) =
+    text.cut('-') else fail row.mistake("expected a break such as 13:00-13:30, but got \"{text}\"")
+  (from, to) = (before.trim(), after.trim())
+  rest = roster.parse_span(row, from, to, earliest: 0)
+  meant = if shift is some(present) { slip.of_break(from, to, rest, present) } else { none }
+  TypedBreak { text, rest, meant }
+}
+
+fn first_overlap(breaks: [Span]) -> (Span, Span)? {
   // The day is a circle, so the last break may run into the first.
   sorted = breaks.sorted_by(rest => rest.start)
   for i, rest in sorted {
     next = sorted[(i + 1) % sorted.size]
     next_start = next.start + if i + 1 == sorted.size { minutes_per_day } else { 0 }
-    if next_start < rest.end { fail row.mistake("the breaks {rest} and {next} overlap") }
+    if next_start < rest.end { return (rest, next) }
   }
 
-  breaks
+  none
 }
 
 // Returns the file to save. An agent who got no card keeps their row, if they had one.

@@ -90,7 +90,7 @@ fn run(options: Options) {
       and if given is some(cards) {
         options.now == cards.now
           and cards.notice == (options.notice else 0)
-          and any handout.parse(_) returned entries { entries == cards.entries }
+          and any handout.parse(_, _) returned entries { entries == cards.entries }
       }
   }
 
@@ -129,7 +129,8 @@ fn run(options: Options) {
   if options.now is some(now) { refuse_slip(now, agents) }
   needs = read(options.forecast, forecast.parse)
   handed_out: Handout? = if options.cards is some(file) and options.now is some(now) {
-    Handout { entries: read(file, handout.parse), now, notice: options.notice else 0 }
+    entries = read(file, text => handout.parse(text, agents))
+    Handout { entries, now, notice: options.notice else 0 }
   } else {
     none
   }

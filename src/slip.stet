@@ -1,6 +1,7 @@
 // Slips of the clock: times that make no sense as they're typed, but would 12 or 24 hours later.
 // They're refused and not corrected, since only the team leader knows what was meant.
-import ./clock { Now, TimeOfDay, minutes_per_day }
+import ./clock { Now, Span, TimeOfDay, minutes_per_day }
+import ./handout
 import ./prayer
 import ./roster { Agent, Shift }
 
@@ -19,6 +20,15 @@ pub fn of_now(now: Now, agents: [Agent]) -> List<Now> {
 pub fn of_prayer(typed: Str, time: TimeOfDay, shift: Shift) -> TimeOfDay? {
   meant = later_if_bare(typed, time)
   if prayer.meets(shift, meant) and not prayer.meets(shift, time) { meant } else { none }
+}
+
+// The later break that may have been meant, if the times `from` and `to` were read as `rest`.
+pub fn of_break(from: Str, to: Str, rest: Span, shift: Shift) -> Span? {
+  if handout.within(shift, rest) is not none { return none }
+  start = later_if_bare(from, clock.time_of_day(rest.start))
+  minutes = (later_if_bare(to, clock.time_of_day(rest.end)) - start).floor_mod(minutes_per_day)
+  if minutes == 0 { return none }
+  handout.within(shift, Span { start, end: start + minutes })
 }
 
 fn later_if_bare(typed: Str, time: TimeOfDay) -> TimeOfDay {
