@@ -1606,3 +1606,91 @@ test "a break is refused if it's only in the shift 12 hours later, and else is t
     }
   })
 }
+
+test "a card that was made with a notice stays, though its breaks are in another order"
+    with scenarios {
+  with_tool(() => {
+    write_roster(["Mona,Arabic,10:00,18:00,13:45-14:00;17:15-17:35,"])
+    write_file(
+      "forecast",
+      "time,language,calls,handle_seconds\n11:30,Arabic,1,180\n15:00,Arabic,1,180",
+    )
+    write_cards(["Mona,11:30-11:45;13:45-14:00;15:00-15:10;17:15-17:35"])
+    expect_report("--cards cards --now 11:30 roster forecast", 0, """
+      CHANGES, as of 11:30
+        None.
+
+      BREAK CARDS
+
+      Mona (Arabic)
+        10:00-18:00  shift
+        11:30-11:45  15-minute break
+        13:45-14:00  15-minute break, pinned
+        15:00-15:10  10-minute break
+        17:15-17:35  20-minute break, pinned
+
+      AGENTS SHORT, at the worst minute of each quarter hour
+
+             Arabic
+       time    need  old  new  old, in all  new, in all
+      11:30       1    1    1  #            #
+      15:00       1    1    1  #            #
+
+      THE WHOLE DAY                    old  new
+      Agent-minutes short in Arabic     25   25
+      Agent-minutes short in all        25   25
+      Prayer times missed                0    0
+      Agents over the allowed stretch    0    0
+
+      """)
+  })
+}
+
+test "a card that's corrected to other lengths stays, if it has the right minutes" with scenarios {
+  with_tool(() => {
+    write_day(
+      ["Mona,Arabic,09:00,17:00,,", "Omar,Arabic,11:30,17:30,,12:30"],
+      calls: [0, 0, 0, 2, 1, 0, 0, 2, 2, 2, 0, 0, 2, 0, 2, 2, 2],
+      from_hour: 12,
+    )
+    write_cards(["Mona,11:00-11:14;13:00-13:31;15:15-15:30", "Omar,14:00-14:30;16:00-16:15"])
+    expect_report("--cards cards --now 11:20 roster forecast", 0, """
+      CHANGES, as of 11:20
+        Omar: was 14:00-14:30, 16:00-16:15; now 12:30-12:45, 14:30-15:00
+
+      BREAK CARDS
+
+      Mona (Arabic)
+        09:00-17:00  shift
+        11:00-11:14  14-minute break
+        13:00-13:31  31-minute break
+        15:15-15:30  15-minute break
+
+      Omar (Arabic)
+        11:30-17:30  shift
+        12:30-12:45  15-minute break, for the 12:30 prayer
+        14:30-15:00  30-minute break
+
+      AGENTS SHORT, at the worst minute of each quarter hour
+
+             Arabic
+       time    need  old  new  old, in all  new, in all
+      12:45       2    .    .
+      13:00       1    .    .
+      13:45       2    .    .
+      14:00       2    1    .  #
+      14:15       2    1    .  #
+      15:00       2    .    .
+      15:30       2    .    .
+      15:45       2    .    .
+      16:00       2    1    .  #
+
+      THE WHOLE DAY                    old  new
+      Agent-minutes short in Arabic     45    0
+      Agent-minutes short in all        45    0
+      Prayer times missed                1    0
+      Agents over the allowed stretch    0    0
+
+      """)
+  })
+}
