@@ -38,6 +38,12 @@ pub fn Member.settled(self) -> List<Span> {
   held.breaks.filter(rest => rest.start < held.notice_end())
 }
 
+// A card in hand only has to keep the rules of every card. Its order and lengths don't matter.
+pub spec fn holds_legal_card(member: Member, max_stretch: Int) -> Bool {
+  member.held is some(held)
+    and card.keeps_rules(member.agent, member.old_breaks, held.breaks, max_stretch)
+}
+
 pub data Center {
   forecast: List<Need>,
   languages: List<Text>,   // by queue

@@ -28,6 +28,15 @@ pub fn keeps_rules(member: Member, breaks: [Span], max_stretch: Int) -> Bool {
     )
 }
 
+// The card in hand is legal whatever its breaks' order and lengths.
+pub fn is_card_legal(member: Member, max_stretch: Int) -> Bool {
+  member.held is some(held) and keeps_rules(member, held.breaks, max_stretch)
+}
+
+pub fn can_keep_notice(member: Member, max_stretch: Int) -> Bool {
+  is_card_legal(member, max_stretch) or not every_day(member, max_stretch, 1).is_empty()
+}
+
 fn now(member: Member) -> Int { member.held?.now else 0 }
 
 fn notice_end(member: Member) -> Int { now(member) + (member.held?.notice else 0) }
@@ -79,8 +88,8 @@ pub fn unpinned(member: Member, breaks: [Span]) -> List<Span> {
   breaks.filter(rest => not member.agent.pinned.has(rest))
 }
 
-// Every day that keeps the rules and the notice, and whose breaks that can move start at multiples
-// of `grid`.
+// Every new day that keeps the rules and the notice, and whose breaks that can move start at
+// multiples of `grid`.
 pub fn every_day(member: Member, max_stretch: Int, grid: Int) -> List<List<Span>> {
   days_with(member, held_before(member, notice_end(member)), notice_end(member), max_stretch, grid)
 }

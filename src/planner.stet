@@ -1,6 +1,6 @@
 // Replans each agent's whole day against everyone else's, until nobody's day can be improved.
 import ./card { Card }
-import ./center { Center, Member }
+import ./center { Center, Member, holds_legal_card }
 import ./clock { Span }
 import ./cost { Cost, Policy, Prices }
 import ./coverage { Coverage }
@@ -32,6 +32,9 @@ pub fn replan(everyone: Center, policy: Policy) -> Plan {
       and not search.has_day(member, policy.max_stretch)
       and not search.has_day(member.without_notice(), policy.max_stretch)
   }
+
+  // Nor is anyone whose card has their minutes and their pins, and keeps the stretch.
+  claim every member in result.left_out { not holds_legal_card(member, policy.max_stretch) }
 
   // A queue is never a reason to change a break during the notice.
   claim every card in result.cards {

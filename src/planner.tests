@@ -337,10 +337,50 @@ test "a legal card isn't changed for spacing or a deeper dip, even if it's off t
   expect new_days(holding(center, days, now: 540)) == days
 }
 
-test "a card whose later breaks are in another order isn't legal" {
-  center = center_of(["a,Arabic,9:00,15:00,,"], [])
-  day = new_days(holding(center, [[span(660, 30), span(780, 15)]], now: 600))[0]
-  expect day.map(rest => rest.minutes()) == [15, 30]
+test "a card in another order stays, but a day that replaces it has the old module's order" {
+  days: List<List<Span>> = [[span(660, 30), span(780, 15)]]
+  quiet = center_of(["a,Arabic,9:00,15:00,,"], [])
+  expect new_days(holding(quiet, days, now: 600)) == days
+
+  rush = center_of(["a,Arabic,9:00,15:00,,"], steady("Arabic", 13, 14, 1))
+  expect new_days(holding(rush, days, now: 600))[0].map(rest => rest.minutes()) == [15, 30]
+}
+
+// Any card that has the member's minutes and pins: the others are cut at random, and put anywhere.
+fn any_full_card(edit rng: random.Rng, member: Member) -> List<Span> {
+  shift = member.agent.shift
+  var breaks: List<Span> = copy member.agent.pinned
+  var owed = model.unpinned(member, member.old_breaks).sum(rest => rest.minutes())
+  while owed > 0 {
+    minutes = 1 + rng.below(min(owed, 45))
+    rest = span(shift.start + rng.below(shift.minutes() - minutes + 1), minutes)
+    if breaks.any(other => other.overlaps(rest)) { continue }
+    breaks.push(rest)
+    owed -= minutes
+  }
+
+  breaks.sorted_by(rest => rest.start)
+}
+
+test "a card with my minutes and pins that keeps the stretch stays, at any time and notice" (
+  seed: u64,
+) {
+  var rng = random.new(seed)
+  center = center_of([busy_row(edit rng, "a")], [])
+  member = center.members[0]
+  shift = member.agent.shift
+  day = any_full_card(edit rng, member)
+  policy = Policy { ..usual, max_stretch: card.longest_stretch(shift, day) + rng.below(2) * 20 }
+  for notice in [0, 1 + rng.below(240), 2880] {
+    now = shift.start + rng.below(1 + rng.below(shift.minutes() + 1))
+    given = new_days(holding(center, [day], now, notice), policy)[0]
+
+    // There are no calls, so only a prayer can be a reason to change it.
+    expect given == day
+      or model.faults(member, given, policy).0 < model.faults(member, day, policy).0
+    expect given.filter(rest => rest.start < now + notice)
+      == day.filter(rest => rest.start < now + notice)
+  }
 }
 
 test "a card is put back when someone else's change takes away the reason to replace it" {
@@ -414,7 +454,7 @@ fn check_small_replan(seed: u64, notice: Int = 0) -> Set<Text> {
   everyone = midway(edit rng, morning, notice)
   plan = replan(everyone, policy)
   expect plan.left_out == everyone.members.filter(
-    member => model.every_day(member, policy.max_stretch, 1).is_empty()
+    member => not model.can_keep_notice(member, policy.max_stretch)
       and model.days_despite_notice(member, policy.max_stretch).is_empty()
   )
   if not plan.left_out.is_empty() { met.add("left out") }
@@ -422,21 +462,25 @@ fn check_small_replan(seed: u64, notice: Int = 0) -> Set<Text> {
   days = plan.cards.map(card => card.breaks)
   for i, given in plan.center.members {
     var member = given
-    if model.every_day(given, policy.max_stretch, 1).is_empty() {
+    if not model.can_keep_notice(given, policy.max_stretch) {
       member = check_notice_gave_way(given, days[i], policy)
       met.add("notice gave way")
     }
 
     held = member.held else panic("everyone holds a card")
-    legal_days = model.every_day(member, policy.max_stretch, 1)
-    expect legal_days.has(days[i]) and model.keeps_rules(member, days[i], policy.max_stretch)
+    expect model.keeps_rules(member, days[i], policy.max_stretch)
+    expect days[i] == held.breaks or model.every_day(member, policy.max_stretch, 1).has(days[i])
+
+    grid = model.grid_needed(member, policy) else {
+      met.add("no new day")
+      continue
+    }
 
     losses = losses_of(plan.center, days, i)
-    grid = model.grid_needed(member, policy) else panic("this member has a day")
     others = model.every_day(member, policy.max_stretch, grid)
     best = others.map(day => rank(member, day, policy, losses)).min() else panic("so has this grid")
     was = rank(member, held.breaks, policy, losses)
-    reason = if not legal_days.has(held.breaks) {
+    reason = if not model.is_card_legal(member, policy.max_stretch) {
       "illegal"
     } else if best.0.0 < was.0.0 {
       "prayer"
@@ -483,7 +527,8 @@ test "a card gets the best day if there's a reason to change it, and otherwise s
 test "the small replans include each reason" {
   var met = Set<Text>()
   for seed in 0..150 { met.add_all(check_small_replan(u64(seed))) }
-  expect met == Set.of(["left out", "illegal", "prayer", "shortage", "not worth it", "none"])
+  expect met
+    == Set.of(["left out", "no new day", "illegal", "prayer", "shortage", "not worth it", "none"])
 }
 
 test "with a notice, that holds among the days that keep it, or that upset it least" (
@@ -500,7 +545,8 @@ test "the small replans with a notice include each reason, and its giving way" {
   }
 
   expect met == Set.of([
-    "left out", "notice gave way", "illegal", "prayer", "shortage", "not worth it", "none",
+    "left out", "notice gave way", "no new day", "illegal", "prayer", "shortage", "not worth it",
+    "none",
   ])
 }
 
