@@ -21,8 +21,10 @@
 10. If I get a card in a replan, CHANGES names me exactly when my breaks differ.
 11. Replanning again from the saved cards, with nothing else changed, changes nothing.
 12. A shorter queue is never a reason to change my breaks during the notice.
-13. With no notice, or a notice of 0, every report and saved file is as it was before `--notice`.
+13. A notice of 0 gives the same report and saved file as no notice.
 14. A time that's refused prints no report, and leaves my saved cards as they were.
+15. If my card has my minutes and my pins, and keeps the stretch, I never get NO CARD, at any `--now`
+    or notice.
 
 In a replan, these cover the whole shift, its past included. A notice never costs anyone their card.
 
@@ -43,8 +45,8 @@ In a replan, these cover the whole shift, its past included. A notice never cost
   shift starts, or if the shift ends within the wait. Two prayers may share one break, and two
   breaks that touch don't count as one.
 - Breaks that aren't pinned keep their lengths and their order. One is split only if a prayer or the
-  stretch limit needs that. It's cut at multiples of 15 minutes, into pieces of at least 15. A day
-  that would need any other order or cut isn't a legal day.
+  stretch limit needs that. It's cut at multiples of 15 minutes, into pieces of at least 15. A new
+  day that would need any other order or cut isn't a legal day.
 - A break that moves starts on a quarter hour. An agent gets five-minute marks, or else any minute,
   only if that keeps the stretch, keeps a new break out of the notice, honors another prayer or saves
   a split.
@@ -84,7 +86,10 @@ In a replan, these cover the whole shift, its past included. A notice never cost
 - The times in that file are on the 24-hour clock, in any order. Breaks that overlap are a mistake even
   if they'd be dropped, or if the agent is no longer on the roster.
 - Taken minutes that aren't pinned come off the front of the old module's unpinned breaks, and what's
-  left keeps the rules on order and cuts. A card whose later breaks don't keep them isn't legal.
+  left of a new day keeps the rules on order and cuts.
+- A card that, less its dropped breaks, has the right minutes, every pin and no stretch over the limit
+  is legal, whatever its breaks' order and lengths. Its splits are how many more breaks it has than the
+  old module gave, so it isn't replaced by a day with more breaks just to lower the shortage.
 - A taken break is pinned only if it has a pin's exact times. One that overlaps a pin in any other way
   leaves no legal day. A pin whose time has passed is added to a card that lacks it, and a NO CARD
   block doesn't count it as taken.

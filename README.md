@@ -83,8 +83,9 @@ you may correct it to show when a break was really taken. A failed save leaves i
     agent,breaks
     Mona,10:00-10:15;12:15-12:45;15:00-15:15
 
-Breaks that have begun stay as they are. A card that's still legal changes only to miss fewer prayers
-or to lower the shortage. The cards to carry to desks are listed just before BREAK CARDS:
+Breaks that have begun stay as they are. A card is still legal if it has the right minutes, every pin
+and no stretch over the limit, whatever its breaks' order and lengths. It then changes only to miss
+fewer prayers or to lower the shortage. The cards to carry to desks are listed just before BREAK CARDS:
 
     CHANGES, as of 11:20
       Mona: was 12:15-12:45, 15:00-15:15; now 12:45-13:15, 14:45-15:00

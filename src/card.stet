@@ -79,7 +79,12 @@ fn Held.is_past_changed_by(self, breaks: [Span], pinned: [Span]) -> Bool {
     or breaks.any(rest => rest.start < @now and not @breaks.has(rest) and not pinned.has(rest))
 }
 
-pub spec fn keeps_rules(agent: Agent, old_breaks: [Span], breaks: [Span], max_stretch: Int) -> Bool {
+pub spec fn keeps_rules(
+  agent: Agent,
+  old_breaks: [Span],
+  breaks: [Span],
+  max_stretch: Int,
+) -> Bool {
   every rest in breaks {
     agent.shift.start <= rest.start and rest.end <= agent.shift.end
   }

@@ -1,6 +1,6 @@
 // The roster and the forecast joined by language, with each agent's breaks from the old module.
 import unicode
-import ./card { Held }
+import ./card { Card, Held }
 import ./clock { Minute, Span, minutes_per_quarter, quarters_per_day }
 import ./floor { Floor, Queue, Team, Teams }
 import ./forecast { Need }
@@ -24,6 +24,11 @@ pub fn Member.starting_breaks(self) -> [Span] {
 pub fn Member.taken(self) -> List<Span> {
   held = @held else return []
   held.breaks.filter(rest => rest.start < held.now)
+}
+
+// The rules on order and cuts aren't part of this. They're for new days, and the search keeps them.
+pub fn Member.is_legal(self, breaks: [Span], max_stretch: Int) -> Bool {
+  Card.checked(@agent, @old_breaks, breaks, max_stretch, @held) is not none
 }
 
 pub fn Member.notice_end(self) -> Int { @held?.notice_end() else 0 }

@@ -1,7 +1,7 @@
 // What the planner may still do with an agent's day. Neither the forecast nor anyone else's day has
 // a say in it, so a queue is never a reason to change a break during the notice.
 import ./card { Card, Held }
-import ./center { Member }
+import ./center { Member, holds_legal_card }
 import ./clock { Span }
 import ./cost { Policy, Prices }
 import ./remainder { Remainder }
@@ -18,6 +18,11 @@ pub fn Leeway.of(member: Member, policy: Policy) -> Leeway? {
     result is some(leeway) and leeway.left.is_of(member)
   }
 
+  claim if holds_legal_card(member, policy.max_stretch) {
+    result is some(leeway)
+      and (leeway.left.is_of(member) or member.held?.breaks == leeway.left.fixed)
+  }
+
   claim if search.has_day(member.without_notice(), policy.max_stretch) { result is not none }
   claim if result is some(leeway) { leeway.left.earliest == member.notice_end() }
 
@@ -26,7 +31,13 @@ pub fn Leeway.of(member: Member, policy: Policy) -> Leeway? {
     return leeway
   }
 
+  // A card can be legal though no new day would be, and then there's nothing left to place.
   held = try member.held
+  if member.is_legal(held.breaks, policy.max_stretch) {
+    left = Remainder { fixed: held.breaks, lengths: [], earliest: held.notice_end() }
+    return Leeway { left, grid: grids[0] }
+  }
+
   if held.notice == 0 { return none }
 
   // Only the start of this day is settled here. The rest is planned like anyone else's.
@@ -104,7 +115,9 @@ fn choose_grid(
 pub spec fn respects_notice(member: Member, policy: Policy, card: Card) -> Bool {
   opaque
 
-  (search.keeps_notice(card) or not search.has_day(member, policy.max_stretch))
+  can_be_kept =
+    search.has_day(member, policy.max_stretch) or holds_legal_card(member, policy.max_stretch)
+  (search.keeps_notice(card) or not can_be_kept)
     and Leeway.of(member, policy) is some(leeway)
     and every rest: Span {
       if rest.start < member.notice_end() { card.breaks.has(rest) == leeway.left.fixed.has(rest) }

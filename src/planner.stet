@@ -5,7 +5,6 @@ import ./clock { Span }
 import ./cost { Cost, Policy, Prices }
 import ./coverage { Coverage }
 import ./leeway { Leeway, respects_notice }
-import ./remainder { Remainder }
 import ./roster { Agent }
 import ./search
 
@@ -123,7 +122,7 @@ fn best_days(center: Center, policy: Policy, leeways: [Leeway]) -> List<List<Spa
   var coverage = Coverage.empty(center)
   for i, member in center.members { coverage.add_day(member.team, member.agent.shift, days[i]) }
 
-  var standing = standing_of(center, policy, leeways, days, coverage)
+  var standing = standing_of(center, policy, days, coverage)
   loop {
     decreases (
       standing.illegal_days,
@@ -151,7 +150,7 @@ fn best_days(center: Center, policy: Policy, leeways: [Leeway]) -> List<List<Spa
     if not changed { return days }
 
     // If an agent's prices ever disagreed with the floor, agents could trade places forever.
-    improved = standing_of(center, policy, leeways, days, coverage)
+    improved = standing_of(center, policy, days, coverage)
     if improved >= standing {
       panic("each change makes a day legal, or lowers the center's cost")
     }
@@ -175,18 +174,12 @@ data Standing {
 
 Standing is Ordered
 
-fn standing_of(
-  center: Center,
-  policy: Policy,
-  leeways: [Leeway],
-  days: [List<Span>],
-  coverage: Coverage,
-) -> Standing {
+fn standing_of(center: Center, policy: Policy, days: [List<Span>], coverage: Coverage) -> Standing {
   (shortage, unevenness) = coverage.totals()
   var standing = Standing { shortage, unevenness }
   for i, member in center.members {
     own = cost_of(member, days[i], policy, Prices.free(member.agent.shift))
-    if not is_legal(member, leeways[i].left, days[i], policy) { standing.illegal_days += 1 }
+    if not member.is_legal(days[i], policy.max_stretch) { standing.illegal_days += 1 }
     if member.held is some(held) and days[i] != held.breaks { standing.changed_cards += 1 }
     standing.missed_prayers += own.missed_prayers
     standing.breaks += days[i].size
@@ -209,19 +202,13 @@ fn better_day(
 
   // This also puts a card back, if others' changes have taken away the reason to replace it.
   if member.held is some(held)
-      and is_legal(member, leeway.left, held.breaks, policy)
+      and member.is_legal(held.breaks, policy.max_stretch)
       and not best_cost.is_worth_replacing(cost_of(member, held.breaks, policy, prices)) {
     return if current == held.breaks { none } else { held.breaks }
   }
 
   is_better = best_cost.improves_on(cost_of(member, current, policy, prices))
-  if is_better or not is_legal(member, leeway.left, current, policy) { best } else { none }
-}
-
-fn is_legal(member: Member, left: Remainder, breaks: [Span], policy: Policy) -> Bool {
-  Card.checked(member.agent, member.old_breaks, breaks, policy.max_stretch, member.held) is not none
-    and left.is_settled_in(breaks)
-    and left.is_kept_by(breaks)
+  if is_better or not member.is_legal(current, policy.max_stretch) { best } else { none }
 }
 
 fn cost_of(member: Member, breaks: [Span], policy: Policy, prices: Prices) -> Cost {

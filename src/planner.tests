@@ -3,7 +3,7 @@ import ./card { Held }
 import ./clock
 import ./forecast { Need }
 import ./model
-import ./samples { center_of, midway, small_center, small_policy, span, steady }
+import ./samples { any_full_card, center_of, midway, small_center, small_policy, span, steady }
 import ./shortage { Shortages }
 
 const usual = Policy { max_stretch: 180, min_stretch: 60, prayer_wait: 30 }
@@ -344,22 +344,6 @@ test "a card in another order stays, but a day that replaces it has the old modu
 
   rush = center_of(["a,Arabic,9:00,15:00,,"], steady("Arabic", 13, 14, 1))
   expect new_days(holding(rush, days, now: 600))[0].map(rest => rest.minutes()) == [15, 30]
-}
-
-// Any card that has the member's minutes and pins: the others are cut at random, and put anywhere.
-fn any_full_card(edit rng: random.Rng, member: Member) -> List<Span> {
-  shift = member.agent.shift
-  var breaks: List<Span> = copy member.agent.pinned
-  var owed = model.unpinned(member, member.old_breaks).sum(rest => rest.minutes())
-  while owed > 0 {
-    minutes = 1 + rng.below(min(owed, 45))
-    rest = span(shift.start + rng.below(shift.minutes() - minutes + 1), minutes)
-    if breaks.any(other => other.overlaps(rest)) { continue }
-    breaks.push(rest)
-    owed -= minutes
-  }
-
-  breaks.sorted_by(rest => rest.start)
 }
 
 test "a card with my minutes and pins that keeps the stretch stays, at any time and notice" (

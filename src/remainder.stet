@@ -118,22 +118,3 @@ pub fn Remainder.is_settled_in(self, breaks: [Span]) -> Bool {
   @fixed.all(rest => breaks.has(rest))
     and breaks.all(rest => rest.start >= @earliest or @fixed.has(rest))
 }
-
-// Whether the day's breaks that aren't fixed are those that are left, in their order. One may be
-// cut at multiples of 15 minutes, into pieces of at least 15.
-pub fn Remainder.is_kept_by(self, breaks: [Span]) -> Bool {
-  var lengths = copy @lengths
-  for rest in breaks {
-    if @fixed.has(rest) { continue }
-    length = lengths.first() else return false
-    if rest.minutes() == length {
-      _ = lengths.remove(0)
-    } else if rest.minutes() % piece_minutes == 0 and length - rest.minutes() >= piece_minutes {
-      lengths[0] -= rest.minutes()
-    } else {
-      return false
-    }
-  }
-
-  lengths.is_empty()
-}

@@ -33,18 +33,3 @@ test "a taken break may touch a pinned one, but not overlap it" {
   expect left_at_noon("10:00-10:15", [span(each(585, 615), 15)]) is not none
   expect left_at_noon("10:00-10:15", [span(each(586, 614), 15)]) is none
 }
-
-test "what's left keeps its order, and is only cut into pieces of 15 minutes or more" {
-  left = Remainder { fixed: [span(60, 7)], lengths: [35, 15], earliest: 0 }
-  (lengths, is_kept): (List<Int>, Bool) = each(
-    ([35, 7, 15], true),
-    ([15, 7, 20, 15], true),
-    ([15, 7, 35], false),
-    ([20, 7, 15, 15], false),
-    ([30, 7, 5, 15], false),
-    ([50, 7], false),
-    ([35, 7], false),
-    ([35, 7, 15, 15], false),
-  )
-  expect left.is_kept_by(List.filled_by(lengths.size, i => span(60 * i, lengths[i]))) == is_kept
-}

@@ -1,6 +1,6 @@
 // Short ways for tests to write times and centers.
 import random
-import ./card { Held }
+import ./card { Held, total_minutes }
 import ./center { Center, Member }
 import ./clock { Minute, Span }
 import ./cost { Policy }
@@ -80,8 +80,27 @@ pub fn small_policy(edit rng: random.Rng) -> Policy {
   Policy { max_stretch: 12 + rng.below(24), min_stretch: rng.below(12), prayer_wait: rng.below(12) }
 }
 
-// A card that was handed out: the old breaks, some of them moved, cut, resized, swapped or missing.
+// Any card that has the member's minutes and pins: the others are cut at random, and put anywhere.
+pub fn any_full_card(edit rng: random.Rng, member: Member) -> List<Span> {
+  shift = member.agent.shift
+  var breaks: List<Span> = copy member.agent.pinned
+  var owed = total_minutes(member.old_breaks) - total_minutes(breaks)
+  while owed > 0 {
+    minutes = 1 + rng.below(min(owed, 45))
+    rest = span(shift.start + rng.below(shift.minutes() - minutes + 1), minutes)
+    if breaks.any(other => other.overlaps(rest)) { continue }
+    breaks.push(rest)
+    owed -= minutes
+  }
+
+  breaks.sorted_by(rest => rest.start)
+}
+
+// A card that was handed out. Usually it has the old breaks, some of them moved, cut, resized,
+// swapped or missing.
 pub fn drawn_card(edit rng: random.Rng, member: Member) -> List<Span> {
+  if rng.below(4) == 0 { return any_full_card(edit rng, member) }
+
   var drawn = List<Span>()
   for rest in member.old_breaks {
     start = max(rest.start + rng.below(13) - 6, 0)

@@ -43,7 +43,7 @@ type Search {
     }
   }
 
-// Whether any card could be made for the member, with breaks at any minutes.
+// Whether any new day could be made for the member, with breaks at any minutes.
 pub spec fn has_day(member: Member, max_stretch: Int) -> Bool {
   any card: Card { is_day_for(card, member, max_stretch) }
 }
