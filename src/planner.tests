@@ -430,6 +430,12 @@ test "a break in the notice that has more minutes than are left is replaced afte
   ) == "11:00-11:20 13:00-13:25"
 }
 
+test "a break that can only stay along with a later one does, in a short notice too" {
+  handed = [span(660, 15), span(685, 5), span(690, 25), span(945, 15)]
+  expect day_after_notice("a,Arabic,10:00,19:00,14:30-15:00,", handed, now: 655, notice: 40)
+    .starts_with("11:00-11:15 11:25-11:30 14:30-15:00 ")
+}
+
 // Compares a small center's replan with every day at every minute, and says what it met.
 fn check_small_replan(seed: u64, notice: Int = 0) -> Set<Text> {
   var rng = random.new(seed), met = Set<Text>()
