@@ -110,17 +110,34 @@ fn days_with(
     .filter(day => day.all(rest => rest.start >= earliest or pins.has(rest)))
 }
 
-// The legal days to choose from if none keeps the notice. Each break in it stays if it can, soonest
-// first.
+pub fn held_in_notice(member: Member) -> List<Span> {
+  held_before(member, notice_end(member)).filter(rest => rest.start >= now(member))
+}
+
+// The legal days if the notice may give way, with a list for each choice of the breaks in it whose
+// minutes come off the front. A choice that has a sooner break comes first.
+pub fn days_by_choice(member: Member, max_stretch: Int) -> List<List<List<Span>>> {
+  taken = held_before(member, now(member))
+  choices(held_in_notice(member))
+    .map(kept => days_with(member, taken + kept, now(member), max_stretch, 1))
+}
+
+fn choices(breaks: [Span]) -> List<List<Span>> {
+  first = breaks.first() else return [[]]
+  later = choices(breaks[1..])
+  later.map(others => [first] + others) + later
+}
+
+// The legal days to choose from if none keeps the notice. Soonest first, each break in it stays if
+// any legal day has it and those already kept.
 pub fn days_despite_notice(member: Member, max_stretch: Int) -> List<List<Span>> {
-  var kept = held_before(member, now(member))
-  for rest in held_before(member, notice_end(member))[kept.size..] {
-    if not days_with(member, kept + [rest], now(member), max_stretch, 1).is_empty() {
-      kept.push(rest)
-    }
+  var left = days_by_choice(member, max_stretch)
+  for rest in held_in_notice(member) {
+    with_it = left.map(days => days.filter(day => day.has(rest)))
+    if with_it.any(days => not days.is_empty()) { left = with_it }
   }
 
-  days_with(member, kept, now(member), max_stretch, 1)
+  left.first_where(days => not days.is_empty()) else []
 }
 
 // The day's breaks that start before the notice ends.

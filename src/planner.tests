@@ -3,6 +3,7 @@ import ./card { Held }
 import ./clock
 import ./forecast { Need }
 import ./model
+import ./roster { Agent }
 import ./samples { any_full_card, center_of, midway, small_center, small_policy, span, steady }
 import ./shortage { Shortages }
 
@@ -538,6 +539,57 @@ test "the small replans with a notice include each reason, and its giving way" {
     "left out", "notice gave way", "no new day", "illegal", "prayer", "shortage", "not worth it",
     "none",
   ])
+}
+
+// Replans a short shift that has a tight limit and a long notice. The card is from before the pins
+// were asked for, or has only some of a legal day's breaks.
+fn check_lost_breaks(seed: u64) {
+  var rng = random.new(seed)
+  center = small_center(edit rng, size: 1)
+  member = center.members[0]
+  shift = member.agent.shift
+  policy = Policy {
+    ..small_policy(edit rng),
+    max_stretch: model.tightest_stretch(member) + rng.below(4),
+  }
+
+  var handed =
+    any_full_card(edit rng, Member { ..member, agent: Agent { ..member.agent, pinned: [] } })
+  if rng.below(2) == 0 {
+    days = model.every_day(member, policy.max_stretch, 1)
+    handed = days[rng.below(days.size)].filter(_ => rng.below(2) == 0)
+  }
+
+  given = holding(center, [handed], now: shift.start + rng.below(5), notice: 1 + rng.below(200))
+  holder = given.members[0]
+  legal_days = model.days_by_choice(holder, policy.max_stretch).flat_map(days => days)
+  [card] = replan(given, policy).cards else {
+    expect legal_days.is_empty()
+    return
+  }
+
+  var kept = List<Span>()
+  for rest in model.held_in_notice(holder) {
+    if card.breaks.has(rest) {
+      kept.push(rest)
+    } else {
+      expect not legal_days.any(day => day.has(rest) and kept.all(sooner => day.has(sooner)))
+    }
+  }
+
+  if not model.can_keep_notice(holder, policy.max_stretch) {
+    _ = check_notice_gave_way(holder, card.breaks, policy)
+  }
+}
+
+test "I lose a break in the notice only if no legal day has it and the sooner ones that I keep" (
+  seed: u64,
+) {
+  check_lost_breaks(seed)
+}
+
+test "that holds for many more seeds, since few of them need a break to be kept in an odd way" {
+  for seed in 0..2000 { check_lost_breaks(u64(seed)) }
 }
 
 // A small center or one with whole shifts, partway through the day.
