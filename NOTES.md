@@ -25,6 +25,8 @@
 14. A time that's refused prints no report, and leaves my saved cards as they were.
 15. If my card has my minutes and my pins, and keeps the stretch, I never get NO CARD, at any `--now`
     or notice.
+16. Where the notice gives way, I lose a break in it only if no legal day has both it and the sooner
+    ones that I keep.
 
 In a replan, these cover the whole shift, its past included. A notice never costs anyone their card.
 
@@ -48,8 +50,8 @@ In a replan, these cover the whole shift, its past included. A notice never cost
   stretch limit needs that. It's cut at multiples of 15 minutes, into pieces of at least 15. A new
   day that would need any other order or cut isn't a legal day.
 - A break that moves starts on a quarter hour. An agent gets five-minute marks, or else any minute,
-  only if that keeps the stretch, keeps a new break out of the notice, honors another prayer or saves
-  a split.
+  only if that keeps the stretch, lets a break in the notice stay, keeps a new one out of it, honors
+  another prayer or saves a split.
 - A first plan starts from the old breaks, and an agent's day changes only when that improves it.
 - A break of any length, pinned or not, ends a stretch of work.
 - Pinned minutes come out of the shift's break minutes, and pinning more than those is refused. The
@@ -106,8 +108,12 @@ In a replan, these cover the whole shift, its past included. A notice never cost
 - A break on the card that starts during the notice stays as it is, unless it's dropped, and its minutes
   come off the front as taken ones do. No new break starts until the notice ends, unless it's pinned.
   That holds even if it raises the shortage or misses a prayer.
-- The notice gives way only for an agent who would otherwise have no legal day. Their breaks in it are
-  then considered soonest first, and each stays if a legal day is left with it. As few new breaks as
-  possible start in it. Those are placed for prayers, then to save splits, and then as late as their
-  grid allows. The forecast and other agents have no say until the notice ends.
+- The notice gives way only for an agent who would otherwise have no legal day. Soonest first, each of
+  their breaks in it then stays if any legal day has it and those already kept, even a day that's legal
+  only because it keeps later ones too.
+- The minutes of those that stay come off the front, soonest first. But if that leaves no legal day, a
+  break stays as the next in the old module's order, where it has that length or is a piece of it.
+- Given that, as few new breaks as possible start in the notice. Those are placed for prayers, then to
+  save splits, and then as late as their grid allows. The forecast and other agents have no say until
+  the notice ends.
 - A NO CARD block gives the time of `--now`, and counts as taken only the breaks that start before it.

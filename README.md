@@ -104,8 +104,8 @@ misses a prayer. A break outside the present shift is still dropped.
     CHANGES, as of 11:20 (10-minute notice)
 
 A notice never costs anyone their card. If no legal day keeps it, say because someone's stretch runs
-out at 11:25, their breaks do change during it. A new pin is added during it too. Go to those desks
-first:
+out at 11:25, their breaks do change during it. Even then, each break in it stays if it can, soonest
+first. A new pin is added during it too. Go to those desks first:
 
     breaks: warning: Mona's breaks have to change during the notice
 
@@ -196,9 +196,10 @@ forecast's needs to queues, the warnings, the exit codes, and these:
   back would be illegal, miss more prayers or raise the shortage. On short shifts, that's compared with
   every day at every minute.
 - Replanning again from the saved cards, with the same time and notice, changes nothing.
-- Where the notice gives way, each break in it stays if it can, and as few new ones as possible start in
-  it. On short shifts, that's compared with every day at every minute. That they come late in the
-  notice is only tried on examples. REVIEWS.md has a rare case where a break goes that could stay.
+- Where the notice gives way, a break in it is lost only if no legal day has both it and the sooner ones
+  that stay. Given those, as few new ones as possible start in it. On short shifts, that's compared with
+  every day at every minute, for every choice of breaks to keep. That they come late in the notice is
+  only tried on examples.
 - A save replaces the file whole or not at all, through simulated kills, power cuts and disk faults.
 - Bilingual agents are shared as well as they can be. Small cases are compared with every seating.
 - A separate script checks the printed cards and every figure in both tables, for 1,000 agents and

@@ -11,7 +11,8 @@ pub data Policy {
 
 // Costs compare field by field, so no saving in a later field makes up for an earlier one.
 pub data Cost {
-  in_notice: Int = 0,  // how many breaks start before the notice ends, if it has to give way
+  lost: Int = 0,       // if the notice has to give way, how many breaks are gone that could stay
+  in_notice: Int = 0,  // and how many start before it ends
   missed_prayers: Int = 0,
   splits: Int = 0,    // how many more breaks there are than the old module gave
   crowding: Int = 0,  // how many stretches of work are shorter than `min_stretch`
@@ -40,7 +41,13 @@ pub fn Policy.crowding(self, worked: Int) -> Int {
 }
 
 // What an agent's absence costs the center, as running totals from the start of the shift.
-pub type Prices { start: Minute, shortage: List<Int>, pressure: List<Int>, notice_end: Int = 0 }
+pub type Prices {
+  start: Minute,
+  shortage: List<Int>,
+  pressure: List<Int>,
+  notice_end: Int = 0,
+  staying: List<Span> = [],
+}
 
 // `gaps` has, for each minute of the shift, the largest gap that this agent could narrow.
 pub fn Prices.new(shift: Span, gaps: [Int]) -> Prices {
@@ -59,16 +66,20 @@ pub fn Prices.new(shift: Span, gaps: [Int]) -> Prices {
 pub fn Prices.free(shift: Span) -> Prices { Prices(shift, List.filled(shift.minutes(), 0)) }
 
 // The prices for giving as much warning as possible. They know nothing of the queues: a break costs
-// more the longer before `notice_end` it comes.
-pub fn Prices.for_notice(shift: Span, notice_end: Int) -> Prices {
+// more the longer before `notice_end` it comes. `staying` are the breaks in the notice to keep.
+pub fn Prices.for_notice(shift: Span, notice_end: Int, staying: [Span]) -> Prices {
   gaps = List.filled_by(shift.minutes(), at => max(notice_end - (shift.start + at), 0))
-  Prices { ..Prices(shift, gaps), notice_end }
+  Prices { ..Prices(shift, gaps), notice_end, staying }
 }
 
 pub fn Prices.charge(self, edit cost: Cost, rest: Span) {
   from = rest.start - @start
   to = rest.end - @start
-  if rest.start < @notice_end { cost.in_notice += 1 }
+  if rest.start < @notice_end {
+    cost.in_notice += 1
+    if @staying.has(rest) { cost.lost -= 1 }
+  }
+
   cost.shortage += @shortage[to] - @shortage[from]
   cost.pressure += @pressure[to] - @pressure[from]
 }
@@ -81,7 +92,12 @@ pub fn of_day(
   prices: Prices,
 ) -> Cost {
   missed_prayers = prayer.missed(agent, breaks, policy.prayer_wait).size
-  var cost = Cost { missed_prayers, splits: breaks.size - old_breaks.size }
+  var cost = Cost {
+    lost: prices.staying.size,
+    missed_prayers,
+    splits: breaks.size - old_breaks.size,
+  }
+
   var resumed = agent.shift.start
   for rest in breaks {
     cost.crowding += policy.crowding(rest.start - resumed)

@@ -6,6 +6,7 @@ import ./clock { Span }
 import ./cost { Policy, Prices }
 import ./remainder { Remainder }
 import ./search
+import ./staying
 
 // Breaks start on quarter hours, unless an agent's day needs one of the finer grids.
 const grids = [15, 5, 1]
@@ -57,36 +58,24 @@ fn leeway_in(member: Member, left: Remainder, policy: Policy) -> Leeway? {
 fn least_sudden_day(member: Member, held: Held, policy: Policy) -> List<Span>? {
   claim if search.has_day(member.without_notice(), policy.max_stretch) { result is not none }
 
-  // Spacing is only a preference, so it's no reason to give less warning.
-  limits = Policy { ..policy, min_stretch: 0 }
-  prices = Prices.for_notice(member.agent.shift, held.notice_end())
+  shift = member.agent.shift
   unbound = member.without_notice()
   proof search.a_day_has_no_clash(unbound, policy.max_stretch)
-  var kept = member.taken(), chosen = Remainder.of(unbound)
-  for rest in held.starting_in_notice(held.breaks) {
-    invariant if search.has_day(unbound, policy.max_stretch) {
-      chosen is some(left)
-        and (left.is_of(unbound) or can_be_planned(unbound, left, limits, prices))
-    }
+  left = try Remainder.of(unbound)
+  kept = staying.choose(shift, left, held.starting_in_notice(held.breaks), policy.max_stretch)
 
-    kept.push(rest)
-    if Remainder.after(unbound, kept, held.now) is some(left)
-        and can_be_planned(unbound, left, limits, prices) {
-      chosen = left
-    } else {
-      _ = kept.pop()
-    }
-  }
+  // Spacing is only a preference, so it's no reason to give less warning.
+  limits = Policy { ..policy, min_stretch: 0 }
+  prices = Prices.for_notice(shift, held.notice_end(), kept.breaks)
+  if kept.breaks.is_empty() { return (try choose_grid(unbound, left, limits, prices)).1 }
 
-  (try choose_grid(unbound, try chosen, limits, prices)).1
+  less_kept = Remainder.after(unbound, member.taken() + kept.off_the_front, held.now)
+    else panic("a legal day has the breaks that stay")
+  (choose_grid(unbound, less_kept, limits, prices) else panic("so the search finds one")).1
 }
 
-fn can_be_planned(member: Member, left: Remainder, policy: Policy, prices: Prices) -> Bool {
-  grids.any(grid => search.best_day(member, left, policy, prices, grid) is not none)
-}
-
-// Returns the coarsest grid that starts no more breaks in the notice, misses no more prayers and
-// splits no more breaks than any other, with its best day. It's none if no grid has a legal day.
+// Returns the coarsest grid that upsets the notice no more, misses no more prayers and splits no
+// more breaks than any other, with its best day. It's none if no grid has a legal day.
 fn choose_grid(
   member: Member,
   left: Remainder,
@@ -94,17 +83,14 @@ fn choose_grid(
   prices: Prices,
 ) -> (Int, List<Span>)? {
   claim if left.is_of(member) and search.has_day(member, policy.max_stretch) { result is not none }
-  claim if can_be_planned(member, left, policy, prices) { result is not none }
 
-  var outcomes = List<((Int, List<Span>), (Int, Int, Int))>()
+  var outcomes = List<((Int, List<Span>), (Int, Int, Int, Int))>()
   for grid in grids {
     day = search.best_day(member, left, policy, prices, grid) else continue
     found = cost.of_day(member.agent, member.old_breaks, day, policy, prices)
-    if found.in_notice == 0 and found.missed_prayers == 0 and day.size == left.fewest_breaks() {
-      return (grid, day)
-    }
-
-    outcomes.push(((grid, day), (found.in_notice, found.missed_prayers, found.splits)))
+    faults = (found.lost, found.in_notice, found.missed_prayers, day.size - left.fewest_breaks())
+    if faults == (0, 0, 0, 0) { return (grid, day) }
+    outcomes.push(((grid, day), faults))
   }
 
   (try outcomes.min_by(outcome => outcome.1)).0

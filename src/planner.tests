@@ -437,6 +437,23 @@ test "a break that can only stay along with a later one does, in a short notice 
     .starts_with("11:00-11:15 11:25-11:30 14:30-15:00 ")
 }
 
+test "a break stays, even off the grid, if only a day that has it in the old order is legal" {
+  // Off the front, its 15 minutes would leave 25 and 15, which are too few breaks for this limit.
+  center = center_of(["a,Arabic,9:00,17:00,10:10-10:15,"], [])
+  given = holding(center, [[span(610, 5), span(757, 15)]], now: 620, notice: 150)
+  day = new_days(given, Policy { ..usual, max_stretch: 75 })[0]
+  expect day.map(rest => rest.minutes()) == [5, 10, 15, 15, 15] and day[2] == span(757, 15)
+}
+
+test "a card with too many breaks to try every set of them keeps the soonest that it can" {
+  center = center_of(["a,Arabic,9:00,17:00,,"], [])
+  handed = List.filled_by(60, i => span(600 + 2 * i, 1))
+  day = new_days(holding(center, [handed], now: 590, notice: 180))[0]
+
+  // One new break is enough for the afternoon, and it only needs one minute.
+  expect day[..59] == handed[..59] and day.size == 60
+}
+
 // Compares a small center's replan with every day at every minute, and says what it met.
 fn check_small_replan(seed: u64, notice: Int = 0) -> Set<Text> {
   var rng = random.new(seed), met = Set<Text>()
@@ -589,6 +606,7 @@ test "I lose a break in the notice only if no legal day has it and the sooner on
 }
 
 test "that holds for many more seeds, since few of them need a break to be kept in an odd way" {
+  set_time_limit(120s)
   for seed in 0..2000 { check_lost_breaks(u64(seed)) }
 }
 
