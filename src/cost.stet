@@ -1,5 +1,6 @@
 // What makes one agent's day better than another that also keeps the rules.
-import ./clock { Minute, Span }
+import hint
+import ./clock { Minute, Span, minutes_per_day }
 import ./prayer
 import ./roster { Agent }
 
@@ -11,8 +12,7 @@ pub data Policy {
 
 // Costs compare field by field, so no saving in a later field makes up for an earlier one.
 pub data Cost {
-  lost: Int = 0,       // if the notice has to give way, how many breaks are gone that could stay
-  in_notice: Int = 0,  // and how many start before it ends
+  in_notice: Int = 0,  // if the notice gives way, what's lost from it and the others before its end
   missed_prayers: Int = 0,
   splits: Int = 0,    // how many more breaks there are than the old module gave
   crowding: Int = 0,  // how many stretches of work are shorter than `min_stretch`
@@ -21,6 +21,10 @@ pub data Cost {
 }
 
 Cost is Ordered
+
+// Losing a break that could stay in the notice costs more than any number of new ones in it. This
+// isn't a field of its own, since a larger Cost slows every search.
+const lost_break = minutes_per_day
 
 // Whether to give up a day that keeps the rules for one that has this cost. Spacing is only a
 // preference, so it's no reason to leave the center shorter than it was.
@@ -75,13 +79,14 @@ pub fn Prices.for_notice(shift: Span, notice_end: Int, staying: [Span]) -> Price
 pub fn Prices.charge(self, edit cost: Cost, rest: Span) {
   from = rest.start - @start
   to = rest.end - @start
-  if rest.start < @notice_end {
-    cost.in_notice += 1
-    if @staying.has(rest) { cost.lost -= 1 }
-  }
-
+  if rest.start < @notice_end { cost.in_notice += @price_in_notice(rest) }
   cost.shortage += @shortage[to] - @shortage[from]
   cost.pressure += @pressure[to] - @pressure[from]
+}
+
+fn Prices.price_in_notice(self, rest: Span) -> Int {
+  hint.no_inline()  // This keeps `charge` small enough for the search's innermost loop.
+  if @staying.has(rest) { -lost_break } else { 1 }
 }
 
 pub fn of_day(
@@ -93,7 +98,7 @@ pub fn of_day(
 ) -> Cost {
   missed_prayers = prayer.missed(agent, breaks, policy.prayer_wait).size
   var cost = Cost {
-    lost: prices.staying.size,
+    in_notice: prices.staying.size * lost_break,  // until each is found among the breaks
     missed_prayers,
     splits: breaks.size - old_breaks.size,
   }
