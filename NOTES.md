@@ -1,12 +1,9 @@
 # Notes
 
 ## Open questions
-- Should the notice give way if keeping it would leave someone no legal day? Say their stretch runs
-  out during it, or a break in it overlaps a new pin or has more minutes than they have left. The
-  ticket accepts a higher shortage or a missed prayer, but not a lost card. So for now rules 2 to 4 and
-  8 win: that agent's breaks change during the notice, as set out under "The notice", with a warning.
-- Should a pin that starts during the notice be added, if it isn't on the card? For now it is, by rule
-  3, with the same warning.
+- Should a corrected card leave a rush, even if that costs a tiny extra break? Take
+  `11:00-11:14;13:00-13:31;15:15-15:30` at 11:20. Any new day has a fourth break, of one minute, which
+  counts as a split and so is worse. For now the card stays, unless a new day misses fewer prayers.
 
 ## Rules that must always hold
 1. My shift starts and ends when the roster says, and all my breaks are inside it.
@@ -101,6 +98,8 @@ In a replan, these cover the whole shift, its past included. A notice never cost
   No other day is considered, so a legal card stays if only a worse-spaced day would lower the shortage.
 - An agent who gets NO CARD keeps their whole row in the saved file, dropped breaks included, or has
   none if they had none. Names that are no longer on the roster aren't saved again.
+- The saved file has only names and breaks. Other columns are lost, and options such as `--max-stretch`
+  have to be given again. `--save` without `--cards` replaces the file with a first plan.
 
 ### The notice
 - `--notice` takes 0 to 2880 minutes, and is a mistake without `--cards`, even if it's 0. It starts at
@@ -108,9 +107,12 @@ In a replan, these cover the whole shift, its past included. A notice never cost
 - A break on the card that starts during the notice stays as it is, unless it's dropped, and its minutes
   come off the front as taken ones do. No new break starts until the notice ends, unless it's pinned.
   That holds even if it raises the shortage or misses a prayer.
-- The notice gives way only for an agent who would otherwise have no legal day. Soonest first, each of
-  their breaks in it then stays if any legal day has it and those already kept, even a day that's legal
-  only because it keeps later ones too.
+- The notice gives way only for an agent who would otherwise have no legal day, say because their
+  stretch runs out in it, or a break in it overlaps a new pin or has more minutes than they have left.
+  That gets a warning, and so does a pin that's added in it.
+- Soonest first, each of their breaks in it then stays if any legal day has it and those already kept,
+  even a day that's legal only because it keeps later ones in the notice too. A break after the notice
+  has no such protection.
 - The minutes of those that stay come off the front, soonest first. But if that leaves no legal day, a
   break stays as the next in the old module's order, where it has that length or is a piece of it.
 - Given that, as few new breaks as possible start in the notice. Those are placed for prayers, then to

@@ -54,7 +54,7 @@ to 5:00 is planned as a shift of 20 hours.
 
 A day for 500 agents takes a few seconds, and one for 5,000 about 15. Times that aren't on quarter
 hours make it several times slower, and so do many languages: 1,000 agents with 20 languages and odd
-times take about a minute.
+times take about a minute. So can one card with many hundreds of breaks, if its notice has to give way.
 
 ## The two files
 Both are CSV in UTF-8, and need all of these columns. A cell may list several items, with `;` between.
@@ -119,6 +119,7 @@ A *bare* time has an hour of 1 to 9 with no leading zero, such as 2:53. These ar
 
 The message gives each later time, and says so if a leading zero would be accepted:
 
+    breaks: every shift starts after --now; did you mean 25:55?
     breaks: every shift starts after --now; did you mean 13:55? If not, write 01:55, with a leading zero
 
 All other times are taken as written. So a 12-hour slip with two digits, such as 10:30 for 22:30, isn't
@@ -159,13 +160,18 @@ There are three more checks:
 - Everyone on the roster gets one card or is left out, never both and never neither. The report has
   each card, and a NO CARD block for each agent who's left out.
 - An agent is left out only if they have no legal day, whoever else is on the roster. A legal day keeps
-  the rules above, with breaks at any minutes. Its breaks have the old module's lengths and order, less
-  the minutes already taken, or are split as NOTES.md says. So nobody is left out of a first plan if
-  their old breaks kept the rules. Nor is anyone whose only legal days don't keep the notice.
+  the rules above, with breaks at any minutes. A new one has the old module's lengths and order, less
+  the minutes already taken, or is split as NOTES.md says. So nobody is left out of a first plan if
+  their old breaks kept the rules. Nor is anyone who would have a legal day with no notice. Finding a
+  day that's legal only because it keeps some breaks in the notice, and not others, is only tested.
+- Nobody is left out whose card has their minutes and their pins and keeps the stretch, whatever its
+  order and lengths, at any `--now` or notice.
 - Planning starts from each agent's own shift and the old module's breaks for it. It uses
   `--max-stretch`, `--min-stretch` and `--prayer-wait` as they were given.
 - A replan starts from the cards that were read and the time and notice that were given. It drops just
-  the breaks that aren't wholly inside the agent's shift.
+  the breaks that aren't wholly inside the agent's shift, and puts the others in order.
+- No replan is made from a `--now` before every shift, if someone is on shift 24 hours later, or if it
+  was read as bare and someone is on shift 12 hours later.
 - A card counts as changed exactly when its breaks differ from those handed out, and each changed card
   has a line in CHANGES.
 - In every minute of both plans, the shortage counts each agent at work toward exactly one queue. It
@@ -181,6 +187,8 @@ There are three more checks:
 
 **Only tested.** The Python, finding an agent's card by their name, matching languages and the
 forecast's needs to queues, the warnings, the exit codes, and these:
+- Which times are bare, that slips in prayers and cards are refused, that no other time is refused as
+  a slip, and what the messages say.
 - From BREAK CARDS on, the report is what the roster gives without the rows of those who have no card.
 - A prayer is missed, a break is split or a finer grid is used only when no day would do. On short
   shifts, that's compared with every day on quarter hours, five-minute marks and single minutes.
@@ -197,9 +205,9 @@ forecast's needs to queues, the warnings, the exit codes, and these:
   every day at every minute.
 - Replanning again from the saved cards, with the same time and notice, changes nothing.
 - Where the notice gives way, a break in it is lost only if no legal day has both it and the sooner ones
-  that stay. Given those, as few new ones as possible start in it. On short shifts, that's compared with
-  every day at every minute, for every choice of breaks to keep. That they come late in the notice is
-  only tried on examples.
+  that stay. Given how those stay, as few new ones as possible start in it. On short shifts, that's
+  compared with every day at every minute, for every choice of breaks to keep. That they come late in
+  the notice is only tried on examples.
 - A save replaces the file whole or not at all, through simulated kills, power cuts and disk faults.
 - Bilingual agents are shared as well as they can be. Small cases are compared with every seating.
 - A separate script checks the printed cards and every figure in both tables, for 1,000 agents and

@@ -1,4 +1,7 @@
 # Reviews
+These describe the program as it was then, and none of their points is still open. The ticket "Stop
+three slips of the clock, and leave good breaks alone" fixed the first review's bug, its points 1 and 8
+and the lunch in its point 3, and the second review's point 1. The owner settled the rest as they are.
 
 ## 2027-01-09, of e78320b
 One bug was found. It's rare, and the program does warn that the agent's breaks change.

@@ -28,6 +28,7 @@ pub fn Handout.held_by(self, agent: Agent) -> Held {
     result.breaks.has(rest) == any given in @breaks_of(agent) { within(agent.shift, given) == rest }
   }
 
+  claim every i in 1..result.breaks.size { result.breaks[i - 1].start <= result.breaks[i].start }
   claim result.now == @now.minute and result.notice == @notice
 
   breaks = @breaks_of(agent).filter_map(rest => within(agent.shift, rest))
