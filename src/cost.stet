@@ -1,5 +1,4 @@
 // What makes one agent's day better than another that also keeps the rules.
-import hint
 import ./clock { Minute, Span, minutes_per_day }
 import ./prayer
 import ./roster { Agent }
@@ -50,7 +49,7 @@ pub type Prices {
   shortage: List<Int>,
   pressure: List<Int>,
   notice_end: Int = 0,
-  staying: List<Span> = [],
+  staying_ends: List<Int> = [],  // by minute, when a break to keep that starts then ends, or 0
 }
 
 // `gaps` has, for each minute of the shift, the largest gap that this agent could narrow.
@@ -73,20 +72,21 @@ pub fn Prices.free(shift: Span) -> Prices { Prices(shift, List.filled(shift.minu
 // more the longer before `notice_end` it comes. `staying` are the breaks in the notice to keep.
 pub fn Prices.for_notice(shift: Span, notice_end: Int, staying: [Span]) -> Prices {
   gaps = List.filled_by(shift.minutes(), at => max(notice_end - (shift.start + at), 0))
-  Prices { ..Prices(shift, gaps), notice_end, staying }
+  var staying_ends = List.filled(shift.minutes(), 0)
+  for rest in staying { staying_ends[rest.start - shift.start] = rest.end }
+  Prices { ..Prices(shift, gaps), notice_end, staying_ends }
 }
 
+// This is in the search's innermost loop, and a loop in here makes fine grids up to 40% slower.
 pub fn Prices.charge(self, edit cost: Cost, rest: Span) {
   from = rest.start - @start
   to = rest.end - @start
-  if rest.start < @notice_end { cost.in_notice += @price_in_notice(rest) }
+  if rest.start < @notice_end {
+    cost.in_notice += if @staying_ends[from] == rest.end { -lost_break } else { 1 }
+  }
+
   cost.shortage += @shortage[to] - @shortage[from]
   cost.pressure += @pressure[to] - @pressure[from]
-}
-
-fn Prices.price_in_notice(self, rest: Span) -> Int {
-  hint.no_inline()  // This keeps `charge` small enough for the search's innermost loop.
-  if @staying.has(rest) { -lost_break } else { 1 }
 }
 
 pub fn of_day(
@@ -98,7 +98,7 @@ pub fn of_day(
 ) -> Cost {
   missed_prayers = prayer.missed(agent, breaks, policy.prayer_wait).size
   var cost = Cost {
-    in_notice: prices.staying.size * lost_break,  // until each is found among the breaks
+    in_notice: prices.staying_ends.count(end => end > 0) * lost_break,  // until each is found
     missed_prayers,
     splits: breaks.size - old_breaks.size,
   }
