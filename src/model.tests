@@ -1,5 +1,5 @@
-// A slow, plain version of the rules in NOTES.md, for tests to compare the program with. It calls
-// none of the code that it checks.
+// A slow, plain version of the rules in README.md and NOTES.md, for tests to compare the program
+// with. It calls none of the code that it checks.
 import ./center { Center, Member }
 import ./clock { Span }
 import ./cost { Policy }

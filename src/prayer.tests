@@ -27,7 +27,6 @@ test "two short breaks that touch don't make one long enough" {
   expect outcome(nine_to_five, [span(725, 5), span(730, 5)], 722, wait: 30) == :missed
 }
 
-// NOTES.md asks the owner whether this is right.
 test "with a long wait, one short break can serve two prayers" {
   rest = span(890, 15)
   expect outcome(nine_to_five, [rest], each(722, 893), wait: 180) == :on_break(rest)
