@@ -7,92 +7,79 @@ import ./clock { Span }
 import ./model
 import ./samples { center_of, roster_row, span, typed }
 
-const roster_text = """
+pub const roster_text = """
   agent,languages,start,end,pinned,prayers
   Mona,Arabic;English,11:00,14:00,,12:02
   Omar,Arabic,11:00,14:00,12:45-13:00,
   Nour,Arabic,11:00,14:00,,
   """
 
-const forecast_text = """
+pub const forecast_text = """
   time,language,calls,handle_seconds
   12:45,Arabic,0.5,180
   13:00,Arabic,2,180
   13:00,English,0.5,180
   """
 
-fn with_tool(scene: fn()) {
+pub fn with_tool(scene: fn()) {
   files: [(Str, [u8])] = [("roster", roster_text), ("forecast", forecast_text)]
   scenarios.run(main, autostart: false, files: files, scene)
 }
 
-test "the cards are followed by both plans' shortages" with scenarios {
-  with_tool(() => {
-    result = run_command("roster forecast")
-    expect result.exit_code == 0
-    expect result.stdout.lines().map(line => line.trim_end()).join("\n") == """
-      BREAK CARDS
-
-      Mona (Arabic, English)
-        11:00-14:00  shift
-        12:00-12:15  15-minute break, for the 12:02 prayer
-
-      Omar (Arabic)
-        11:00-14:00  shift
-        12:45-13:00  15-minute break, pinned
-
-      Nour (Arabic)
-        11:00-14:00  shift
-        12:00-12:15  15-minute break
-
-      AGENTS SHORT, at the worst minute of each quarter hour
-
-             Arabic            English
-       time    need  old  new     need  old  new  old, in all  new, in all
-      12:45       1    .    .        0    .    .
-      13:00       2    1    .        1    1    .  ##
-
-      THE WHOLE DAY                    old  new
-      Agent-minutes short in Arabic     15    0
-      Agent-minutes short in English    15    0
-      Agent-minutes short in all        30    0
-      Prayer times missed                1    0
-      Agents over the allowed stretch    0    0
-      """
-  })
+pub fn write_roster(rows: [Text]) {
+  write_file("roster", "agent,languages,start,end,pinned,prayers\n" + rows.join("\n"))
 }
 
-test "a prayer that can't be honored is on the card, and in a warning" with scenarios {
-  with_tool(() => {
-    write_file("roster", roster_text + "\nAli,Arabic,11:00,14:00,12:45-13:00,12:02")
-    result = run_command("roster forecast")
-    expect result.exit_code == 0
-    expect result.stdout.contains("pinned\n  NO BREAK could be fitted for the 12:02 prayer.\n")
-    expect result.stderr.lines().last() == "breaks: warning: Ali has no break for the 12:02 prayer"
-  })
+// Writes a roster that has these rows, and a forecast of Arabic calls, usually from 9:00 on.
+pub fn write_day(rows: [Text], calls: [Int] = [1, 1, 1, 1], from_hour: Int = 9) {
+  write_roster(rows)
+  var forecast = "time,language,calls,handle_seconds\n"
+  for i, count in calls {
+    forecast += "{clock.format(60 * from_hour + 15 * i)},Arabic,{count},180\n"
+  }
+
+  write_file("forecast", forecast)
 }
 
-test "a prayer that can't be finished before the shift starts gets a break" with scenarios {
-  with_tool(() => {
-    write_file("roster", roster_text + "\nAli,Arabic,12:00,20:00,,11:58")
-    result = run_command("roster forecast")
-    expect result.stdout.contains("break, for the 11:58 prayer\n")
-    expect not result.stdout.contains("To pray outside the shift")
-  })
+pub fn write_cards(rows: [Text]) { write_file("cards", "agent,breaks\n" + rows.join("\n")) }
+
+pub const stuck_mona = "Mona,Arabic,09:00,17:00,12:30-13:30,"
+
+pub fn refusal(message: Str) -> CommandResult {
+  CommandResult { exit_code: 2, stderr: "breaks: {message}\n" }
 }
 
-test "a hole in the forecast is a warning, even if only bilingual agents serve that queue"
-    with scenarios {
-  with_tool(() => {
-    write_file(
-      "roster",
-      "agent,languages,start,end,pinned,prayers\nMona,Arabic;English,12:45,13:15,,",
-    )
-    result = run_command("roster forecast")
-    expect result.exit_code == 0
-    expect result.stderr
-      == "breaks: warning: English has agents on shift but no forecast in 1 quarter hour, the first at 12:45\n"
-  })
+// Replans over the saved cards, and expects a refusal that leaves them as they were.
+pub fn expect_refused(options: Str, message: Str) {
+  saved = read_file("cards")
+  expect run_command("--cards cards {options} --save cards roster forecast") == refusal(message)
+  expect read_file("cards") == saved
+}
+
+// The lines of the report's section that begins with `heading`, less that one and their indents.
+pub fn section(result: CommandResult, heading: Str) -> List<Text> {
+  found = result.stdout.split_text("\n\n").first_where(text => text.starts_with(heading))
+    else panic("the report has no such section")
+  found.lines()[1..].map(line => "{line.trim()}")
+}
+
+const reports = embed "command/reports/"
+
+// The whole report that's expected, from a file in command/reports/.
+pub fn report_named(name: Str) -> Text {
+  (_, bytes) =
+    reports.first_where(((file, _)) => file == "{name}.txt") else panic("there's no such report")
+  bytes.utf8_lossy()
+}
+
+pub fn expect_whole_report(result: CommandResult, name: Str, exit_code: Int = 0) {
+  expect result.stdout == report_named(name) and result.exit_code == exit_code
+}
+
+fn expect_report(command: Str, exit_code: Int, stdout: Str, error: Str = "") {
+  result = run_command(command)
+  expect result.stdout == stdout and result.exit_code == exit_code
+  expect result.stderr.contains(error)
 }
 
 test "only the agent whose stretch can't be kept goes without a card" with scenarios {
@@ -104,23 +91,6 @@ test "only the agent whose stretch can't be kept goes without a card" with scena
     expect result.stdout.count("NO CARD") == 1 and result.stdout.count("  shift\n") == 2
   })
 }
-
-fn write_roster(rows: [Text]) {
-  write_file("roster", "agent,languages,start,end,pinned,prayers\n" + rows.join("\n"))
-}
-
-// Writes a roster that has these rows, and a forecast of Arabic calls, usually from 9:00 on.
-fn write_day(rows: [Text], calls: [Int] = [1, 1, 1, 1], from_hour: Int = 9) {
-  write_roster(rows)
-  var forecast = "time,language,calls,handle_seconds\n"
-  for i, count in calls {
-    forecast += "{clock.format(60 * from_hour + 15 * i)},Arabic,{count},180\n"
-  }
-
-  write_file("forecast", forecast)
-}
-
-const stuck_mona = "Mona,Arabic,09:00,17:00,12:30-13:30,"
 
 test "an agent who has no legal day gets a NO CARD block, and the others get their cards"
     with scenarios {
@@ -346,59 +316,6 @@ test "a mistake in the input prints nothing, even after an agent who has no day"
   })
 }
 
-test "a shift of 9:00 to 5:00 is planned as it's typed, with a warning" with scenarios {
-  with_tool(() => {
-    write_day(["Mona,Arabic,9:00,5:00,,"])
-    result = run_command("--max-stretch 600 roster forecast")
-    expect result.exit_code == 0
-    expect result.stdout == """
-      BREAK CARDS
-
-      Mona (Arabic)
-        09:00-05:00  shift
-        11:00-11:15  15-minute break
-        13:00-13:30  30-minute break
-        15:15-15:30  15-minute break
-        17:15-17:45  30-minute break
-        19:15-19:30  15-minute break
-
-      {never_short}
-      """
-    expect result.stderr.lines().has(
-      "breaks: warning: Mona's shift, 09:00-05:00, is over 12 hours; times are on the 24-hour clock"
-    )
-  })
-}
-
-test "each shift of over 12 hours gets a warning, card or no card, and no other does" (seed: u64)
-    with scenarios {
-  var rng = random.new(seed), rows = List<Text>(), expected = List<Text>()
-  for name, minutes in [1, 719, 720, 721, 1439, 1 + rng.below(1439), 1 + rng.below(1439)] {
-    start = rng.below(1440)
-    (from, to) = (clock.format(start), clock.format(start + minutes))
-    rows.push("{name},Arabic,{from},{to},,")
-    if minutes > 720 {
-      expected.push(
-        "breaks: warning: {name}'s shift, {from}-{to}, is over 12 hours; times are on the 24-hour clock"
-      )
-    }
-  }
-
-  with_tool(() => {
-    write_day(rows)
-    for (max_stretch, exit_code) in [(60, 1), (1440, 0)] {
-      result = run_command("--max-stretch {max_stretch} roster forecast")
-      expect result.exit_code == exit_code
-      expect result.stderr.lines().filter(line => line.contains("'s shift")).join("\n")
-        == expected.join("\n")
-    }
-  })
-}
-
-fn refusal(message: Str) -> CommandResult {
-  CommandResult { exit_code: 2, stderr: "breaks: {message}\n" }
-}
-
 test "a mistake in the input is named" with scenarios {
   with_tool(() => {
     expect run_command("x forecast") == refusal("x: no such file or folder")
@@ -519,14 +436,6 @@ test "--save doesn't replace the roster or the forecast" with scenarios {
       == refusal("{name}: --save can't replace the roster or the forecast")
     expect read_file("roster") == roster_text and read_file("forecast") == forecast_text
   })
-}
-
-fn write_cards(rows: [Text]) { write_file("cards", "agent,breaks\n" + rows.join("\n")) }
-
-fn expect_report(command: Str, exit_code: Int, stdout: Str, error: Str = "") {
-  result = run_command(command)
-  expect result.stdout == stdout and result.exit_code == exit_code
-  expect result.stderr.contains(error)
 }
 
 test "the cards are saved, replanned when Omar goes home, and again when Sara comes in"
@@ -1412,13 +1321,6 @@ test "the notice gives way to the stretch, a pin and the minutes, with a warning
 
 const mona_by_day = "Mona,Arabic,09:00,17:00,,"
 const nour_by_night = "Nour,Arabic,22:00,06:00,,"
-
-// Replans over the saved cards, and expects a refusal that leaves them as they were.
-fn expect_refused(options: Str, message: Str) {
-  saved = read_file("cards")
-  expect run_command("--cards cards {options} --save cards roster forecast") == refusal(message)
-  expect read_file("cards") == saved
-}
 
 test "a --now that's the clock's time after midnight, or in the afternoon, is refused"
     with scenarios {
