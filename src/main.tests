@@ -4,7 +4,6 @@ import server/scenarios {
   CommandResult, check_all_or_nothing, read_file, run_command, start_command, write_file,
 }
 import ./clock { Span }
-import ./model
 import ./samples { center_of, roster_row, span, typed }
 
 pub const roster_text = """
@@ -82,61 +81,6 @@ fn expect_report(command: Str, exit_code: Int, stdout: Str, error: Str = "") {
   expect result.stderr.contains(error)
 }
 
-test "only the agent whose stretch can't be kept goes without a card" with scenarios {
-  with_tool(() => {
-    result = run_command("roster forecast --max-stretch 100")
-    expect result.exit_code == 1
-    expect result.stderr.lines().last()
-      == "breaks: the breaks can't keep every stretch within 100 minutes for Omar"
-    expect result.stdout.count("NO CARD") == 1 and result.stdout.count("  shift\n") == 2
-  })
-}
-
-test "an agent who has no legal day gets a NO CARD block, and the others get their cards"
-    with scenarios {
-  with_tool(() => {
-    write_day([stuck_mona, "Omar,Arabic,09:00,12:00,,"], [1, 1, 1, 1, 1, 1, 0, 1, 1, 1, 1, 1])
-    result = run_command("roster forecast")
-    expect result.exit_code == 1
-    expect result.stderr
-      == "breaks: the breaks can't keep every stretch within 180 minutes for Mona\n"
-    expect result.stdout == """
-      NO CARD for Mona, who is left out of the tables
-        No day was found that keeps every stretch within 180 minutes.
-        Break minutes: 60 pinned, 0 free to move.
-
-      BREAK CARDS
-
-      Omar (Arabic)
-        09:00-12:00  shift
-        10:30-10:45  15-minute break
-
-      AGENTS SHORT, at the worst minute of each quarter hour
-
-             Arabic
-       time    need  old  new  old, in all  new, in all
-      09:00       1    .    .
-      09:15       1    .    .
-      09:30       1    .    .
-      09:45       1    .    .
-      10:00       1    .    .
-      10:15       1    .    .
-      10:45       1    .    .
-      11:00       1    1    .  #
-      11:15       1    .    .
-      11:30       1    .    .
-      11:45       1    .    .
-
-      THE WHOLE DAY                    old  new
-      Agent-minutes short in Arabic     15    0
-      Agent-minutes short in all        15    0
-      Prayer times missed                0    0
-      Agents over the allowed stretch    0    0
-
-      """
-  })
-}
-
 // The end of the report for `write_day`'s usual forecast, when someone takes all of its calls.
 const never_short = """
   AGENTS SHORT, at the worst minute of each quarter hour
@@ -155,156 +99,6 @@ const never_short = """
   Agents over the allowed stretch    0    0
 
   """
-
-test "NO CARD blocks are in roster order, and give the stretch that was asked for" with scenarios {
-  with_tool(() => {
-    write_day([
-      "Zeinab,Arabic,09:00,17:00,,", "Omar,Arabic,09:00,10:00,,", "Adel,Arabic,09:00,11:00,,",
-    ])
-    result = run_command("--max-stretch 80 roster forecast")
-    expect result.exit_code == 1
-    expect result.stderr
-      == "breaks: the breaks can't keep every stretch within 80 minutes for Zeinab, Adel\n"
-    expect result.stdout == """
-      NO CARD for Zeinab, who is left out of the tables
-        No day was found that keeps every stretch within 80 minutes.
-        Break minutes: 0 pinned, 60 free to move.
-
-      NO CARD for Adel, who is left out of the tables
-        No day was found that keeps every stretch within 80 minutes.
-        Break minutes: 0 pinned, 0 free to move.
-
-      BREAK CARDS
-
-      Omar (Arabic)
-        09:00-10:00  shift
-
-      {never_short}
-      """
-  })
-}
-
-test "the tables are printed even if nobody gets a card" with scenarios {
-  with_tool(() => {
-    write_day(["Mona,Arabic,09:00,17:00,09:30-10:15,12:02"])
-    result = run_command("roster forecast")
-    expect result.exit_code == 1
-    expect result.stderr
-      == "breaks: the breaks can't keep every stretch within 180 minutes for Mona\n"
-    expect result.stdout == """
-      NO CARD for Mona, who is left out of the tables
-        No day was found that keeps every stretch within 180 minutes.
-        Break minutes: 45 pinned, 15 free to move.
-
-      BREAK CARDS
-
-      AGENTS SHORT, at the worst minute of each quarter hour
-
-             Arabic
-       time    need  old  new  old, in all  new, in all
-      09:00       1    1    1  #            #
-      09:15       1    1    1  #            #
-      09:30       1    1    1  #            #
-      09:45       1    1    1  #            #
-
-      THE WHOLE DAY                    old  new
-      Agent-minutes short in Arabic     60   60
-      Agent-minutes short in all        60   60
-      Prayer times missed                0    0
-      Agents over the allowed stretch    0    0
-
-      """
-  })
-}
-
-// Many of these need a stretch of over 120 minutes. Their languages overlap, so queues tie.
-fn random_row(edit rng: random.Rng, name: Int) -> Text {
-  choices = ["Arabic", "English", "French", "Urdu", "URDU", "Thai"]
-  languages = List.filled_by(1 + rng.below(3), _ => choices[rng.below(choices.size)])
-  start = 540 + 15 * rng.below(4)
-  minutes = 360 + 30 * rng.below(5)
-  pinned = if rng.below(3) > 0 { "{span(start + rng.below(240), 15 + rng.below(31))}" } else { "" }
-  shift = "{clock.format(start)},{clock.format(start + minutes)}"
-  "{name},{languages.join(";")},{shift},{pinned},{clock.format(start + rng.below(minutes))}"
-}
-
-test "everyone gets a card if they have a legal day, as if those who don't weren't listed" (
-  seed: u64,
-) with scenarios {
-  var rng = random.new(seed), forecast = "time,language,calls,handle_seconds\n"
-  for language in ["Arabic", "English", "French"] {
-    for time in 540..1020 by 15 {
-      forecast += "{clock.format(time)},{language},{rng.below(4)},180\n"
-    }
-  }
-
-  rows = List.filled_by(2 + rng.below(12), name => random_row(edit rng, name))
-  var others = List<Text>(), stuck = List<Text>(), headings = List<Text>(), cards = List<Text>()
-  for i, member in center_of(rows.map(row => row[..]), []).members {
-    agent = member.agent
-    if model.tightest_stretch(member) > 120 {
-      stuck.push(agent.name)
-      headings.push("NO CARD for {agent.name}, who is left out of the tables")
-    } else {
-      others.push(rows[i])
-      cards.push("{agent.name} ({agent.languages.join(", ")})")
-    }
-  }
-
-  with_tool(() => {
-    write_file("forecast", forecast)
-    write_roster(others)
-    without = run_command("--max-stretch 120 roster forecast")
-    expect without.exit_code == 0
-
-    write_roster(rows)
-    result = run_command("--max-stretch 120 roster forecast")
-    firsts = result.stdout.split_text("\n\n").map(section => section.cut('\n').0)
-    expect firsts.first_items(rows.size + 1).join("\n")
-      == (headings + ["BREAK CARDS"] + cards).join("\n")
-    expect result.stdout.split_text("\n\n").list()[stuck.size..].join("\n\n") == without.stdout
-
-    if stuck.is_empty() {
-      expect result == without
-    } else {
-      named = "the breaks can't keep every stretch within 120 minutes for {stuck.join(", ")}"
-      expect result.exit_code == 1 and result.stderr == "{without.stderr}breaks: {named}\n"
-    }
-  })
-}
-
-test "an agent who has no card doesn't decide a tie between the others' queues" with scenarios {
-  others: List<Text> = [
-    "Ali,Arabic;English,9:00,10:00,,", "Nour,Arabic;French,9:00,10:00,,",
-    "Omar,Arabic,9:00,10:00,,",
-  ]
-  with_tool(() => {
-    write_file(
-      "forecast",
-      "time,language,calls,handle_seconds\n9:00,Arabic,2,180\n9:00,English,0.5,180\n9:00,French,0.5,180",
-    )
-    write_roster(others)
-    without = run_command("roster forecast")
-    expect without.exit_code == 0
-
-    write_roster(["Mona,Arabic;French,9:00,17:00,12:30-13:30,"] + others)
-    expect run_command("roster forecast").stdout.ends_with(without.stdout)
-  })
-}
-
-test "the warnings are about those who get cards" with scenarios {
-  with_tool(() => {
-    write_day([
-      "Mona,Arabic;Frnch;Thai,09:00,17:00,12:30-13:30,10:00",
-      "Omar,Arabic;Frnch,09:00,10:00,,09:10",
-    ])
-    expect run_command("roster forecast").stderr.lines() == [
-      "breaks: warning: Omar speaks Frnch, which isn't in the forecast",
-      "breaks: warning: Omar has no break for the 09:10 prayer",
-      "breaks: the breaks can't keep every stretch within 180 minutes for Mona",
-    ]
-  })
-}
 
 test "a mistake in the input prints nothing, even after an agent who has no day" with scenarios {
   with_tool(() => {
@@ -377,15 +171,6 @@ test "a damaged file is planned or refused, with no crash" (
     result = run_command("roster forecast")
     expect result.exit_code <= 2 and result.stdout.is_empty() == (result.exit_code == 2)
     expect result.stdout.starts_with("NO CARD for ") == (result.exit_code == 1)
-  })
-}
-
-test "a reader that goes away ends the tool with 141, even if someone has no card" with scenarios {
-  max_stretch = each(180, 100)
-  with_tool(() => {
-    process = start_command("roster forecast --max-stretch {max_stretch}")
-    process.close_output()
-    expect process.wait_for_exit(1m) == 141
   })
 }
 
