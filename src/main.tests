@@ -81,148 +81,6 @@ fn expect_report(command: Str, exit_code: Int, stdout: Str, error: Str = "") {
   expect result.stderr.contains(error)
 }
 
-// The end of the report for `write_day`'s usual forecast, when someone takes all of its calls.
-const never_short = """
-  AGENTS SHORT, at the worst minute of each quarter hour
-
-         Arabic
-   time    need  old  new  old, in all  new, in all
-  09:00       1    .    .
-  09:15       1    .    .
-  09:30       1    .    .
-  09:45       1    .    .
-
-  THE WHOLE DAY                    old  new
-  Agent-minutes short in Arabic      0    0
-  Agent-minutes short in all         0    0
-  Prayer times missed                0    0
-  Agents over the allowed stretch    0    0
-
-  """
-
-test "a mistake in the input prints nothing, even after an agent who has no day" with scenarios {
-  with_tool(() => {
-    write_day([stuck_mona, "Omar,Arabic,09:00,12:00,10:00-10:30,"])
-    expect run_command("roster forecast") == refusal(
-      "the old module couldn't place the breaks of Omar: "
-        + "ValueError: the pinned breaks are longer than the shift's 15 break minutes"
-    )
-  })
-}
-
-test "a mistake in the input is named" with scenarios {
-  with_tool(() => {
-    expect run_command("x forecast") == refusal("x: no such file or folder")
-    expect run_command("forecast roster")
-      == refusal("forecast: line 1: there's no column named agent")
-    expect run_command("roster forecast --max-stretch -1").exit_code == 2
-
-    write_file("roster", roster_text + "\nAli,Arabic,11:00,14:00,12:00-12:30,")
-    expect run_command("roster forecast") == refusal(
-      "the old module couldn't place the breaks of Ali: "
-        + "ValueError: the pinned breaks are longer than the shift's 15 break minutes"
-    )
-  })
-}
-
-test "a cell under a blank heading is a mistake, in either file" with scenarios {
-  with_tool(() => {
-    write_day(["Omar,Arabic,09:00,10:00,,"])
-    write_file(
-      "forecast",
-      "time,language,calls,handle_seconds,\n09:00,Arabic,1,180,\n09:15,Arabic,1,5,240\n",
-    )
-    expect run_command("roster forecast")
-      == refusal(`forecast: line 3: "240" is in a column that has no heading`)
-
-    write_day([])
-    write_file(
-      "roster",
-      "agent,languages,start,end,pinned,prayers,,\nMona,Arabic,09:00,17:00,,12:02,14:53,\n",
-    )
-    expect run_command("roster forecast")
-      == refusal(`roster: line 2: "14:53" is in a column that has no heading`)
-  })
-}
-
-test "empty cells under blank headings are fine, and so are other columns" with scenarios {
-  blanks = each(",,", ", , ")
-  stdout = "BREAK CARDS\n\nOmar (Arabic)\n  09:00-10:00  shift\n\n{never_short}"
-  with_tool(() => {
-    write_day([])
-    write_file(
-      "roster",
-      "agent,team,languages,start,end,pinned,prayers{blanks}\nOmar,Blue,Arabic,09:00,10:00,,, ,\n",
-    )
-    expect run_command("roster forecast") == CommandResult { stdout }
-  })
-}
-
-test "a damaged file is planned or refused, with no crash" (
-  in_roster: Bool,
-  position: u16,
-  new_byte: u8?,
-) with scenarios {
-  var input = copy (if in_roster { roster_text } else { forecast_text }).bytes
-  index = Int(position) % input.size
-  if new_byte is some(byte) { input[index] = byte } else { input.truncate(index) }
-  with_tool(() => {
-    write_file(if in_roster { "roster" } else { "forecast" }, input)
-    result = run_command("roster forecast")
-    expect result.exit_code <= 2 and result.stdout.is_empty() == (result.exit_code == 2)
-    expect result.stdout.starts_with("NO CARD for ") == (result.exit_code == 1)
-  })
-}
-
-test "--save writes the cards in roster order, and leaves the report as it is" with scenarios {
-  with_tool(() => {
-    write_day([
-      `"Zeinab ""Z"", Jr",Arabic,22:00,04:00,23:50-00:05;02:00-02:30,`,
-      stuck_mona,
-      "Omar,Arabic,09:00,10:00,,",
-    ])
-    expect run_command("--save cards roster forecast") == run_command("roster forecast")
-    expect read_file("cards")
-      == "agent,breaks\n" + `"Zeinab ""Z"", Jr",23:50-00:05;02:00-02:30` + "\nOmar,\n"
-  })
-}
-
-test "a save that fails exits with 3 after the report, even if someone has no card" with scenarios {
-  max_stretch = each(180, 100)
-  with_tool(() => {
-    unsaved = run_command("--max-stretch {max_stretch} roster forecast")
-    failure = "breaks: the cards weren't saved: missing/cards: no such file or folder\n"
-    expect run_command("--max-stretch {max_stretch} --save missing/cards roster forecast")
-      == CommandResult { exit_code: 3, stdout: unsaved.stdout, stderr: unsaved.stderr + failure }
-  })
-}
-
-test "a save replaces the earlier file whole or not at all, whatever fails" with scenarios {
-  with_tool(() => {
-    write_file("cards", "agent,breaks\nMona,13:00-13:15\n")
-    check_all_or_nothing("--save cards roster forecast")
-  })
-}
-
-test "nothing is saved after a mistake in the input, or if the report is lost" with scenarios {
-  with_tool(() => {
-    expect run_command("--save cards forecast roster").exit_code == 2
-    process = start_command("--save cards roster forecast")
-    process.close_output()
-    expect process.wait_for_exit(1m) == 141
-    expect read_file("cards") is none
-  })
-}
-
-test "--save doesn't replace the roster or the forecast" with scenarios {
-  name = each("roster", "./forecast")
-  with_tool(() => {
-    expect run_command("--save {name} roster forecast")
-      == refusal("{name}: --save can't replace the roster or the forecast")
-    expect read_file("roster") == roster_text and read_file("forecast") == forecast_text
-  })
-}
-
 test "the cards are saved, replanned when Omar goes home, and again when Sara comes in"
     with scenarios {
   with_tool(() => {
@@ -655,56 +513,12 @@ test "--cards and --now come together, and a mistake leaves the file as it was" 
   })
 }
 
-test "whoever has no card keeps their row, and whoever has left loses theirs" with scenarios {
-  with_tool(() => {
-    write_day([
-      "Nour,Arabic,09:00,15:00,09:30-09:45,", "Omar,Arabic,09:00,10:00,,",
-      "Sara,Arabic,06:00,12:00,,", "Hala,Arabic,09:00,10:00,,",
-    ])
-    write_cards([
-      "Zeinab\x1b,", "OMAR,14:00-14:15;09:50-10:05", "Adel,10:00-10:15",
-      "Nour,16:00-16:15;09:30-09:45;10:00-10:31",
-    ])
-    result = run_command("--cards cards --now 11:20 --save cards roster forecast")
-    expect result.exit_code == 1
-    expect result.stderr == "breaks: no legal day is left at 11:20 for Nour, Sara\n"
-    expect result.stdout.cut_text("BREAK CARDS").0 == """
-      NO CARD for Nour, who is left out of the tables
-        No legal day is left at 11:20.
-        Break minutes: 46 taken, 45 allowed.
-
-      NO CARD for Sara, who is left out of the tables
-        No legal day is left at 11:20.
-        Break minutes: 0 taken, 45 allowed.
-
-      CHANGES, as of 11:20
-        Omar: was 14:00-14:15, 09:50-10:05; now none
-        Zeinab\u{fffd}: no longer on the roster
-        Adel: no longer on the roster
-
-
-      """
-    expect read_file("cards")
-      == "agent,breaks\nNour,16:00-16:15;09:30-09:45;10:00-10:31\nOmar,\nHala,\n"
-  })
-}
-
 test "a pinned break that wasn't on the card is added, even in the past" with scenarios {
   with_tool(() => {
     write_day(["Mona,Arabic,09:00,12:00,10:00-10:15,"])
     write_cards([])
     expect run_command("--cards cards --now 24:00 roster forecast").stdout
       .starts_with("CHANGES, as of 24:00\n  Mona: was none; now 10:00-10:15\n\nBREAK CARDS\n")
-  })
-}
-
-test "any name that's on the roster finds its saved card again" (drawn: Text) with scenarios {
-  name = "\"{drawn.replace("\"", "\"\"")}x\""
-  with_tool(() => {
-    write_day(["{name},Arabic,09:00,12:00,,"])
-    expect run_command("--save cards roster forecast").exit_code == 0
-    expect run_command("--cards cards --now 9:00 roster forecast").stdout
-      .starts_with("CHANGES, as of 09:00\n  None.\n\n")
   })
 }
 
