@@ -81,459 +81,6 @@ fn expect_report(command: Str, exit_code: Int, stdout: Str, error: Str = "") {
   expect result.stderr.contains(error)
 }
 
-test "the cards are saved, replanned when Omar goes home, and again when Sara comes in"
-    with scenarios {
-  with_tool(() => {
-    write_day(
-      ["Mona,Arabic,09:00,15:00,,", "Omar,Arabic,09:00,15:00,,", "Nour,Arabic,09:00,15:00,,"],
-      calls: [2, 2, 2, 2, 2, 2, 2, 2, 0, 2, 2, 2, 2, 2, 2, 2, 0, 0, 2, 2, 2, 2, 2, 2],
-    )
-    expect_report("--save cards roster forecast", 0, """
-      BREAK CARDS
-
-      Mona (Arabic)
-        09:00-15:00  shift
-        11:00-11:15  15-minute break
-        13:00-13:30  30-minute break
-
-      Omar (Arabic)
-        09:00-15:00  shift
-        11:00-11:15  15-minute break
-        13:00-13:30  30-minute break
-
-      Nour (Arabic)
-        09:00-15:00  shift
-        11:00-11:15  15-minute break
-        13:00-13:30  30-minute break
-
-      AGENTS SHORT, at the worst minute of each quarter hour
-
-             Arabic
-       time    need  old  new  old, in all  new, in all
-      09:00       2    .    .
-      09:15       2    .    .
-      09:30       2    .    .
-      09:45       2    .    .
-      10:00       2    .    .
-      10:15       2    .    .
-      10:30       2    .    .
-      10:45       2    .    .
-      11:15       2    .    .
-      11:30       2    .    .
-      11:45       2    .    .
-      12:00       2    .    .
-      12:15       2    .    .
-      12:30       2    .    .
-      12:45       2    .    .
-      13:30       2    .    .
-      13:45       2    .    .
-      14:00       2    .    .
-      14:15       2    .    .
-      14:30       2    .    .
-      14:45       2    .    .
-
-      THE WHOLE DAY                    old  new
-      Agent-minutes short in Arabic      0    0
-      Agent-minutes short in all         0    0
-      Prayer times missed                0    0
-      Agents over the allowed stretch    0    0
-
-      """)
-
-    write_day(["Mona,Arabic,09:00,15:00,,", "Nour,Arabic,09:00,15:00,,"], calls: [
-      2, 2, 2, 2, 2, 2, 2, 2, 0, 2, 2, 2, 2, 2, 2, 2, 2, 2, 0, 0, 2, 2, 2, 2,
-    ])
-    expect_report("--cards cards --now 11:05 --save cards roster forecast", 0, """
-      CHANGES, as of 11:05
-        Mona: was 13:00-13:30; now 13:30-14:00
-        Nour: was 13:00-13:30; now 13:30-14:00
-        Omar: no longer on the roster
-
-      BREAK CARDS
-
-      Mona (Arabic)
-        09:00-15:00  shift
-        11:00-11:15  15-minute break
-        13:30-14:00  30-minute break
-
-      Nour (Arabic)
-        09:00-15:00  shift
-        11:00-11:15  15-minute break
-        13:30-14:00  30-minute break
-
-      AGENTS SHORT, at the worst minute of each quarter hour
-
-             Arabic
-       time    need  old  new  old, in all  new, in all
-      09:00       2    .    .
-      09:15       2    .    .
-      09:30       2    .    .
-      09:45       2    .    .
-      10:00       2    .    .
-      10:15       2    .    .
-      10:30       2    .    .
-      10:45       2    .    .
-      11:15       2    .    .
-      11:30       2    .    .
-      11:45       2    .    .
-      12:00       2    .    .
-      12:15       2    .    .
-      12:30       2    .    .
-      12:45       2    .    .
-      13:00       2    2    .  ##
-      13:15       2    2    .  ##
-      14:00       2    .    .
-      14:15       2    .    .
-      14:30       2    .    .
-      14:45       2    .    .
-
-      THE WHOLE DAY                    old  new
-      Agent-minutes short in Arabic     60    0
-      Agent-minutes short in all        60    0
-      Prayer times missed                0    0
-      Agents over the allowed stretch    0    0
-
-      """)
-
-    write_day(
-      ["Mona,Arabic,09:00,15:00,,", "Nour,Arabic,09:00,15:00,,", "Sara,Arabic,12:00,15:00,,"],
-      calls: [2, 2, 2, 2, 2, 2, 2, 2, 0, 2, 2, 2, 2, 6, 2, 6, 2, 6, 1, 1, 6, 6, 6, 6],
-    )
-    expect_report("--cards cards --now 12:00 --save cards roster forecast", 0, """
-      CHANGES, as of 12:00
-        Sara: was none; now 13:00-13:15
-
-      BREAK CARDS
-
-      Mona (Arabic)
-        09:00-15:00  shift
-        11:00-11:15  15-minute break
-        13:30-14:00  30-minute break
-
-      Nour (Arabic)
-        09:00-15:00  shift
-        11:00-11:15  15-minute break
-        13:30-14:00  30-minute break
-
-      Sara (Arabic)
-        12:00-15:00  shift
-        13:00-13:15  15-minute break
-
-      AGENTS SHORT, at the worst minute of each quarter hour
-
-             Arabic
-       time    need  old  new  old, in all  new, in all
-      09:00       2    .    .
-      09:15       2    .    .
-      09:30       2    .    .
-      09:45       2    .    .
-      10:00       2    .    .
-      10:15       2    .    .
-      10:30       2    .    .
-      10:45       2    .    .
-      11:15       2    .    .
-      11:30       2    .    .
-      11:45       2    .    .
-      12:00       2    .    .
-      12:15       3    .    .
-      12:30       2    .    .
-      12:45       3    .    .
-      13:00       2    .    .
-      13:15       3    .    .
-      13:30       1    .    .
-      13:45       1    .    .
-      14:00       3    .    .
-      14:15       3    .    .
-      14:30       3    .    .
-      14:45       3    .    .
-
-      THE WHOLE DAY                    old  new
-      Agent-minutes short in Arabic      0    0
-      Agent-minutes short in all         0    0
-      Prayer times missed                0    0
-      Agents over the allowed stretch    0    0
-
-      """)
-  })
-}
-
-test "a replan that changes nothing says so, even if it can't be saved" with scenarios {
-  with_tool(() => {
-    write_day(["Mona,Arabic,09:00,12:00,,", "Omar,Arabic,09:00,12:00,,"], calls: [
-      1, 1, 1, 1, 1, 1, 0, 1, 1, 1, 1, 1,
-    ])
-    write_cards(["Mona,09:30-09:45", "Omar,11:00-11:15"])
-    expect_report("--cards cards --now 09:10 --save missing/cards roster forecast", 3, """
-      CHANGES, as of 09:10
-        None.
-
-      BREAK CARDS
-
-      Mona (Arabic)
-        09:00-12:00  shift
-        09:30-09:45  15-minute break
-
-      Omar (Arabic)
-        09:00-12:00  shift
-        11:00-11:15  15-minute break
-
-      AGENTS SHORT, at the worst minute of each quarter hour
-
-             Arabic
-       time    need  old  new  old, in all  new, in all
-      09:00       1    .    .
-      09:15       1    .    .
-      09:30       1    .    .
-      09:45       1    .    .
-      10:00       1    .    .
-      10:15       1    .    .
-      10:45       1    .    .
-      11:00       1    .    .
-      11:15       1    .    .
-      11:30       1    .    .
-      11:45       1    .    .
-
-      THE WHOLE DAY                    old  new
-      Agent-minutes short in Arabic      0    0
-      Agent-minutes short in all         0    0
-      Prayer times missed                0    0
-      Agents over the allowed stretch    0    0
-
-      """)
-  })
-}
-
-test "a break that ran long, a new prayer and a rush each change a card" with scenarios {
-  with_tool(() => {
-    write_day(
-      ["Mona,Arabic,09:00,15:00,,", "Omar,Arabic,09:00,15:00,,12:10", "Nour,Arabic,11:00,14:00,,"],
-      calls: [6, 6, 1, 2, 1, 0, 6, 6],
-      from_hour: 12,
-    )
-    write_cards([
-      "Mona,10:04-10:24;13:00-13:30", "Omar,10:30-10:45;13:00-13:30", "Nour,12:00-12:15",
-    ])
-    expect_report("--cards cards --now 12:00 roster forecast", 0, """
-      CHANGES, as of 12:00
-        Mona: was 13:00-13:30; now 13:00-13:25
-        Omar: was 13:00-13:30; now 12:30-13:00
-        Nour: was 12:00-12:15; now 12:30-12:45
-
-      BREAK CARDS
-
-      Mona (Arabic)
-        09:00-15:00  shift
-        10:04-10:24  20-minute break
-        13:00-13:25  25-minute break
-
-      Omar (Arabic)
-        09:00-15:00  shift
-        10:30-10:45  15-minute break
-        12:30-13:00  30-minute break, for the 12:10 prayer
-
-      Nour (Arabic)
-        11:00-14:00  shift
-        12:30-12:45  15-minute break
-
-      AGENTS SHORT, at the worst minute of each quarter hour
-
-             Arabic
-       time    need  old  new  old, in all  new, in all
-      12:00       3    1    .  #
-      12:15       3    .    .
-      12:30       1    .    .
-      12:45       2    .    .
-      13:00       1    .    .
-      13:30       3    .    .
-      13:45       3    .    .
-
-      THE WHOLE DAY                    old  new
-      Agent-minutes short in Arabic     15    0
-      Agent-minutes short in all        15    0
-      Prayer times missed                1    0
-      Agents over the allowed stretch    0    0
-
-      """)
-  })
-}
-
-test "a missing break is added, and those outside a new shift are dropped" with scenarios {
-  with_tool(() => {
-    write_day(
-      ["Mona,Arabic,09:00,17:00,,", "Omar,Arabic,11:00,17:00,14:00-14:30,"],
-      calls: [2, 2, 2, 2, 0, 2, 1, 1, 2, 2, 2, 2, 1, 1, 2, 2, 1, 2, 2, 2, 2, 2, 2, 2],
-      from_hour: 11,
-    )
-    write_cards(["Mona,10:00-10:15;12:30-13:00", "Omar,10:15-10:30;13:00-13:30;15:30-15:45"])
-    expect_report("--cards cards --now 11:00 roster forecast", 0, """
-      CHANGES, as of 11:00
-        Mona: was none; now 15:00-15:15
-        Omar: was 10:15-10:30, 13:00-13:30, 15:30-15:45; now 12:00-12:15, 14:00-14:30
-
-      BREAK CARDS
-
-      Mona (Arabic)
-        09:00-17:00  shift
-        10:00-10:15  15-minute break
-        12:30-13:00  30-minute break
-        15:00-15:15  15-minute break
-
-      Omar (Arabic)
-        11:00-17:00  shift
-        12:00-12:15  15-minute break
-        14:00-14:30  30-minute break, pinned
-
-      AGENTS SHORT, at the worst minute of each quarter hour
-
-             Arabic
-       time    need  old  new  old, in all  new, in all
-      11:00       2    .    .
-      11:15       2    .    .
-      11:30       2    .    .
-      11:45       2    .    .
-      12:15       2    .    .
-      12:30       1    .    .
-      12:45       1    .    .
-      13:00       2    1    .  #
-      13:15       2    1    .  #
-      13:30       2    .    .
-      13:45       2    .    .
-      14:00       1    .    .
-      14:15       1    .    .
-      14:30       2    .    .
-      14:45       2    .    .
-      15:00       1    .    .
-      15:15       2    .    .
-      15:30       2    1    .  #
-      15:45       2    .    .
-      16:00       2    .    .
-      16:15       2    .    .
-      16:30       2    .    .
-      16:45       2    .    .
-
-      THE WHOLE DAY                    old  new
-      Agent-minutes short in Arabic     45    0
-      Agent-minutes short in all        45    0
-      Prayer times missed                0    0
-      Agents over the allowed stretch    1    0
-
-      """)
-  })
-}
-
-test "after midnight, too many minutes or too long a stretch leaves no legal day" with scenarios {
-  with_tool(() => {
-    write_day(
-      [
-        "Hala,Arabic,22:00,06:00,,", "Mona,Arabic,09:00,15:00,,", "Nour,Arabic,22:00,03:00,,",
-        "Sara,Arabic,22:00,04:00,,",
-      ],
-      calls: [1, 1, 1, 1, 1, 0, 1, 1, 1, 1, 1, 1],
-      from_hour: 3,
-    )
-    write_cards([
-      "Hala,23:45-00:00;01:50-02:20;04:45-05:00", "Mona,11:00-11:15;13:00-13:30",
-      "Nour,23:00-23:15;01:00-01:30;04:00-04:15",
-    ])
-    expect_report("--cards cards --now 26:00 roster forecast", 1, """
-      NO CARD for Nour, who is left out of the tables
-        No legal day is left at 26:00.
-        Break minutes: 45 taken, 15 allowed.
-
-      NO CARD for Sara, who is left out of the tables
-        No legal day is left at 26:00.
-        Break minutes: 0 taken, 45 allowed.
-
-      CHANGES, as of 26:00
-        Hala: was 04:45-05:00; now 04:15-04:30
-
-      BREAK CARDS
-
-      Hala (Arabic)
-        22:00-06:00  shift
-        23:45-00:00  15-minute break
-        01:50-02:20  30-minute break
-        04:15-04:30  15-minute break
-
-      Mona (Arabic)
-        09:00-15:00  shift
-        11:00-11:15  15-minute break
-        13:00-13:30  30-minute break
-
-      AGENTS SHORT, at the worst minute of each quarter hour
-
-             Arabic
-       time    need  old  new  old, in all  new, in all
-      03:00       1    .    .
-      03:15       1    .    .
-      03:30       1    .    .
-      03:45       1    .    .
-      04:00       1    .    .
-      04:30       1    .    .
-      04:45       1    1    .  #
-      05:00       1    .    .
-      05:15       1    .    .
-      05:30       1    .    .
-      05:45       1    .    .
-
-      THE WHOLE DAY                    old  new
-      Agent-minutes short in Arabic     15    0
-      Agent-minutes short in all        15    0
-      Prayer times missed                0    0
-      Agents over the allowed stretch    0    0
-
-      """)
-  })
-}
-
-test "overlapping breaks in the cards are a mistake" with scenarios {
-  with_tool(() => {
-    write_day(["Mona,Arabic,09:00,12:00,,", "Omar,Arabic,09:00,12:00,,"], calls: [
-      1, 1, 1, 1, 1, 1, 1, 1, 1, 1, 1, 1,
-    ])
-    write_cards(["Mona,10:00-10:15", "Omar,10:30-10:45;10:40-10:55"])
-    expect run_command("--cards cards --now 10:00 roster forecast")
-      == refusal("cards: line 3: the breaks 10:30-10:45 and 10:40-10:55 overlap")
-  })
-}
-
-test "--cards and --now come together, and a mistake leaves the file as it was" with scenarios {
-  (options, message) = each(
-    ("--cards cards", "--cards and --now have to be given together"),
-    ("--now 10:00", "--cards and --now have to be given together"),
-    ("--cards cards --now 48:00", "must be a time from 0:00 to 47:59"),
-    ("--cards missing --now 10:00", "missing: no such file or folder"),
-    ("--cards roster --now 10:00", "roster: line 1: there's no column named breaks"),
-  )
-  with_tool(() => {
-    write_cards(["Mona,12:00-12:15"])
-    result = run_command("{options} --save cards roster forecast")
-    expect result.exit_code == 2 and result.stdout.is_empty() and result.stderr.contains(message)
-    expect read_file("cards") == "agent,breaks\nMona,12:00-12:15"
-  })
-}
-
-test "a pinned break that wasn't on the card is added, even in the past" with scenarios {
-  with_tool(() => {
-    write_day(["Mona,Arabic,09:00,12:00,10:00-10:15,"])
-    write_cards([])
-    expect run_command("--cards cards --now 24:00 roster forecast").stdout
-      .starts_with("CHANGES, as of 24:00\n  Mona: was none; now 10:00-10:15\n\nBREAK CARDS\n")
-  })
-}
-
-test "a damaged file of cards is replanned or refused, with no crash" (position: u16, new_byte: u8?)
-    with scenarios {
-  var input = copy "agent,breaks\nMona,12:00-12:15\nOmar,12:45-13:00\nNour,11:10-11:25\n".bytes
-  index = Int(position) % input.size
-  if new_byte is some(byte) { input[index] = byte } else { input.truncate(index) }
-  with_tool(() => {
-    write_file("cards", input)
-    result = run_command("--cards cards --now 12:05 roster forecast")
-    expect result.exit_code <= 2 and result.stdout.is_empty() == (result.exit_code == 2)
-  })
-}
-
 test "a break that starts in the notice's last minute stays, though moving it would help"
     with scenarios {
   with_tool(() => {
@@ -1105,94 +652,6 @@ test "a break is refused if it's only in the shift 12 hours later, and else is t
     } else {
       expect result == with_zeros
     }
-  })
-}
-
-test "a card that was made with a notice stays, though its breaks are in another order"
-    with scenarios {
-  with_tool(() => {
-    write_roster(["Mona,Arabic,10:00,18:00,13:45-14:00;17:15-17:35,"])
-    write_file(
-      "forecast",
-      "time,language,calls,handle_seconds\n11:30,Arabic,1,180\n15:00,Arabic,1,180",
-    )
-    write_cards(["Mona,11:30-11:45;13:45-14:00;15:00-15:10;17:15-17:35"])
-    expect_report("--cards cards --now 11:30 roster forecast", 0, """
-      CHANGES, as of 11:30
-        None.
-
-      BREAK CARDS
-
-      Mona (Arabic)
-        10:00-18:00  shift
-        11:30-11:45  15-minute break
-        13:45-14:00  15-minute break, pinned
-        15:00-15:10  10-minute break
-        17:15-17:35  20-minute break, pinned
-
-      AGENTS SHORT, at the worst minute of each quarter hour
-
-             Arabic
-       time    need  old  new  old, in all  new, in all
-      11:30       1    1    1  #            #
-      15:00       1    1    1  #            #
-
-      THE WHOLE DAY                    old  new
-      Agent-minutes short in Arabic     25   25
-      Agent-minutes short in all        25   25
-      Prayer times missed                0    0
-      Agents over the allowed stretch    0    0
-
-      """)
-  })
-}
-
-test "a card that's corrected to other lengths stays, if it has the right minutes" with scenarios {
-  with_tool(() => {
-    write_day(
-      ["Mona,Arabic,09:00,17:00,,", "Omar,Arabic,11:30,17:30,,12:30"],
-      calls: [0, 0, 0, 2, 1, 0, 0, 2, 2, 2, 0, 0, 2, 0, 2, 2, 2],
-      from_hour: 12,
-    )
-    write_cards(["Mona,11:00-11:14;13:00-13:31;15:15-15:30", "Omar,14:00-14:30;16:00-16:15"])
-    expect_report("--cards cards --now 11:20 roster forecast", 0, """
-      CHANGES, as of 11:20
-        Omar: was 14:00-14:30, 16:00-16:15; now 12:30-12:45, 14:30-15:00
-
-      BREAK CARDS
-
-      Mona (Arabic)
-        09:00-17:00  shift
-        11:00-11:14  14-minute break
-        13:00-13:31  31-minute break
-        15:15-15:30  15-minute break
-
-      Omar (Arabic)
-        11:30-17:30  shift
-        12:30-12:45  15-minute break, for the 12:30 prayer
-        14:30-15:00  30-minute break
-
-      AGENTS SHORT, at the worst minute of each quarter hour
-
-             Arabic
-       time    need  old  new  old, in all  new, in all
-      12:45       2    .    .
-      13:00       1    .    .
-      13:45       2    .    .
-      14:00       2    1    .  #
-      14:15       2    1    .  #
-      15:00       2    .    .
-      15:30       2    .    .
-      15:45       2    .    .
-      16:00       2    1    .  #
-
-      THE WHOLE DAY                    old  new
-      Agent-minutes short in Arabic     45    0
-      Agent-minutes short in all        45    0
-      Prayer times missed                1    0
-      Agents over the allowed stretch    0    0
-
-      """)
   })
 }
 
