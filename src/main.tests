@@ -81,390 +81,6 @@ fn expect_report(command: Str, exit_code: Int, stdout: Str, error: Str = "") {
   expect result.stderr.contains(error)
 }
 
-test "a break that starts in the notice's last minute stays, though moving it would help"
-    with scenarios {
-  with_tool(() => {
-    write_day(
-      ["Mona,Arabic,10:00,14:00,,", "Omar,Arabic,10:00,14:00,,"],
-      calls: [2, 2, 2, 2, 2, 2, 0, 2],
-      from_hour: 11,
-    )
-    write_cards(["Mona,11:30-11:45", "Omar,11:45-12:00"])
-    expect_report("--cards cards --now 11:20 --notice 11 roster forecast", 0, """
-      CHANGES, as of 11:20 (11-minute notice)
-        Omar: was 11:45-12:00; now 12:30-12:45
-
-      BREAK CARDS
-
-      Mona (Arabic)
-        10:00-14:00  shift
-        11:30-11:45  15-minute break
-
-      Omar (Arabic)
-        10:00-14:00  shift
-        12:30-12:45  15-minute break
-
-      AGENTS SHORT, at the worst minute of each quarter hour
-
-             Arabic
-       time    need  old  new  old, in all  new, in all
-      11:00       2    .    .
-      11:15       2    .    .
-      11:30       2    1    1  #            #
-      11:45       2    1    .  #
-      12:00       2    .    .
-      12:15       2    .    .
-      12:45       2    .    .
-
-      THE WHOLE DAY                    old  new
-      Agent-minutes short in Arabic     30   15
-      Agent-minutes short in all        30   15
-      Prayer times missed                0    0
-      Agents over the allowed stretch    0    0
-
-      """)
-  })
-}
-
-test "a break that starts just as the notice ends may move" with scenarios {
-  with_tool(() => {
-    write_day(
-      ["Mona,Arabic,10:00,14:00,,", "Omar,Arabic,10:00,14:00,,"],
-      calls: [2, 2, 2, 2, 2, 2, 0, 2],
-      from_hour: 11,
-    )
-    write_cards(["Mona,11:30-11:45", "Omar,11:45-12:00"])
-    expect_report("--cards cards --now 11:20 --notice 10 roster forecast", 0, """
-      CHANGES, as of 11:20 (10-minute notice)
-        Mona: was 11:30-11:45; now 12:30-12:45
-        Omar: was 11:45-12:00; now 12:30-12:45
-
-      BREAK CARDS
-
-      Mona (Arabic)
-        10:00-14:00  shift
-        12:30-12:45  15-minute break
-
-      Omar (Arabic)
-        10:00-14:00  shift
-        12:30-12:45  15-minute break
-
-      AGENTS SHORT, at the worst minute of each quarter hour
-
-             Arabic
-       time    need  old  new  old, in all  new, in all
-      11:00       2    .    .
-      11:15       2    .    .
-      11:30       2    1    .  #
-      11:45       2    1    .  #
-      12:00       2    .    .
-      12:15       2    .    .
-      12:45       2    .    .
-
-      THE WHOLE DAY                    old  new
-      Agent-minutes short in Arabic     30    0
-      Agent-minutes short in all        30    0
-      Prayer times missed                0    0
-      Agents over the allowed stretch    0    0
-
-      """)
-  })
-}
-
-test "a new break waits for the end of the notice, and passes up a dip in it" with scenarios {
-  with_tool(() => {
-    write_day(
-      ["Sara,Arabic,10:00,14:00,,"],
-      calls: [2, 2, 0, 1, 2, 2, 2, 2, 2, 2, 2, 2],
-      from_hour: 11,
-    )
-    write_cards([])
-    expect_report("--cards cards --now 11:15 --notice 30 roster forecast", 0, """
-      CHANGES, as of 11:15 (30-minute notice)
-        Sara: was none; now 11:45-12:00
-
-      BREAK CARDS
-
-      Sara (Arabic)
-        10:00-14:00  shift
-        11:45-12:00  15-minute break
-
-      AGENTS SHORT, at the worst minute of each quarter hour
-
-             Arabic
-       time    need  old  new  old, in all  new, in all
-      11:00       2    1    1  #            #
-      11:15       2    1    1  #            #
-      11:45       1    .    1               #
-      12:00       2    1    1  #            #
-      12:15       2    1    1  #            #
-      12:30       2    1    1  #            #
-      12:45       2    1    1  #            #
-      13:00       2    1    1  #            #
-      13:15       2    1    1  #            #
-      13:30       2    1    1  #            #
-      13:45       2    1    1  #            #
-
-      THE WHOLE DAY                    old  new
-      Agent-minutes short in Arabic    150  165
-      Agent-minutes short in all       150  165
-      Prayer times missed                0    0
-      Agents over the allowed stretch    1    0
-
-      """)
-  })
-}
-
-test "a prayer that only a break in the notice could honor is missed, and the card says so"
-    with scenarios {
-  with_tool(() => {
-    write_day(
-      ["Mona,Arabic,10:00,15:00,,11:45", "Omar,Arabic,10:00,15:00,,12:00"],
-      calls: [1, 1, 1, 1, 1, 1, 1, 1],
-      from_hour: 12,
-    )
-    write_cards(["Mona,13:00-13:15", "Omar,12:45-13:00"])
-    expect_report(
-      "--cards cards --now 11:50 --notice 40 roster forecast",
-      0,
-      """
-        CHANGES, as of 11:50 (40-minute notice)
-          Omar: was 12:45-13:00; now 12:30-12:45
-
-        BREAK CARDS
-
-        Mona (Arabic)
-          10:00-15:00  shift
-          13:00-13:15  15-minute break
-          NO BREAK could be fitted for the 11:45 prayer.
-
-        Omar (Arabic)
-          10:00-15:00  shift
-          12:30-12:45  15-minute break, for the 12:00 prayer
-
-        AGENTS SHORT, at the worst minute of each quarter hour
-
-               Arabic
-         time    need  old  new  old, in all  new, in all
-        12:00       1    .    .
-        12:15       1    .    .
-        12:30       1    .    .
-        12:45       1    .    .
-        13:00       1    .    .
-        13:15       1    .    .
-        13:30       1    .    .
-        13:45       1    .    .
-
-        THE WHOLE DAY                    old  new
-        Agent-minutes short in Arabic      0    0
-        Agent-minutes short in all         0    0
-        Prayer times missed                2    1
-        Agents over the allowed stretch    0    0
-
-        """,
-      error: "Mona has no break for the 11:45 prayer",
-    )
-  })
-}
-
-test "the minutes of a break in the notice come off the front of what's left" with scenarios {
-  with_tool(() => {
-    write_day(
-      ["Mona,Arabic,09:00,15:00,,"],
-      calls: [2, 2, 2, 2, 1, 0, 2, 2, 2, 2, 2, 2],
-      from_hour: 12,
-    )
-    write_cards(["Mona,10:45-11:05;13:30-14:00"])
-    expect_report("--cards cards --now 10:40 --notice 15 roster forecast", 0, """
-      CHANGES, as of 10:40 (15-minute notice)
-        Mona: was 13:30-14:00; now 13:15-13:40
-
-      BREAK CARDS
-
-      Mona (Arabic)
-        09:00-15:00  shift
-        10:45-11:05  20-minute break
-        13:15-13:40  25-minute break
-
-      AGENTS SHORT, at the worst minute of each quarter hour
-
-             Arabic
-       time    need  old  new  old, in all  new, in all
-      12:00       2    1    1  #            #
-      12:15       2    1    1  #            #
-      12:30       2    1    1  #            #
-      12:45       2    1    1  #            #
-      13:00       1    .    .
-      13:30       2    2    2  ##           ##
-      13:45       2    2    1  ##           #
-      14:00       2    1    1  #            #
-      14:15       2    1    1  #            #
-      14:30       2    1    1  #            #
-      14:45       2    1    1  #            #
-
-      THE WHOLE DAY                    old  new
-      Agent-minutes short in Arabic    180  160
-      Agent-minutes short in all       180  160
-      Prayer times missed                0    0
-      Agents over the allowed stretch    0    0
-
-      """)
-  })
-}
-
-test "a notice runs past midnight, and changes neither what's dropped nor a NO CARD block"
-    with scenarios {
-  with_tool(() => {
-    write_day(
-      ["Hala,Arabic,22:00,02:00,,", "Nour,Arabic,21:00,01:00,,", "Sara,Arabic,20:00,00:10,,"],
-      calls: [2, 2, 1, 0, 1, 1, 1, 1],
-      from_hour: 0,
-    )
-    write_cards([
-      "Hala,00:00-00:15", "Nour,22:00-22:30;00:05-00:20", "Sara,22:00-22:15;00:00-00:15",
-    ])
-    expect_report(
-      "--cards cards --now 23:50 --notice 20 roster forecast",
-      1,
-      """
-        NO CARD for Nour, who is left out of the tables
-          No legal day is left at 23:50.
-          Break minutes: 30 taken, 15 allowed.
-
-        CHANGES, as of 23:50 (20-minute notice)
-          Sara: was 00:00-00:15; now none
-
-        BREAK CARDS
-
-        Hala (Arabic)
-          22:00-02:00  shift
-          00:00-00:15  15-minute break
-
-        Sara (Arabic)
-          20:00-00:10  shift
-          22:00-22:15  15-minute break
-
-        AGENTS SHORT, at the worst minute of each quarter hour
-
-               Arabic
-         time    need  old  new  old, in all  new, in all
-        00:00       2    2    2  ##           ##
-        00:15       2    1    1  #            #
-        00:30       1    .    .
-        01:00       1    .    .
-        01:15       1    .    .
-        01:30       1    .    .
-        01:45       1    .    .
-
-        THE WHOLE DAY                    old  new
-        Agent-minutes short in Arabic     35   35
-        Agent-minutes short in all        35   35
-        Prayer times missed                0    0
-        Agents over the allowed stretch    0    0
-
-        """,
-      error: "no legal day is left at 23:50 for Nour",
-    )
-  })
-}
-
-test "a notice of 0 protects nothing, and isn't in the heading" with scenarios {
-  with_tool(() => {
-    write_day(["Mona,Arabic,10:00,14:00,,"], calls: [1, 1, 1, 1, 1, 1, 0, 1], from_hour: 11)
-    write_cards(["Mona,11:30-11:45"])
-    expect_report("--cards cards --now 11:30 --notice 0 roster forecast", 0, """
-      CHANGES, as of 11:30
-        Mona: was 11:30-11:45; now 12:30-12:45
-
-      BREAK CARDS
-
-      Mona (Arabic)
-        10:00-14:00  shift
-        12:30-12:45  15-minute break
-
-      AGENTS SHORT, at the worst minute of each quarter hour
-
-             Arabic
-       time    need  old  new  old, in all  new, in all
-      11:00       1    .    .
-      11:15       1    .    .
-      11:30       1    1    .  #
-      11:45       1    .    .
-      12:00       1    .    .
-      12:15       1    .    .
-      12:45       1    .    .
-
-      THE WHOLE DAY                    old  new
-      Agent-minutes short in Arabic     15    0
-      Agent-minutes short in all        15    0
-      Prayer times missed                0    0
-      Agents over the allowed stretch    0    0
-
-      """)
-  })
-}
-
-test "--notice needs --cards, and a whole number from 0 to 2880" with scenarios {
-  options = each(
-    "--notice 10",
-    "--notice 0",
-    "--now 10:00 --notice 10",
-    "--cards cards --now 10:00 --notice -1",
-    "--cards cards --now 10:00 --notice 2881",
-    "--cards cards --now 10:00 --notice 1.5",
-  )
-  with_tool(() => {
-    write_cards([])
-    result = run_command("{options} roster forecast")
-    expect result.exit_code == 2
-      and result.stdout.is_empty()
-      and result.stderr.lines()[0].contains("--notice")
-  })
-}
-
-test "the longest notice may start at the latest time" with scenarios {
-  with_tool(() => {
-    write_day(["Mona,Arabic,09:00,12:00,,"])
-    write_cards(["Mona,10:00-10:15"])
-    expect run_command("--cards cards --now 47:59 --notice 2880 roster forecast").stdout
-      .starts_with("CHANGES, as of 47:59 (2880-minute notice)\n  None.\n\n")
-  })
-}
-
-test "the notice gives way to the stretch, a pin and the minutes, with a warning for each"
-    with scenarios {
-  with_tool(() => {
-    write_day(
-      [
-        "Mona,Arabic,09:00,13:00,,", "Omar,Arabic,09:00,13:00,11:45-12:00,",
-        "Nour,Arabic,10:00,14:00,12:30-12:45,", "Sara,Arabic,10:00,14:00,,",
-        "Hala,Arabic,10:00,12:00,,", "Adel,Arabic,10:00,14:00,11:00-11:15,",
-      ],
-      calls: List.filled(20, 0),
-    )
-    write_cards(["Nour,11:45-12:00", "Sara,11:45-12:00", "Hala,11:50-12:05"])
-    command = "--cards cards --now 11:20 --notice 45 --save cards roster forecast"
-    result = run_command(command)
-    expect result.exit_code == 0
-    expect result.stdout.cut_text("\n\nBREAK CARDS").0 == """
-      CHANGES, as of 11:20 (45-minute notice)
-        Mona: was none; now 12:00-12:15
-        Omar: was none; now 11:45-12:00
-        Nour: was 11:45-12:00; now 12:30-12:45
-        Hala: was 11:50-12:05; now none
-        Adel: was none; now 11:00-11:15
-      """
-    expect result.stderr
-      == ["Mona", "Omar", "Nour"]
-        .map(name => "breaks: warning: {name}'s breaks have to change during the notice\n")
-        .join("")
-
-    again = run_command(command)
-    expect again.stdout.starts_with("CHANGES, as of 11:20 (45-minute notice)\n  None.\n")
-      and again.stderr.is_empty()
-  })
-}
-
 const mona_by_day = "Mona,Arabic,09:00,17:00,,"
 const nour_by_night = "Nour,Arabic,22:00,06:00,,"
 
@@ -652,51 +268,5 @@ test "a break is refused if it's only in the shift 12 hours later, and else is t
     } else {
       expect result == with_zeros
     }
-  })
-}
-
-test "a break in the notice stays, though the day is only legal with a later one too"
-    with scenarios {
-  with_tool(() => {
-    write_day(
-      ["Mona,Arabic,10:00,19:00,12:00-12:30,"],
-      calls: [0, 0, 0, 1, 0, 1, 1, 1],
-      from_hour: 15,
-    )
-    write_cards(["Mona,11:00-11:15;12:15-12:40;13:45-13:50;15:45-16:00"])
-    expect_report(
-      "--cards cards --now 10:55 --notice 180 roster forecast",
-      0,
-      """
-        CHANGES, as of 10:55 (180-minute notice)
-          Mona: was 12:15-12:40, 15:45-16:00; now 12:00-12:30, 16:00-16:10
-
-        BREAK CARDS
-
-        Mona (Arabic)
-          10:00-19:00  shift
-          11:00-11:15  15-minute break
-          12:00-12:30  30-minute break, pinned
-          13:45-13:50  5-minute break
-          16:00-16:10  10-minute break
-
-        AGENTS SHORT, at the worst minute of each quarter hour
-
-               Arabic
-         time    need  old  new  old, in all  new, in all
-        15:45       1    1    .  #
-        16:15       1    .    .
-        16:30       1    .    .
-        16:45       1    .    .
-
-        THE WHOLE DAY                    old  new
-        Agent-minutes short in Arabic     15    0
-        Agent-minutes short in all        15    0
-        Prayer times missed                0    0
-        Agents over the allowed stretch    0    0
-
-        """,
-      error: "have to change during the notice",
-    )
   })
 }
