@@ -27,15 +27,22 @@ pub fn write_roster(rows: [Text]) {
   write_file("roster", "agent,languages,start,end,pinned,prayers\n" + rows.join("\n"))
 }
 
-// Writes a roster that has these rows, and a forecast of Arabic calls, usually from 9:00 on.
+pub fn write_forecast(rows: [Text]) {
+  write_file("forecast", "time,language,calls,handle_seconds\n" + rows.join("\n") + "\n")
+}
+
+// A row for each quarter hour, usually from 9:00 on.
+pub fn forecast_rows(language: Str, calls: [Int], from_hour: Int = 9) -> List<Text> {
+  List.filled_by(
+    calls.size,
+    i => "{clock.format(60 * from_hour + 15 * i)},{language},{calls[i]},180",
+  )
+}
+
+// Writes a roster that has these rows, and a forecast of Arabic calls.
 pub fn write_day(rows: [Text], calls: [Int] = [1, 1, 1, 1], from_hour: Int = 9) {
   write_roster(rows)
-  var forecast = "time,language,calls,handle_seconds\n"
-  for i, count in calls {
-    forecast += "{clock.format(60 * from_hour + 15 * i)},Arabic,{count},180\n"
-  }
-
-  write_file("forecast", forecast)
+  write_forecast(forecast_rows("Arabic", calls, from_hour))
 }
 
 pub fn write_cards(rows: [Text]) { write_file("cards", "agent,breaks\n" + rows.join("\n")) }

@@ -2,7 +2,10 @@
 import random
 import server/scenarios { run_command, write_file }
 import /src/clock
-import /src/main { expect_whole_report, roster_text, section, with_tool, write_day, write_roster }
+import /src/main {
+  expect_whole_report, forecast_rows, roster_text, section, with_tool, write_day, write_forecast,
+  write_roster,
+}
 
 test "the cards are followed by both plans' shortages" with scenarios {
   with_tool(() => {
@@ -37,6 +40,56 @@ test "the cards are followed by both plans' shortages" with scenarios {
       Prayer times missed                1    0
       Agents over the allowed stretch    0    0
       """
+  })
+}
+
+test "a bilingual agent's break goes where only one of their queues has calls" with scenarios {
+  with_tool(() => {
+    write_roster(["Mona,Arabic;English,09:00,12:00,,", "Omar,Arabic,09:00,12:00,,"])
+    write_forecast(
+      forecast_rows("Arabic", [6, 0, 0, 0, 1, 1, 1, 0, 1, 0, 0, 0])
+        + forecast_rows("English", [1, 0, 0, 0, 1, 0, 1, 1, 1, 0, 0, 0])
+    )
+    result = run_command("roster forecast")
+    expect section(result, "Mona").has("10:15-10:30  15-minute break")
+    expect section(result, "Omar").has("10:45-11:00  15-minute break")
+    expect_whole_report(result, "two_languages")
+  })
+}
+
+test "a tight --max-stretch puts a break on a five-minute mark, or else at any minute"
+    with scenarios {
+  with_tool(() => {
+    write_day(["Mona,Arabic,09:00,12:01,,", "Omar,Arabic,09:02,12:02,,"], calls: [
+      0, 0, 0, 0, 0, 0, 1, 0, 1, 0, 0, 0, 0,
+    ])
+    result = run_command("--max-stretch 83 roster forecast")
+    expect section(result, "Mona").has("10:23-10:38  15-minute break")
+    expect section(result, "Omar").has("10:25-10:40  15-minute break")
+    expect_whole_report(result, "finer_grids")
+  })
+}
+
+test "a short --min-stretch lets a break into a dip near the start of a shift" with scenarios {
+  with_tool(() => {
+    write_day(["Mona,Arabic,09:00,12:00,,"], calls: [0, 0, 1, 1, 1, 1, 1, 1, 1, 1, 1, 1])
+    result = run_command("--min-stretch 15 roster forecast")
+    expect section(result, "Mona").has("09:15-09:30  15-minute break")
+    expect_whole_report(result, "short_min_stretch")
+  })
+}
+
+test "lunch is split for a third prayer, and a misspelled language is only a warning"
+    with scenarios {
+  with_tool(() => {
+    write_day(
+      ["Mona,Arabic;Frnch,09:00,15:00,,10:00;12:00;14:00"],
+      calls: List.filled(12, 0) + [1, 0, 0, 0, 1, 1, 0, 0, 0, 0, 0, 0],
+    )
+    result = run_command("--prayer-wait 5 roster forecast")
+    expect section(result, "Mona").count(line => line.contains("15-minute break, for the")) == 3
+    expect result.stderr.contains("Frnch")
+    expect_whole_report(result, "split_for_prayers")
   })
 }
 

@@ -1,8 +1,10 @@
 // A first plan in which someone has no legal day.
 import random
-import server/scenarios { run_command, start_command, write_file }
+import server/scenarios { run_command, start_command }
 import /src/clock
-import /src/main { expect_whole_report, section, stuck_mona, with_tool, write_day, write_roster }
+import /src/main {
+  expect_whole_report, section, stuck_mona, with_tool, write_day, write_forecast, write_roster,
+}
 import /src/model
 import /src/samples { center_of, span }
 
@@ -69,10 +71,10 @@ fn random_row(edit rng: random.Rng, name: Int) -> Text {
 test "everyone gets a card if they have a legal day, as if those who don't weren't listed" (
   seed: u64,
 ) with scenarios {
-  var rng = random.new(seed), forecast = "time,language,calls,handle_seconds\n"
+  var rng = random.new(seed), forecast = List<Text>()
   for language in ["Arabic", "English", "French"] {
     for time in 540..1020 by 15 {
-      forecast += "{clock.format(time)},{language},{rng.below(4)},180\n"
+      forecast.push("{clock.format(time)},{language},{rng.below(4)},180")
     }
   }
 
@@ -90,7 +92,7 @@ test "everyone gets a card if they have a legal day, as if those who don't weren
   }
 
   with_tool(() => {
-    write_file("forecast", forecast)
+    write_forecast(forecast)
     write_roster(others)
     without = run_command("--max-stretch 120 roster forecast")
     expect without.exit_code == 0
@@ -117,10 +119,7 @@ test "an agent who has no card doesn't decide a tie between the others' queues" 
     "Omar,Arabic,9:00,10:00,,",
   ]
   with_tool(() => {
-    write_file(
-      "forecast",
-      "time,language,calls,handle_seconds\n9:00,Arabic,2,180\n9:00,English,0.5,180\n9:00,French,0.5,180",
-    )
+    write_forecast(["9:00,Arabic,2,180", "9:00,English,0.5,180", "9:00,French,0.5,180"])
     write_roster(others)
     without = run_command("roster forecast")
     expect without.exit_code == 0

@@ -131,6 +131,18 @@ test "the longest notice may start at the latest time" with scenarios {
   })
 }
 
+test "a break that has to start in the notice is as late as it can be, even in a rush"
+    with scenarios {
+  with_tool(() => {
+    write_day(["Mona,Arabic,09:00,13:00,,"], calls: List.filled(11, 0) + [1, 1, 0, 0, 0])
+    write_cards(["Mona,"])
+    result = run_command("--cards cards --now 11:20 --notice 45 roster forecast")
+    expect section(result, "CHANGES") == ["Mona: was none; now 12:00-12:15"]
+    expect result.stderr.contains("have to change during the notice")
+    expect_whole_report(result, "notice_gives_way")
+  })
+}
+
 test "the notice gives way to the stretch, a pin and the minutes, with a warning for each"
     with scenarios {
   with_tool(() => {
@@ -179,5 +191,20 @@ test "a break in the notice stays, though the day is only legal with a later one
     expect section(result, "Mona").has("13:45-13:50  5-minute break")
     expect result.stderr.contains("have to change during the notice")
     expect_whole_report(result, "notice_keeps_both")
+  })
+}
+
+test "a break in the notice stays, though the day is only legal with it in the old order"
+    with scenarios {
+  with_tool(() => {
+    write_day(
+      ["Mona,Arabic,09:00,17:00,10:10-10:15,"],
+      calls: List.filled(10, 0) + [1, 0, 0, 0, 1] + List.filled(17, 0),
+    )
+    write_cards(["Mona,10:10-10:15;12:37-12:52"])
+    result = run_command("--max-stretch 75 --cards cards --now 10:20 --notice 150 roster forecast")
+    expect section(result, "Mona").has("12:37-12:52  15-minute break")
+    expect result.stderr.contains("have to change during the notice")
+    expect_whole_report(result, "notice_keeps_in_turn")
   })
 }

@@ -1,7 +1,8 @@
 // Replanning from the cards that were handed out, with no notice.
 import server/scenarios { read_file, run_command, write_file }
 import /src/main {
-  expect_whole_report, refusal, section, with_tool, write_cards, write_day, write_roster,
+  expect_whole_report, refusal, section, with_tool, write_cards, write_day, write_forecast,
+  write_roster,
 }
 
 test "the cards are saved, replanned when Omar goes home, and again when Sara comes in"
@@ -117,10 +118,7 @@ test "a card that was made with a notice stays, though its breaks are in another
     with scenarios {
   with_tool(() => {
     write_roster(["Mona,Arabic,10:00,18:00,13:45-14:00;17:15-17:35,"])
-    write_file(
-      "forecast",
-      "time,language,calls,handle_seconds\n11:30,Arabic,1,180\n15:00,Arabic,1,180",
-    )
+    write_forecast(["11:30,Arabic,1,180", "15:00,Arabic,1,180"])
     write_cards(["Mona,11:30-11:45;13:45-14:00;15:00-15:10;17:15-17:35"])
     result = run_command("--cards cards --now 11:30 roster forecast")
     expect section(result, "CHANGES") == ["None."]
@@ -140,6 +138,19 @@ test "a card that's corrected to other lengths stays, if it has the right minute
     expect section(result, "CHANGES")
       == ["Omar: was 14:00-14:30, 16:00-16:15; now 12:30-12:45, 14:30-15:00"]
     expect_whole_report(result, "other_lengths")
+  })
+}
+
+test "a corrected card stays in a rush, if every new day would have an extra break" with scenarios {
+  with_tool(() => {
+    write_day(
+      ["Mona,Arabic,09:00,17:00,,"],
+      calls: List.filled(16, 0) + [1, 1] + List.filled(14, 0),
+    )
+    write_cards(["Mona,11:00-11:14;13:00-13:31;15:15-15:30"])
+    result = run_command("--cards cards --now 11:20 roster forecast")
+    expect section(result, "CHANGES") == ["None."]
+    expect_whole_report(result, "stays_in_rush")
   })
 }
 

@@ -98,3 +98,13 @@ test "--save doesn't replace the roster or the forecast" with scenarios {
     expect read_file("roster") == roster_text and read_file("forecast") == forecast_text
   })
 }
+
+test "the roster is left as it was if --save names it, even with no breaks to plan" with scenarios {
+  with_tool(() => {
+    write_day(["Mona,Arabic,09:00,10:00,,"])
+    before = read_file("roster")
+    expect run_command("--save roster roster forecast")
+      == refusal("roster: --save can't replace the roster or the forecast")
+    expect read_file("roster") == before
+  })
+}
