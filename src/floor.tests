@@ -1,3 +1,5 @@
+import ./model { Strain, strain }
+
 const skills: List<List<Queue>> = [[0], [1], [2], [3], [0, 1], [1, 2], [2, 3], [0, 2], [0, 1, 3]]
 
 type Skill = Int where 0 <= it < 9
@@ -8,27 +10,6 @@ fn empty_floor(needs: [Int]) -> Floor {
   var teams = Teams.new(4)
   for queues in skills { _ = teams.enroll(queues) }
   Floor.new(Frozen.of(teams), needs)
-}
-
-fn shortage(gaps: [Int]) -> Int { gaps.sum(gap => max(gap, 0)) }
-
-fn unevenness(gaps: [Int]) -> Int { gaps.sum(gap => gap * gap) }
-
-// The gaps that each possible seating would leave.
-fn every_seating(needs: [Int], present: [Team]) -> Set<List<Int>> {
-  var found = Set<List<Int>>()
-  found.add(needs)
-  for team in present {
-    for gaps in replace(edit found, Set()) {
-      for queue in skills[team] {
-        var next = copy gaps
-        next[queue] -= 1
-        found.add(next)
-      }
-    }
-  }
-
-  found
 }
 
 test "two bilingual agents move along to cover a third queue, and move back" {
@@ -50,16 +31,17 @@ test "as agents come and go, no seating is better" (needs: [Need; 4], steps: [(S
       floor.remove(present.remove(skill % present.size))
     } else {
       gap = floor.gap_for(skill)
-      before = copy floor.gaps
+      before = strain(floor.gaps)
       floor.add(skill)
       present.push(skill)
-      expect shortage(before) - shortage(floor.gaps) == if gap > 0 { 1 } else { 0 }
-      expect unevenness(before) - unevenness(floor.gaps) == 2 * gap - 1
+      expect before.less(strain(floor.gaps))
+        == Strain { shortage: if gap > 0 { 1 } else { 0 }, unevenness: 2 * gap - 1 }
     }
 
-    seatings = every_seating(wanted, present)
+    seatings = model.every_seating(wanted, present.map(team => skills[team]))
     expect seatings.has(floor.gaps)
-    expect seatings.all(gaps => shortage(floor.gaps) <= shortage(gaps))
-    expect seatings.all(gaps => unevenness(floor.gaps) <= unevenness(gaps))
+    found = strain(floor.gaps)
+    expect seatings.all(gaps => found.shortage <= strain(gaps).shortage)
+    expect seatings.all(gaps => found.unevenness <= strain(gaps).unevenness)
   }
 }

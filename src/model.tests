@@ -61,8 +61,35 @@ fn is_off(breaks: [Span], minute: Int) -> Bool {
   breaks.any(rest => rest.start <= minute < rest.end)
 }
 
-// The missed prayers, the splits and the short stretches, which depend on nobody else's day.
-pub fn faults(member: Member, breaks: [Span], policy: Policy) -> (Int, Int, Int) {
+// What's wrong with a day, whatever anyone else's is like.
+pub data Faults { missed_prayers: Int, splits: Int, short_stretches: Int }
+
+// The shortage, and then the sum of the squared gaps, which is lowest when breaks are in the dips.
+pub data Strain { shortage: Int, unevenness: Int }
+
+// The day with the lower rank is the better one.
+pub data Rank { faults: Faults, added: Strain }
+
+pub Faults is Ordered
+pub Strain is Ordered
+pub Rank is Ordered
+
+// `losses` has, for each minute of the shift, what the member's absence adds to the strain.
+pub fn rank(member: Member, day: [Span], policy: Policy, losses: [Strain]) -> Rank {
+  start = member.agent.shift.start
+  lost = day.flat_map(rest => copy losses[rest.start - start..rest.end - start])
+  added = Strain {
+    shortage: lost.sum(loss => loss.shortage),
+    unevenness: lost.sum(loss => loss.unevenness),
+  }
+
+  Rank { faults: faults(member, day, policy), added }
+}
+
+// The faults that a finer grid is used to avoid.
+pub fn Faults.without_spacing(self) -> Faults { Faults { ..self, short_stretches: 0 } }
+
+pub fn faults(member: Member, breaks: [Span], policy: Policy) -> Faults {
   shift = member.agent.shift
   var short = 0, resumed = shift.start
   for rest in breaks {
@@ -72,7 +99,11 @@ pub fn faults(member: Member, breaks: [Span], policy: Policy) -> (Int, Int, Int)
 
   if shift.end - resumed < policy.min_stretch { short += 1 }
   missed = member.agent.prayers.count(time => not can_pray(shift, breaks, time, policy.prayer_wait))
-  (missed, breaks.size - member.old_breaks.size, short)
+  Faults {
+    missed_prayers: missed,
+    splits: breaks.size - member.old_breaks.size,
+    short_stretches: short,
+  }
 }
 
 fn can_pray(shift: Span, breaks: [Span], time: Int, wait: Int) -> Bool {
@@ -187,10 +218,9 @@ pub fn grid_needed(member: Member, policy: Policy) -> Int? {
   [15, 5].first_where(grid => fewest_faults(member, policy, grid) == fewest) else 1
 }
 
-pub fn fewest_faults(member: Member, policy: Policy, grid: Int) -> (Int, Int)? {
+pub fn fewest_faults(member: Member, policy: Policy, grid: Int) -> Faults? {
   all = every_day(member, policy.max_stretch, grid).map(day => faults(member, day, policy))
-  (missed, splits, _) = try all.min()
-  (missed, splits)
+  (try all.min()).without_spacing()
 }
 
 // The lowest limit that some day keeps. This is for whole shifts, which have too many days to list.
@@ -220,14 +250,24 @@ fn tightest_in(rooms: [Int], lengths: [Int]) -> Int? {
   limits.min()
 }
 
-// The gaps that each possible seating of those who are working would leave at this time of day.
-pub fn every_seating(center: Center, days: [List<Span>], time: Int) -> List<List<Int>> {
-  var found: List<List<Int>> = [center.needs[time / 15]]
+// The queues of each member who's working at this time of day.
+pub fn at_work(center: Center, days: [List<Span>], time: Int) -> List<List<Size>> {
+  var found = List<List<Size>>()
   for i, member in center.members {
     shift = member.agent.shift
     if [time, time + 1440].any(at => shift.start <= at < shift.end and not is_off(days[i], at)) {
-      found = found.flat_map(gaps => member.queues.map(queue => seated(gaps, queue)))
+      found.push(member.queues)
     }
+  }
+
+  found
+}
+
+// The gaps that each possible seating would leave, if each agent takes one of their own queues.
+pub fn every_seating(needs: [Int], agents: [List<Size>]) -> List<List<Int>> {
+  var found: List<List<Int>> = [needs]
+  for queues in agents {
+    found = Set.of(found.flat_map(gaps => queues.map(queue => seated(gaps, queue)))).keys()
   }
 
   found
@@ -239,11 +279,15 @@ fn seated(take gaps: List<Int>, queue: Size) -> List<Int> {
   left
 }
 
-// The shortage, and then the sum of the squared gaps, which is lowest when breaks are in the dips.
-pub fn strain(gaps: [Int]) -> (Int, Int) {
-  (gaps.sum(gap => max(gap, 0)), gaps.sum(gap => gap * gap))
+pub fn strain(gaps: [Int]) -> Strain {
+  Strain { shortage: gaps.sum(gap => max(gap, 0)), unevenness: gaps.sum(gap => gap * gap) }
 }
 
-pub fn least_strain(center: Center, days: [List<Span>], time: Int) -> (Int, Int) {
-  every_seating(center, days, time).map(gaps => strain(gaps)).min() else panic("there's a seating")
+pub fn Strain.less(self, other: Strain) -> Strain {
+  Strain { shortage: @shortage - other.shortage, unevenness: @unevenness - other.unevenness }
+}
+
+pub fn least_strain(center: Center, days: [List<Span>], time: Int) -> Strain {
+  seatings = every_seating(center.needs[time / 15], at_work(center, days, time))
+  seatings.map(gaps => strain(gaps)).min() else panic("there's a seating")
 }

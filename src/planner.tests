@@ -2,12 +2,12 @@ import random
 import ./card { Held }
 import ./clock
 import ./forecast { Need }
-import ./model
+import ./model { Faults, Strain, rank }
 import ./roster { Agent }
-import ./samples { any_full_card, center_of, midway, small_center, small_policy, span, steady }
+import ./samples {
+  any_full_card, center_of, midway, small_center, small_policy, span, steady, usual,
+}
 import ./shortage { Shortages }
-
-const usual = Policy { max_stretch: 180, min_stretch: 60, prayer_wait: 30 }
 
 fn total_shortage(center: Center, days: [List<Span>]) -> Int {
   short = Shortages(center, days)
@@ -137,7 +137,7 @@ test "whatever spacing is preferred, a plan that kept every rule and prayer isn'
   policy = Policy { ..usual, min_stretch: if rng.below(2) == 0 { 60 } else { rng.below(150) } }
   members = drawn.members.filter(
     member => model.keeps_rules(member, member.old_breaks, policy.max_stretch)
-      and model.faults(member, member.old_breaks, policy).0 == 0
+      and model.faults(member, member.old_breaks, policy).missed_prayers == 0
   )
 
   // The old plan is hardest to match where its breaks are in the only dips.
@@ -154,26 +154,11 @@ test "whatever spacing is preferred, a plan that kept every rule and prayer isn'
   }
 }
 
-// This walks through each day a minute at a time, and shares nothing with the cards' own check.
 test "every day keeps the rules" (seed: u64) {
   var rng = random.new(seed)
   center = random_center(edit rng, has_requests: true)
   for i, breaks in new_days(center, Policy { ..usual, max_stretch: 300 }) {
-    member = center.members[i]
-    var worked = 0, rested = 0
-    for minute in member.agent.shift.start..member.agent.shift.end {
-      if breaks.any(rest => rest.start <= minute < rest.end) {
-        rested += 1
-        worked = 0
-      } else {
-        worked += 1
-      }
-
-      expect worked <= 300
-    }
-
-    expect rested == member.old_breaks.sum(rest => rest.end - rest.start)
-    expect member.agent.pinned.all(pin => breaks.has(pin))
+    expect model.keeps_rules(center.members[i], breaks, max_stretch: 300)
   }
 }
 
@@ -191,11 +176,11 @@ fn check_small_center(seed: u64) -> Set<Text> {
   var met = Set<Text>()
   for i, day in new_days(center, policy) {
     member = center.members[i]
-    (missed, splits, _) = model.faults(member, day, policy)
+    faults = model.faults(member, day, policy)
     expect model.keeps_rules(member, day, policy.max_stretch)
-    expect (missed, splits) == model.fewest_faults(member, policy, 1)
-    if missed > 0 { met.add("missed") }
-    if splits > 0 { met.add("split") }
+    expect faults.without_spacing() == model.fewest_faults(member, policy, 1)
+    if faults.missed_prayers > 0 { met.add("missed") }
+    if faults.splits > 0 { met.add("split") }
 
     if day != member.old_breaks {
       grid = model.grid_needed(member, policy) else panic("this member has a day")
@@ -265,15 +250,14 @@ fn check_no_day_is_better(center: Center, policy: Policy, days: [List<Span>], i:
   best = others.map(day => rank(member, day, policy, losses)).min() else return
 
   // The old breaks are kept where the best day only spaces them out, and adds to the shortage.
-  ((missed, splits, _), shortage, _) = best
   is_kept = days[i] == member.old_breaks
-    and (missed, splits) == (planned.0.0, planned.0.1)
-    and shortage > planned.1
+    and best.faults.without_spacing() == planned.faults.without_spacing()
+    and best.added.shortage > planned.added.shortage
   expect planned <= best or is_kept
 }
 
 // What the whole center loses in each minute that this member is away.
-fn losses_of(center: Center, days: [List<Span>], i: Size) -> List<(Int, Int)> {
+fn losses_of(center: Center, days: [List<Span>], i: Size) -> List<Strain> {
   shift = center.members[i].agent.shift
   var present = copy days, absent = copy days
   present[i] = []
@@ -281,21 +265,8 @@ fn losses_of(center: Center, days: [List<Span>], i: Size) -> List<(Int, Int)> {
 
   List.filled_by(shift.minutes(), at => {
     time = (shift.start + at) % 1440
-    (short, uneven) = model.least_strain(center, present, time)
-    (shorter, more_uneven) = model.least_strain(center, absent, time)
-    (shorter - short, more_uneven - uneven)
+    model.least_strain(center, absent, time).less(model.least_strain(center, present, time))
   })
-}
-
-fn rank(
-  member: Member,
-  day: [Span],
-  policy: Policy,
-  losses: [(Int, Int)],
-) -> ((Int, Int, Int), Int, Int) {
-  start = member.agent.shift.start
-  lost = day.flat_map(rest => copy losses[rest.start - start..rest.end - start])
-  (model.faults(member, day, policy), lost.sum(loss => loss.0), lost.sum(loss => loss.1))
 }
 
 fn with_limit_met(center: Center, policy: Policy) -> Policy {
@@ -362,7 +333,8 @@ test "a card with my minutes and pins that keeps the stretch stays, at any time 
 
     // There are no calls, so only a prayer can be a reason to change it.
     expect given == day
-      or model.faults(member, given, policy).0 < model.faults(member, day, policy).0
+      or model.faults(member, given, policy).missed_prayers
+        < model.faults(member, day, policy).missed_prayers
     expect given.filter(rest => rest.start < now + notice)
       == day.filter(rest => rest.start < now + notice)
   }
@@ -490,9 +462,9 @@ fn check_small_replan(seed: u64, notice: Int = 0) -> Set<Text> {
     was = rank(member, held.breaks, policy, losses)
     reason = if not model.is_card_legal(member, policy.max_stretch) {
       "illegal"
-    } else if best.0.0 < was.0.0 {
+    } else if best.faults.missed_prayers < was.faults.missed_prayers {
       "prayer"
-    } else if best < was and best.1 < was.1 {
+    } else if best < was and best.added.shortage < was.added.shortage {
       "shortage"
     } else if best < was {
       "not worth it"
@@ -523,9 +495,9 @@ fn check_notice_gave_way(member: Member, day: [Span], policy: Policy) -> Member 
   Member { ..member, held: Held { ..held, breaks: model.until_notice_ends(member, day) } }
 }
 
-fn upset_by(member: Member, day: [Span], policy: Policy) -> (Int, Int, Int) {
-  (missed, splits, _) = model.faults(member, day, policy)
-  (model.until_notice_ends(member, day).size, missed, splits)
+// How many breaks start before the notice ends, and then the missed prayers and the splits.
+fn upset_by(member: Member, day: [Span], policy: Policy) -> (Int, Faults) {
+  (model.until_notice_ends(member, day).size, model.faults(member, day, policy).without_spacing())
 }
 
 test "a card gets the best day if there's a reason to change it, and otherwise stays" (seed: u64) {

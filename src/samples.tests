@@ -9,6 +9,9 @@ import ./old_module { OldModule }
 import ./prayer { PrayerTime }
 import ./roster { Agent }
 
+// The limits that the command has by default.
+pub const usual = Policy { max_stretch: 180, min_stretch: 60, prayer_wait: 30 }
+
 pub fn span(start: Minute, minutes: Int) -> Span { Span { start, end: start + minutes } }
 
 // A time as someone might type it: with a leading zero before 10:00, or without.

@@ -1,10 +1,8 @@
 import random
 import ./card { Card }
-import ./model
+import ./model { Strain, rank }
 import ./roster { Agent }
-import ./samples { center_of, midway, small_center, small_policy, span }
-
-const usual = Policy { max_stretch: 180, min_stretch: 60, prayer_wait: 30 }
+import ./samples { center_of, midway, small_center, small_policy, span, usual }
 
 fn cheapest(member: Member, policy: Policy, prices: Prices, grid: Int) -> List<Span>? {
   best_day(member, try Remainder.of(member), policy, prices, grid)
@@ -122,19 +120,14 @@ test "and the one that's found after a notice" (seed: u64) {
 fn check_cheapest(edit rng: random.Rng, member: Member, policy: Policy) {
   shift = member.agent.shift
   gaps = List.filled_by(shift.minutes(), _ => rng.below(7) - 3)
+  losses = gaps.map(gap => Strain { shortage: if gap > 0 { 1 } else { 0 }, unevenness: gap })
   for grid in [15, 5, 1] {
     days = model.every_day(member, policy.max_stretch, grid)
     found = cheapest(member, policy, Prices(shift, gaps), grid)
-    expect found.map(day => rank(member, day, policy, gaps))
-      == days.map(day => rank(member, day, policy, gaps)).min()
+    expect found.map(day => rank(member, day, policy, losses))
+      == days.map(day => rank(member, day, policy, losses)).min()
     if found is some(day) {
       expect days.has(day) and model.keeps_rules(member, day, policy.max_stretch)
     }
   }
-}
-
-fn rank(member: Member, day: [Span], policy: Policy, gaps: [Int]) -> ((Int, Int, Int), Int, Int) {
-  start = member.agent.shift.start
-  left = day.flat_map(rest => copy gaps[rest.start - start..rest.end - start])
-  (model.faults(member, day, policy), left.count(gap => gap > 0), left.sum())
 }

@@ -42,7 +42,8 @@ test "each language's share of each minute is that of a fairest seating" (seed: 
   for minute in 1375..1565 {
     time = minute % 1440
     least = model.least_strain(center, days, time)
-    fairest = model.every_seating(center, days, time).filter(gaps => model.strain(gaps) == least)
+    seatings = model.every_seating(center.needs[time / 15], model.at_work(center, days, time))
+    fairest = seatings.filter(gaps => model.strain(gaps) == least)
     expect fairest.map(gaps => gaps.map(gap => max(gap, 0))).has(counted.by_minute[time])
   }
 }
