@@ -1,7 +1,7 @@
 expect parse("9:05") == 545 and parse("23:59") == 1439 and parse("24:00") == 0
 expect "{Span { start: 1320, end: 1800 }}" == "22:00-06:00"
 
-test "anything else isn't a time" {
+test "only hours and minutes on the 24-hour clock are a time" {
   expect parse(each("", "9", "9:5", ":30", "24:01", "12:60", "-1:00", "9:00 PM", "9:00:00")) is none
 }
 

@@ -8,7 +8,7 @@ expect parse(header + "9:00,Arabic,50,180\n23:45,French,0.5,200\n0:00,French,0,0
   Need { quarter: 0, language: "French", agents: 0 },
 ]
 
-test "a mistake is reported with its line" {
+test "a mistake in the forecast is reported with its line" {
   (row, message) = each(
     ("09:00,ARABIC,1,180", "ARABIC already has a forecast for 09:00"),
     ("9:10,Arabic,1,180", "09:10 isn't the start of a quarter hour"),

@@ -10,7 +10,7 @@ test "names and breaks are kept in the file's order, and may touch" {
   ]
 }
 
-test "the file is read like the other two" {
+test "the cards file is read like the roster and the forecast" {
   text =
     "\u{feff}Breaks,Note,Agent,\r\n\"9:00-9:15, 23:45-24:00\",late, Mona  Adel\u{200f},\r\n,,,\r\n"
   expect parse(text, []).values()
@@ -21,7 +21,7 @@ test "the file is read like the other two" {
   }
 }
 
-test "a mistake is reported with its line" {
+test "a mistake in the cards file is reported with its line" {
   (row, message) = each(
     (",9:00-9:15", "the agent has no name"),
     ("OMAR ,", "OMAR already has a card"),

@@ -2,9 +2,10 @@
 // machine. There's a file of them for each topic.
 import server/scenarios { CommandResult, write_file }
 import ./clock
+import ./samples { roster_header }
 
 pub const roster_text = """
-  agent,languages,start,end,pinned,prayers
+  {roster_header}
   Mona,Arabic;English,11:00,14:00,,12:02
   Omar,Arabic,11:00,14:00,12:45-13:00,
   Nour,Arabic,11:00,14:00,,
@@ -23,9 +24,7 @@ pub fn with_tool(scene: fn()) {
   scenarios.run(main, autostart: false, files: files, scene)
 }
 
-pub fn write_roster(rows: [Text]) {
-  write_file("roster", "agent,languages,start,end,pinned,prayers\n" + rows.join("\n"))
-}
+pub fn write_roster(rows: [Text]) { write_file("roster", "{roster_header}\n{rows.join("\n")}") }
 
 pub fn write_forecast(rows: [Text]) {
   write_file("forecast", "time,language,calls,handle_seconds\n" + rows.join("\n") + "\n")

@@ -20,7 +20,7 @@ test "a pin replaces a break of its length, and another that it covers moves asi
     == [span(645, 15), span(660, 30), span(915, 15)]
 }
 
-test "a pin of another length comes out of the nearest breaks" {
+test "a pin that has no break's length comes out of the nearest breaks" {
   expect OldModule.fixed_breaks(nine_to_five, [span(840, 45)]) == [span(660, 15), span(840, 45)]
   expect OldModule.fixed_breaks(nine_to_five, [span(840, 61)]) fails glue.LibraryError { .. }
 }

@@ -198,7 +198,7 @@ test "a refusal, a missed prayer, a split or a finer grid comes only when no day
   _ = check_small_center(seed)
 }
 
-test "the small centers include each of those" {
+test "the small centers include a refusal, a missed prayer, a split and each grid" {
   var met = Set<Text>()
   for seed in 0..200 { met.add_all(check_small_center(u64(seed))) }
   expect met == Set.of(["refused", "missed", "split", "grid 15", "grid 5", "grid 1"])
@@ -376,7 +376,7 @@ test "if the stretch runs out during the notice, a break starts as late in it as
   expect day_after_notice("a,Arabic,11:00,15:00,,", [], now: 720, notice: 150) == "14:00-14:15"
 }
 
-test "that break is put where it honors a prayer, but a prayer gets no second one in the notice" {
+test "a break that the stretch forces into the notice honors a prayer, but no prayer adds another" {
   expect day_after_notice("a,Arabic,9:00,15:00,,10:30;12:00", [], now: 600, notice: 180)
     == "12:00-12:15 13:15-13:45"
   expect day_after_notice("a,Arabic,9:00,15:00,,10:30", [], now: 600, notice: 180)
@@ -403,7 +403,7 @@ test "a break in the notice that has more minutes than are left is replaced afte
   ) == "11:00-11:20 13:00-13:25"
 }
 
-test "a break that can only stay along with a later one does, in a short notice too" {
+test "a break in a short notice stays, though it can only stay along with a later one" {
   handed = [span(660, 15), span(685, 5), span(690, 25), span(945, 15)]
   expect day_after_notice("a,Arabic,10:00,19:00,14:30-15:00,", handed, now: 655, notice: 40)
     .starts_with("11:00-11:15 11:25-11:30 14:30-15:00 ")
@@ -504,21 +504,21 @@ test "a card gets the best day if there's a reason to change it, and otherwise s
   _ = check_small_replan(seed)
 }
 
-test "the small replans include each reason" {
+test "the small replans include each reason to change a card or to leave it" {
   var met = Set<Text>()
   for seed in 0..150 { met.add_all(check_small_replan(u64(seed))) }
   expect met
     == Set.of(["left out", "no new day", "illegal", "prayer", "shortage", "not worth it", "none"])
 }
 
-test "with a notice, that holds among the days that keep it, or that upset it least" (
+test "a card that changes gets the best day that keeps the notice, or that upsets it least" (
   seed: u64,
   minutes: u8,
 ) {
   _ = check_small_replan(seed, notice: 1 + Int(minutes) % 60)
 }
 
-test "the small replans with a notice include each reason, and its giving way" {
+test "the small replans with a notice include its giving way, and each reason to change a card" {
   var met = Set<Text>()
   for seed in 0..150 {
     met.add_all(check_small_replan(u64(seed), notice: 1 + seed % 40))
@@ -577,7 +577,8 @@ test "I lose a break in the notice only if no legal day has it and the sooner on
   check_lost_breaks(seed)
 }
 
-test "that holds for many more seeds, since few of them need a break to be kept in an odd way" {
+// Few seeds need a break to be kept in an odd way, so this tries many more than are drawn.
+test "in 2,000 replans, no break in the notice is lost that a legal day could have kept" {
   set_time_limit(120s)
   for seed in 0..2000 { check_lost_breaks(u64(seed)) }
 }
@@ -599,7 +600,11 @@ test "replanning from a replan's own cards changes nothing" (seed: u64, is_small
   check_replanning_again(seed, is_small, notice: 0)
 }
 
-test "nor does it with the same notice" (seed: u64, is_small: Bool, minutes: u8) {
+test "replanning from a replan's own cards with the same notice changes nothing" (
+  seed: u64,
+  is_small: Bool,
+  minutes: u8,
+) {
   check_replanning_again(seed, is_small, notice: 1 + Int(minutes) % if is_small { 60 } else { 256 })
 }
 

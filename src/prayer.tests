@@ -1,5 +1,5 @@
 import random
-import ./samples { span }
+import ./samples { roster_header, span }
 
 const nine_to_five = span(540, 480)
 
@@ -8,22 +8,22 @@ test "a break honors a prayer if it starts within the wait, or has ten minutes l
   expect outcome(nine_to_five, [span(600, 15), rest], 722, wait: 30) == :on_break(rest)
 }
 
-test "a break that's too late, too early or too short doesn't" {
+test "a break that's too late, too early or too short doesn't honor a prayer" {
   rest = each(span(753, 30), span(701, 30), span(725, 9))
   expect outcome(nine_to_five, [rest], 722, wait: 30) == :missed
 }
 
-test "no break is needed if the shift ends within the wait" {
+test "a prayer needs no break if the shift ends within the wait" {
   expect outcome(nine_to_five, [], each(990, 1020, 1760), wait: 30) == :off_shift
   expect outcome(nine_to_five, [], 989, wait: 30) == :missed
 }
 
-test "a break is still named if the shift ends within the wait" {
+test "a break that honors a prayer is named even if the shift ends within the wait" {
   rest = span(1000, 15)
   expect outcome(nine_to_five, [rest], 995, wait: 30) == :on_break(rest)
 }
 
-test "two short breaks that touch don't make one long enough" {
+test "two short breaks that touch don't make one long enough to pray in" {
   expect outcome(nine_to_five, [span(725, 5), span(730, 5)], 722, wait: 30) == :missed
 }
 
@@ -55,7 +55,7 @@ test "a prayer is missed exactly when the shift leaves no time for it, at any ti
   wait = rng.below(40)
   row = "Mona,Arabic,{clock.format(shift.start)},{clock.format(shift.end)},,"
   for time in 0..1440 {
-    agent = roster.parse("agent,languages,start,end,pinned,prayers\n{row}{clock.format(time)}")[0]
+    agent = roster.parse("{roster_header}\n{row}{clock.format(time)}")[0]
     expect missed(agent, breaks, wait).size
       == [time - 1440, time, time + 1440].count(at => not has_time_to_pray(shift, breaks, at, wait))
   }

@@ -15,7 +15,7 @@ test "taken minutes come off the front, even those of a break that's under way" 
   expect left_at_noon("", [span(600, 61)]) is none
 }
 
-test "so do the minutes of a break that starts during the notice, but not just as it ends" {
+test "a break's minutes come off the front if it starts during the notice, but not just as it ends" {
   breaks = [span(600, 15), span(730, 20), span(900, 15)]
   expect left_at_noon("", breaks, notice: 11)
     == Remainder { fixed: [span(600, 15), span(730, 20)], lengths: [10, 15], earliest: 731 }

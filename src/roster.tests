@@ -1,8 +1,8 @@
 import random
-import ./samples { roster_row, span, typed }
+import ./samples { roster_header, roster_row, span, typed }
 import ./sheet { Mistake }
 
-const header = "agent,languages,start,end,pinned,prayers\n"
+const header = "{roster_header}\n"
 
 test "a row has languages, a shift, pinned breaks and prayer times" {
   expect parse(header + "منى, Arabic; English ,9:00,17:00,15:00-15:15;13:00 - 13:30,14:52;12:02")
@@ -69,7 +69,7 @@ test "a direction mark, which a spreadsheet doesn't show, doesn't make another n
   }
 }
 
-test "a mistake is reported with its line" {
+test "a mistake in the roster is reported with its line" {
   (row, message) = each(
     (",Arabic,9:00,17:00,,", "the agent has no name"),
     ("OMAR ,Arabic,9:00,17:00,,", "OMAR is already on the roster"),

@@ -19,6 +19,8 @@ pub fn typed(minute: Int, has_zero: Bool) -> Text {
   "{(minute / 60).zero_pad(if has_zero { 2 } else { 1 })}:{(minute % 60).zero_pad(2)}"
 }
 
+pub const roster_header = "agent,languages,start,end,pinned,prayers"
+
 pub fn roster_row(name: Str, shift: Span, prayers: Str = "") -> Text {
   "{name},Arabic,{clock.format(shift.start)},{clock.format(shift.end)},,{prayers}"
 }
@@ -31,7 +33,7 @@ pub fn steady(language: Str, from_hour: Int, to_hour: Int, agents: u32) -> List<
 }
 
 pub fn center_of(rows: [Str], needs: [Need]) -> Center {
-  Center(roster.parse("agent,languages,start,end,pinned,prayers\n" + rows.join("\n")), needs)
+  Center(roster.parse("{roster_header}\n{rows.join("\n")}"), needs)
 }
 
 const languages: List<Text> = ["Arabic", "English", "French"]

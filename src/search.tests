@@ -100,7 +100,9 @@ test "on each grid, the day that's found is the cheapest that the model has" (se
   check_cheapest(edit rng, member, policy)
 }
 
-test "so is the day that's found partway through a shift" (seed: u64) {
+test "partway through a shift, the day that's found is the cheapest that the model has" (
+  seed: u64,
+) {
   var rng = random.new(seed)
   center = small_center(edit rng, size: 1)
   member = midway(edit rng, center).members[0]
@@ -108,7 +110,7 @@ test "so is the day that's found partway through a shift" (seed: u64) {
   check_cheapest(edit rng, member, policy)
 }
 
-test "and the one that's found after a notice" (seed: u64) {
+test "after a notice, the day that's found is the cheapest that the model has" (seed: u64) {
   var rng = random.new(seed)
   center = small_center(edit rng, size: 1)
   notice = 1 + rng.below(30)

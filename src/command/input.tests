@@ -3,6 +3,7 @@ import server/scenarios { CommandResult, run_command, write_file }
 import /src/main {
   forecast_text, refusal, report_named, roster_text, stuck_mona, with_tool, write_day,
 }
+import /src/samples { roster_header }
 
 test "a mistake in the input is named" with scenarios {
   with_tool(() => {
@@ -40,10 +41,7 @@ test "a cell under a blank heading is a mistake, in either file" with scenarios 
       == refusal(`forecast: line 3: "240" is in a column that has no heading`)
 
     write_day([])
-    write_file(
-      "roster",
-      "agent,languages,start,end,pinned,prayers,,\nMona,Arabic,09:00,17:00,,12:02,14:53,\n",
-    )
+    write_file("roster", "{roster_header},,\nMona,Arabic,09:00,17:00,,12:02,14:53,\n")
     expect run_command("roster forecast")
       == refusal(`roster: line 2: "14:53" is in a column that has no heading`)
   })
