@@ -38,7 +38,7 @@ pub fn Member.without_notice(self) -> Member {
 }
 
 // The breaks on the card that are taken, or that start during the notice.
-pub fn Member.settled(self) -> List<Span> {
+pub fn Member.kept(self) -> List<Span> {
   held = @held else return []
   held.breaks.filter(rest => rest.start < held.notice_end())
 }

@@ -6,7 +6,7 @@ import ./clock { Span }
 import ./cost { Policy, Prices }
 import ./remainder { Remainder }
 import ./search
-import ./staying
+import ./giving_way
 
 // Breaks start on quarter hours, unless an agent's day needs one of the finer grids.
 const grids = [15, 5, 1]
@@ -41,10 +41,10 @@ pub fn Leeway.of(member: Member, policy: Policy) -> Leeway? {
 
   if held.notice == 0 { return none }
 
-  // Only the start of this day is settled here. The rest is planned like anyone else's.
+  // Only the start of this day is fixed here. The rest is planned like anyone else's.
   day = try least_sudden_day(member, held, policy)
-  settled = day.filter(rest => rest.start < held.notice_end())
-  left = Remainder.after(member, settled, held.notice_end()) else panic("a legal day starts so")
+  fixed = day.filter(rest => rest.start < held.notice_end())
+  left = Remainder.after(member, fixed, held.notice_end()) else panic("a legal day starts so")
   leeway_in(member, left, policy) else panic("that day's later breaks will do")
 }
 
@@ -53,8 +53,8 @@ fn leeway_in(member: Member, left: Remainder, policy: Policy) -> Leeway? {
   Leeway { left, grid }
 }
 
-// A legal day for someone who has none that keeps the notice. Each break in the notice stays if it
-// can, soonest first, and the new ones in it are as few and as late as they can be.
+// A legal day for someone who has none that keeps the notice. Each break in the notice is kept if
+// it can be, soonest first, and the new ones in it are as few and as late as they can be.
 fn least_sudden_day(member: Member, held: Held, policy: Policy) -> List<Span>? {
   claim if search.has_day(member.without_notice(), policy.max_stretch) { result is not none }
 
@@ -62,7 +62,8 @@ fn least_sudden_day(member: Member, held: Held, policy: Policy) -> List<Span>? {
   unbound = member.without_notice()
   proof search.a_day_has_no_clash(unbound, policy.max_stretch)
   left = try Remainder.of(unbound)
-  kept = staying.choose(shift, left, held.starting_in_notice(held.breaks), policy.max_stretch)
+  kept =
+    giving_way.breaks_to_keep(shift, left, held.starting_in_notice(held.breaks), policy.max_stretch)
 
   // Spacing is only a preference, so it's no reason to give less warning.
   limits = Policy { ..policy, min_stretch: 0 }
@@ -70,7 +71,7 @@ fn least_sudden_day(member: Member, held: Held, policy: Policy) -> List<Span>? {
   if kept.breaks.is_empty() { return (try choose_grid(unbound, left, limits, prices)).1 }
 
   less_kept = Remainder.after(unbound, member.taken() + kept.off_the_front, held.now)
-    else panic("a legal day has the breaks that stay")
+    else panic("a legal day has the kept breaks")
   (choose_grid(unbound, less_kept, limits, prices) else panic("so the search finds one")).1
 }
 
@@ -112,13 +113,13 @@ pub spec fn respects_notice(member: Member, policy: Policy, card: Card) -> Bool 
     }
 }
 
-pub proof fn a_settled_card_respects_notice(
+pub proof fn a_card_in_leeway_respects_notice(
   member: Member,
   policy: Policy,
   leeway: Leeway,
   card: Card,
 ) {
   require card.agent == member.agent and card.held == member.held
-  require Leeway.of(member, policy) == leeway and leeway.left.is_settled_in(card.breaks)
+  require Leeway.of(member, policy) == leeway and leeway.left.is_respected_by(card.breaks)
   claim respects_notice(member, policy, card)
 }

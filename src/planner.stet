@@ -82,7 +82,7 @@ pub fn replan(everyone: Center, policy: Policy) -> Plan {
   center = everyone.with_only(planned)
   cards = cards_for(center, policy, leeways)
   prove every i, card in cards { respects_notice(planned[i], policy, card) } by {
-    leeway.a_settled_card_respects_notice(planned[i], policy, leeways[i], card)
+    leeway.a_card_in_leeway_respects_notice(planned[i], policy, leeways[i], card)
   }
 
   prove every i, card in cards {
@@ -101,7 +101,7 @@ fn cards_for(center: Center, policy: Policy, leeways: [Leeway]) -> List<Card> {
       and card.old_breaks == center.members[i].old_breaks
       and card.held == center.members[i].held
       and card.max_stretch == policy.max_stretch
-      and leeways[i].left.is_settled_in(card.breaks)
+      and leeways[i].left.is_respected_by(card.breaks)
   }
 
   days = best_days(center, policy, leeways)
@@ -109,7 +109,7 @@ fn cards_for(center: Center, policy: Policy, leeways: [Leeway]) -> List<Card> {
   for i, member in center.members {
     card = Card.checked(member.agent, member.old_breaks, days[i], policy.max_stretch, member.held)
       else panic("the search only proposes days that keep the rules")
-    if not leeways[i].left.is_settled_in(card.breaks) { panic("no day changes what's settled") }
+    if not leeways[i].left.is_respected_by(card.breaks) { panic("no day changes what's fixed") }
     cards.push(card)
   }
 

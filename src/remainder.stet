@@ -1,4 +1,7 @@
 // What's left to plan of an agent's day. In a first plan, that's every break that isn't pinned.
+//
+// A break on the card in hand is *kept* if it's taken, or if it stays as it is for the notice. A
+// break is *fixed* if the search has to leave it where it is, as it does the pinned and kept ones.
 import ./card { total_minutes }
 import ./center { Member }
 import ./clock { Span }
@@ -7,7 +10,7 @@ import ./clock { Span }
 pub const piece_minutes = 15
 
 pub data Remainder {
-  fixed: List<Span>,   // the breaks that are pinned, taken or kept for the notice, in order
+  fixed: List<Span>,   // in order
   lengths: List<Int>,  // of the breaks that are still to be placed, in order
   earliest: Int,       // when the first of those may start
 }
@@ -18,23 +21,23 @@ pub spec fn unpinned(member: Member, breaks: [Span]) -> [Span] {
   breaks.filter(rest => not member.agent.pinned.has(rest))
 }
 
-pub spec fn settled_by(member: Member) -> [Span] {
+pub spec fn kept_by(member: Member) -> [Span] {
   held = member.held else return []
   held.breaks.filter(rest => rest.start < held.now + held.notice)
 }
 
-// The minutes that aren't pinned, or in the settled breaks `kept`. It's negative after too many.
-pub spec fn minutes_left(member: Member, kept: [Span]) -> Int {
-  unpinned_minutes(member, member.old_breaks) - unpinned_minutes(member, kept)
+// The minutes that aren't pinned, or in the `fixed` breaks. It's negative after too many.
+pub spec fn minutes_left(member: Member, fixed: [Span]) -> Int {
+  unpinned_minutes(member, member.old_breaks) - unpinned_minutes(member, fixed)
 }
 
 pub spec fn unpinned_minutes(member: Member, breaks: [Span]) -> Int {
   unpinned(member, breaks).sum(rest => rest.end - rest.start)
 }
 
-// Settled minutes that aren't pinned come off the front of the old module's unpinned breaks.
-pub spec fn lengths_left(member: Member, kept: [Span]) -> [Int] {
-  less_minutes(lengths_of(unpinned(member, member.old_breaks)), unpinned_minutes(member, kept))
+// Fixed minutes that aren't pinned come off the front of the old module's unpinned breaks.
+pub spec fn lengths_left(member: Member, fixed: [Span]) -> [Int] {
+  less_minutes(lengths_of(unpinned(member, member.old_breaks)), unpinned_minutes(member, fixed))
 }
 
 pub spec fn less_minutes(lengths: [Int], minutes: Int) -> [Int] {
@@ -46,49 +49,49 @@ pub spec fn less_minutes(lengths: [Int], minutes: Int) -> [Int] {
   }
 }
 
-pub spec fn has_clash(member: Member, kept: [Span]) -> Bool {
-  any rest in unpinned(member, kept) {
+pub spec fn has_clash(member: Member, fixed: [Span]) -> Bool {
+  any rest in unpinned(member, fixed) {
     any pin in member.agent.pinned { pin.start < rest.end and rest.start < pin.end }
   }
 }
 
-pub spec fn Remainder.is_after(self, member: Member, kept: [Span]) -> Bool {
+pub spec fn Remainder.is_after(self, member: Member, fixed: [Span]) -> Bool {
   every i in 1..@fixed.size { @fixed[i - 1].start <= @fixed[i].start }
-    and every rest: Span { @fixed.has(rest) == (member.agent.pinned + kept).has(rest) }
-    and @lengths == lengths_left(member, kept)
+    and every rest: Span { @fixed.has(rest) == (member.agent.pinned + fixed).has(rest) }
+    and @lengths == lengths_left(member, fixed)
 }
 
 pub spec fn Remainder.is_of(self, member: Member) -> Bool {
-  @is_after(member, settled_by(member))
+  @is_after(member, kept_by(member))
     and @earliest == (member.held.map(held => held.now + held.notice) else 0)
 }
 
 // What's left if the notice is kept.
 pub fn Remainder.of(member: Member) -> Remainder? {
   claim (result is none)
-    == (minutes_left(member, settled_by(member)) < 0 or has_clash(member, settled_by(member)))
+    == (minutes_left(member, kept_by(member)) < 0 or has_clash(member, kept_by(member)))
   claim if result is some(left) { left.is_of(member) }
 
-  Remainder.after(member, member.settled(), member.notice_end())
+  Remainder.after(member, member.kept(), member.notice_end())
 }
 
-// What's left if the breaks in `kept` are settled, and others may start from `earliest` on. It's
-// none if too many minutes are settled, or a settled break is in the way of a pinned one.
-pub fn Remainder.after(member: Member, kept: [Span], earliest: Int) -> Remainder? {
-  claim (result is none) == (minutes_left(member, kept) < 0 or has_clash(member, kept))
-  claim if result is some(left) { left.is_after(member, kept) and left.earliest == earliest }
+// What's left if these breaks are fixed as well as the pins, and others may start from `earliest`
+// on. It's none if they have too many minutes, or one of them is in the way of a pin.
+pub fn Remainder.after(member: Member, fixed: [Span], earliest: Int) -> Remainder? {
+  claim (result is none) == (minutes_left(member, fixed) < 0 or has_clash(member, fixed))
+  claim if result is some(left) { left.is_after(member, fixed) and left.earliest == earliest }
 
   pinned = member.agent.pinned
-  settled = kept.filter(rest => not pinned.has(rest))
+  besides_pins = fixed.filter(rest => not pinned.has(rest))
   free = member.old_breaks.filter(rest => not pinned.has(rest))
-  prove settled == unpinned(member, kept) and free == unpinned(member, member.old_breaks)
-  prove total_minutes(settled) == unpinned_minutes(member, kept)
-  if total_minutes(settled) > total_minutes(free) { return none }
-  if settled.any(rest => pinned.any(pin => pin.overlaps(rest))) { return none }
+  prove besides_pins == unpinned(member, fixed) and free == unpinned(member, member.old_breaks)
+  prove total_minutes(besides_pins) == unpinned_minutes(member, fixed)
+  if total_minutes(besides_pins) > total_minutes(free) { return none }
+  if besides_pins.any(rest => pinned.any(pin => pin.overlaps(rest))) { return none }
 
   Remainder {
-    fixed: (settled + pinned).sorted_by(rest => rest.start),
-    lengths: lengths_less(free, total_minutes(settled)),
+    fixed: (besides_pins + pinned).sorted_by(rest => rest.start),
+    lengths: lengths_less(free, total_minutes(besides_pins)),
     earliest,
   }
 }
@@ -114,7 +117,7 @@ fn lengths_less(breaks: [Span], minutes: Int) -> List<Int> {
 pub fn Remainder.fewest_breaks(self) -> Int { @fixed.size + @lengths.size }
 
 // Whether the day has the fixed breaks, and starts no other too early.
-pub fn Remainder.is_settled_in(self, breaks: [Span]) -> Bool {
+pub fn Remainder.is_respected_by(self, breaks: [Span]) -> Bool {
   @fixed.all(rest => breaks.has(rest))
     and breaks.all(rest => rest.start >= @earliest or @fixed.has(rest))
 }

@@ -1,6 +1,5 @@
 // Finds one agent's cheapest whole day, by dynamic programming over the times when work resumes.
-// The breaks that aren't pinned keep their order, so lunch stays between the short ones. In a
-// replan, a break that's taken or kept for the notice is treated as a pinned one.
+// The breaks that aren't fixed keep their order, so lunch stays between the short ones.
 part proofs/search
 
 import ./card { Card, is_alike_until }
@@ -8,7 +7,7 @@ import ./center { Member }
 import ./clock { Minute, Span }
 import ./cost { Cost, Policy, Prices }
 import ./prayer { PrayerTime }
-import ./remainder { Remainder, lengths_left, lengths_of, piece_minutes, settled_by }
+import ./remainder { Remainder, kept_by, lengths_left, lengths_of, piece_minutes }
 
 // A break that can move is made of pieces, which are usually taken together.
 data Piece { minutes: Int, ends_break: Bool }
@@ -25,7 +24,7 @@ data Place { resumed: Minute, index: Size }
 
 type Search {
   shift: Span,
-  pinned: [Span],
+  fixed: [Span],
   pieces: List<Piece>,
   earliest: Int,
   prayers: List<PrayerTime>,
@@ -53,11 +52,11 @@ pub spec fn is_day_for(card: Card, member: Member, max_stretch: Int) -> Bool {
     and card.max_stretch == max_stretch
     and card.held == member.held
     and keeps_notice(card)
-    and remainder.minutes_left(member, settled_by(member)) >= 0
+    and remainder.minutes_left(member, kept_by(member)) >= 0
     and keeps_lengths(
       card.breaks,
-      member.agent.pinned + settled_by(member),
-      lengths_left(member, settled_by(member)),
+      member.agent.pinned + kept_by(member),
+      lengths_left(member, kept_by(member)),
     )
 }
 
@@ -66,13 +65,13 @@ pub spec fn keeps_notice(card: Card) -> Bool {
     or is_alike_until(held.now + held.notice, held.breaks, card.agent.pinned, card.breaks)
 }
 
-// Whether the breaks that aren't pinned have these lengths in this order, though one may be cut at
+// Whether the breaks that aren't fixed have these lengths in this order, though one may be cut at
 // multiples of 15 minutes into pieces of at least 15.
-pub spec fn keeps_lengths(breaks: [Span], pinned: [Span], lengths: [Int]) -> Bool {
+pub spec fn keeps_lengths(breaks: [Span], fixed: [Span], lengths: [Int]) -> Bool {
   rest = breaks.first() else return lengths.is_empty()
-  if pinned.has(rest) { return keeps_lengths(breaks[1..], pinned, lengths) }
+  if fixed.has(rest) { return keeps_lengths(breaks[1..], fixed, lengths) }
   minutes = rest.end - rest.start
-  can_take(lengths, minutes) and keeps_lengths(breaks[1..], pinned, left_after(lengths, minutes))
+  can_take(lengths, minutes) and keeps_lengths(breaks[1..], fixed, left_after(lengths, minutes))
 }
 
 pub spec fn can_take(lengths: [Int], minutes: Int) -> Bool {
@@ -102,7 +101,7 @@ pub fn best_day(
   agent = member.agent
   var search = Search {
     shift: agent.shift,
-    pinned: left.fixed,
+    fixed: left.fixed,
     pieces: pieces_of(left.lengths),
     earliest: left.earliest,
     prayers: agent.prayers.filter(
@@ -165,11 +164,11 @@ fn pieces_of(lengths: [Int]) -> List<Piece> {
 
 fn Search.path_at(self, place: Place) -> Path { @paths[place.resumed - @shift.start][place.index] }
 
-fn Search.next_pin(self, resumed: Minute) -> Span? {
-  @pinned.first_where(pin => pin.start >= resumed)
+fn Search.next_fixed(self, resumed: Minute) -> Span? {
+  @fixed.first_where(rest => rest.start >= resumed)
 }
 
-// Extends a path by each break that could come next: the next pin, or some pieces before it.
+// Extends a path by each break that could come next: the next fixed one, or some pieces before it.
 fn Search.try_next_breaks(edit self, from: Place) {
   claim @only_grew_after(old self, from.resumed)
   claim if @grid == 1 and can_go_on(@task(), from.resumed, @path_at(from).progress.pieces_taken) {
@@ -179,9 +178,9 @@ fn Search.try_next_breaks(edit self, from: Place) {
   latest_start = from.resumed + @policy.max_stretch
   taken = @path_at(from).progress.pieces_taken
   var latest_end = @shift.end
-  if @next_pin(from.resumed) is some(pin) {
-    latest_end = pin.start
-    if pin.start <= latest_start { @extend(from, pin, pieces_taken: taken, splits: 0) }
+  if @next_fixed(from.resumed) is some(fixed) {
+    latest_end = fixed.start
+    if fixed.start <= latest_start { @extend(from, fixed, pieces_taken: taken, splits: 0) }
   }
 
   var minutes = 0
@@ -246,7 +245,8 @@ fn Search.cost_to_finish(self, from: Place) -> Cost? {
 
   path = @path_at(from)
   worked = @shift.end - from.resumed
-  has_breaks_left = path.progress.pieces_taken < @pieces.size or @next_pin(from.resumed) is not none
+  has_breaks_left =
+    path.progress.pieces_taken < @pieces.size or @next_fixed(from.resumed) is not none
   if has_breaks_left or worked > @policy.max_stretch { return none }
 
   var cost = path.cost

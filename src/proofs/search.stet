@@ -5,7 +5,7 @@ part of search
 // The part of a search that decides which days are allowed.
 spec data Task {
   shift: Span,
-  pinned: List<Span>,
+  fixed: List<Span>,
   pieces: List<Piece>,
   earliest: Int,
   max_stretch: Int,
@@ -14,15 +14,15 @@ spec data Task {
 spec fn Search.task(self) -> Task {
   Task {
     shift: @shift,
-    pinned: @pinned,
+    fixed: @fixed,
     pieces: @pieces,
     earliest: @earliest,
     max_stretch: @policy.max_stretch,
   }
 }
 
-spec fn pin_after(task: Task, resumed: Int) -> Span? {
-  task.pinned.first_where(pin => pin.start >= resumed)
+spec fn fixed_after(task: Task, resumed: Int) -> Span? {
+  task.fixed.first_where(fixed => fixed.start >= resumed)
 }
 
 // Whether an agent who resumes work, with this many pieces taken, can get to the end of the shift.
@@ -36,27 +36,27 @@ spec fn can_finish(task: Task, resumed: Int, taken: Int) -> Bool {
 
 spec fn is_done(task: Task, resumed: Int, taken: Int) -> Bool {
   taken >= task.pieces.size
-    and pin_after(task, resumed) is none
+    and fixed_after(task, resumed) is none
     and task.shift.end - resumed <= task.max_stretch
 }
 
 spec fn can_go_on(task: Task, resumed: Int, taken: Int) -> Bool {
   decreases (max(task.shift.end - resumed, 0), 1)
 
-  pin_works(task, resumed, taken) or any upto in taken + 1..=task.pieces.size {
+  fixed_works(task, resumed, taken) or any upto in taken + 1..=task.pieces.size {
     any start in resumed..=resumed + task.max_stretch {
       break_works(task, resumed, taken, upto, start)
     }
   }
 }
 
-spec fn pin_works(task: Task, resumed: Int, taken: Int) -> Bool {
+spec fn fixed_works(task: Task, resumed: Int, taken: Int) -> Bool {
   decreases (max(task.shift.end - resumed, 0), 0)
 
-  pin_after(task, resumed) is some(pin)
-    and resumed < pin.end <= task.shift.end
-    and pin.start <= resumed + task.max_stretch
-    and can_finish(task, pin.end, taken)
+  fixed_after(task, resumed) is some(fixed)
+    and resumed < fixed.end <= task.shift.end
+    and fixed.start <= resumed + task.max_stretch
+    and can_finish(task, fixed.end, taken)
 }
 
 // Whether the day can be finished by next taking the pieces before `upto` as one break, at `start`.
@@ -67,7 +67,7 @@ spec fn break_works(task: Task, resumed: Int, taken: Int, upto: Int, start: Int)
   end = start + task.pieces[taken..upto].sum(piece => piece.minutes)
   resumed < end <= task.shift.end
     and task.earliest <= start <= resumed + task.max_stretch
-    and (pin_after(task, resumed) is not some(pin) or end <= pin.start)
+    and (fixed_after(task, resumed) is not some(fixed) or end <= fixed.start)
     and can_finish(task, end, upto)
 }
 
@@ -96,7 +96,7 @@ spec fn Search.has_hope_from(self, resumed: Int, here: [Path], index: Int) -> Bo
 spec fn Search.has_tried(self, resumed: Int, taken: Int, i: Int, start: Int) -> Bool {
   task = @task()
   if @grid != 1 or has_hope(task, @paths, resumed + 1) { return true }
-  not pin_works(task, resumed, taken)
+  not fixed_works(task, resumed, taken)
     and every upto in taken + 1..=i {
       every other in resumed..=resumed + task.max_stretch {
         not break_works(task, resumed, taken, upto, other)
@@ -156,29 +156,30 @@ proof fn in_order(spans: [Span]) {
   }
 }
 
-// The task's pins are some of the card's breaks, in order, and none of the others is too early.
+// The task's fixed breaks are some of the card's breaks, in order, and none of the others is too
+// early.
 spec fn is_task_of(task: Task, card: Card) -> Bool {
   task.shift == card.agent.shift
     and task.max_stretch == card.max_stretch
-    and every i in 1..task.pinned.size { task.pinned[i - 1].start <= task.pinned[i].start }
-    and every pin in task.pinned { card.breaks.has(pin) }
-    and every rest in card.breaks { rest.start >= task.earliest or task.pinned.has(rest) }
+    and every i in 1..task.fixed.size { task.fixed[i - 1].start <= task.fixed[i].start }
+    and every fixed in task.fixed { card.breaks.has(fixed) }
+    and every rest in card.breaks { rest.start >= task.earliest or task.fixed.has(rest) }
 }
 
 // The card's breaks from `next` on are a way to finish.
 proof fn a_card_finishes(card: Card, task: Task, next: Int, taken: Int, lengths: [Int]) {
   require is_task_of(task, card)
-  require 0 <= next <= card.breaks.size and keeps_lengths(card.breaks[next..], task.pinned, lengths)
+  require 0 <= next <= card.breaks.size and keeps_lengths(card.breaks[next..], task.fixed, lengths)
   require 0 <= taken <= task.pieces.size and task.pieces[taken..] == cut_up(lengths)
   decreases card.breaks.size - next
   claim can_finish(task, resumes(card, next), taken)
 
   spec resumed = resumes(card, next)
-  the_next_pin(card, task, next)
+  the_next_fixed(card, task, next)
   if next < card.breaks.size {
     spec rest = card.breaks[next]
     spec minutes = rest.end - rest.start
-    if task.pinned.has(rest) {
+    if task.fixed.has(rest) {
       a_card_finishes(card, task, next + 1, taken, lengths)
     } else {
       a_break_is_pieces(task.pieces, taken, lengths, minutes)
@@ -194,20 +195,21 @@ proof fn a_card_finishes(card: Card, task: Task, next: Int, taken: Int, lengths:
   }
 }
 
-// The next pin is the card's next break, or else comes after it.
-proof fn the_next_pin(card: Card, task: Task, next: Int) {
+// The next fixed break is the card's next break, or else comes after it.
+proof fn the_next_fixed(card: Card, task: Task, next: Int) {
   require is_task_of(task, card) and 0 <= next <= card.breaks.size
   claim if next == card.breaks.size {
-    pin_after(task, resumes(card, next)) is none
-  } else if task.pinned.has(card.breaks[next]) {
-    pin_after(task, resumes(card, next)) == card.breaks[next]
+    fixed_after(task, resumes(card, next)) is none
+  } else if task.fixed.has(card.breaks[next]) {
+    fixed_after(task, resumes(card, next)) == card.breaks[next]
   } else {
-    pin_after(task, resumes(card, next)) is not some(pin) or card.breaks[next].end <= pin.start
+    fixed_after(task, resumes(card, next)) is not some(fixed)
+      or card.breaks[next].end <= fixed.start
   }
 }
 
 proof fn a_day_can_be_finished(member: Member, left: Remainder, task: Task) {
-  require task.shift == member.agent.shift and task.pinned == left.fixed
+  require task.shift == member.agent.shift and task.fixed == left.fixed
   require task.pieces == cut_up(left.lengths) and task.earliest == left.earliest
   claim if left.is_of(member) and has_day(member, task.max_stretch) {
     can_finish(task, task.shift.start, 0)
@@ -218,32 +220,27 @@ proof fn a_day_can_be_finished(member: Member, left: Remainder, task: Task) {
       can_finish(task, task.shift.start, 0)
     }
   } by {
-    any_order_of_pins(
-      card.breaks,
-      member.agent.pinned + settled_by(member),
-      left.fixed,
-      left.lengths,
-    )
+    any_order_of_fixed(card.breaks, member.agent.pinned + kept_by(member), left.fixed, left.lengths)
     a_card_finishes(card, task, 0, 0, left.lengths)
   }
 }
 
-proof fn any_order_of_pins(breaks: [Span], pins: [Span], reordered: [Span], lengths: [Int]) {
-  require every rest: Span { pins.has(rest) == reordered.has(rest) }
-  claim keeps_lengths(breaks, pins, lengths) == keeps_lengths(breaks, reordered, lengths)
+proof fn any_order_of_fixed(breaks: [Span], fixed: [Span], reordered: [Span], lengths: [Int]) {
+  require every rest: Span { fixed.has(rest) == reordered.has(rest) }
+  claim keeps_lengths(breaks, fixed, lengths) == keeps_lengths(breaks, reordered, lengths)
 
   if breaks.first() is some(rest) {
-    any_order_of_pins(breaks[1..], pins, reordered, lengths)
-    any_order_of_pins(breaks[1..], pins, reordered, left_after(lengths, rest.end - rest.start))
+    any_order_of_fixed(breaks[1..], fixed, reordered, lengths)
+    any_order_of_fixed(breaks[1..], fixed, reordered, left_after(lengths, rest.end - rest.start))
   }
 }
 
-// A card has both the pinned and the settled breaks, so they can't overlap.
+// A card has both the pinned and the kept breaks, so they can't overlap.
 pub proof fn a_day_has_no_clash(member: Member, max_stretch: Int) {
-  claim if has_day(member, max_stretch) { not remainder.has_clash(member, settled_by(member)) }
+  claim if has_day(member, max_stretch) { not remainder.has_clash(member, kept_by(member)) }
 
   prove every card: Card {
-    if is_day_for(card, member, max_stretch) { not remainder.has_clash(member, settled_by(member)) }
+    if is_day_for(card, member, max_stretch) { not remainder.has_clash(member, kept_by(member)) }
   } by {
     in_order(card.breaks)
   }

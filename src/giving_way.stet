@@ -1,19 +1,19 @@
-// Finds which of the breaks in a notice stay, when the notice has to give way.
+// Finds which of the breaks in a notice are kept, when the notice has to give way.
 //
 // They can't be tried one at a time, since each one that's kept changes the lengths that are left
 // for the whole day, even before it. Nor can every set be tried, since a card may have dozens. But
 // only their total matters to those lengths, so for each total, this walks the shift from one break
-// that stays to the next.
+// that's kept to the next.
 import ./card { total_minutes }
 import ./clock { Minute, Span }
 import ./remainder { Remainder, piece_minutes }
 
-// A break usually stays by having its minutes come off the front. It can also stay by being just
-// what the old module's order has next, and some days are only legal that way.
-pub data Staying { breaks: List<Span> = [], off_the_front: List<Span> = [] }
+// A break is usually kept by having its minutes come off the front. It can also be kept by being
+// just what the old module's order has next, and some days are only legal that way.
+pub data Kept { breaks: List<Span> = [], off_the_front: List<Span> = [] }
 
 // A sooner break outranks any number of later ones.
-fn best_of(found: [Staying]) -> Staying? {
+fn best_of(found: [Kept]) -> Kept? {
   found.max_by(
     each => (each.breaks.map(rest => -rest.start), each.off_the_front.map(rest => -rest.start))
   )
@@ -22,21 +22,21 @@ fn best_of(found: [Staying]) -> Staying? {
 data Place {
   passed: Size,  // how many of the stops are behind
   used: Size,    // the minutes that are off the front of the lengths, or were placed from them
-  owed: Size,    // those that are off the front, and still need breaks that stay
+  owed: Size,    // those that are off the front, and still need breaks to be kept
 }
 
 type Walk {
   shift: Span,
   left: read Remainder,
   max_stretch: Int,
-  stops: List<Span>,       // the fixed breaks and those that may stay, in order
+  stops: List<Span>,       // the fixed breaks and those that may be kept, in order
   next_length: List<Int>,  // of the next break to place, by the minutes that are used
-  known: Map<Place, Staying?> = Map(),
+  known: Map<Place, Kept?> = Map(),
 }
 
-// Soonest first, each break of `in_notice` stays if any legal day has it and those already kept.
-// `left` is what would be left with no notice. None stays if there's no legal day.
-pub fn choose(shift: Span, left: Remainder, in_notice: [Span], max_stretch: Int) -> Staying {
+// Soonest first, each break of `in_notice` is kept if any legal day has it and those already kept.
+// `left` is what would be left with no notice. None is kept if there's no legal day.
+pub fn breaks_to_keep(shift: Span, left: Remainder, in_notice: [Span], max_stretch: Int) -> Kept {
   possible = in_notice.filter(rest => not left.fixed.any(fixed => fixed.overlaps(rest)))
   var walk = Walk {
     shift,
@@ -46,28 +46,28 @@ pub fn choose(shift: Span, left: Remainder, in_notice: [Span], max_stretch: Int)
     next_length: left.lengths.flat_map(length => List.filled_by(length, used => length - used)),
   }
 
-  var found = List<Staying>()
+  var found = List<Kept>()
   for total in 0..=min(total_minutes(possible), walk.next_length.size) {
-    if walk.best_from(Place { passed: 0, used: total, owed: total }) is some(staying) {
-      found.push(staying)
+    if walk.best_from(Place { passed: 0, used: total, owed: total }) is some(kept) {
+      found.push(kept)
     }
   }
 
-  best_of(found) else Staying {}
+  best_of(found) else Kept {}
 }
 
-// The best of the breaks ahead that can stay, or none if the day can't be finished from here.
-fn Walk.best_from(edit self, place: Place) -> Staying? {
+// The best of the breaks ahead that can be kept, or none if the day can't be finished from here.
+fn Walk.best_from(edit self, place: Place) -> Kept? {
   decreases (@stops.size - place.passed, 0)
 
   if @known.get(place) is some(best) { return best }
 
   resumed = if place.passed == 0 { @shift.start } else { @stops[place.passed - 1].end }
-  var found = List<Staying>()
+  var found = List<Kept>()
   for next in place.passed..=@stops.size {
     if next == @stops.size {
       can_finish = @ways_to_cross(resumed, @shift.end, place.used).has(@next_length.size)
-      if can_finish and place.owed == 0 { found.push(Staying {}) }
+      if can_finish and place.owed == 0 { found.push(Kept {}) }
       break
     }
 
@@ -85,10 +85,10 @@ fn Walk.best_from(edit self, place: Place) -> Staying? {
 }
 
 // `place` is just past the stop, but doesn't count its minutes yet.
-fn Walk.ways_to_take(edit self, stop: Span, place: Place) -> List<Staying> {
+fn Walk.ways_to_take(edit self, stop: Span, place: Place) -> List<Kept> {
   decreases (@stops.size - place.passed, 1)
 
-  var found = List<Staying>()
+  var found = List<Kept>()
   if @left.fixed.has(stop) {
     if @best_from(place) is some(later) { found.push(later) }
     return found
@@ -97,16 +97,13 @@ fn Walk.ways_to_take(edit self, stop: Span, place: Place) -> List<Staying> {
   minutes = stop.minutes()
   if minutes <= place.owed
       and @best_from(Place { ..place, owed: place.owed - minutes }) is some(later) {
-    found.push(Staying {
-      breaks: [stop] + later.breaks,
-      off_the_front: [stop] + later.off_the_front,
-    })
+    found.push(Kept { breaks: [stop] + later.breaks, off_the_front: [stop] + later.off_the_front })
   }
 
   is_in_turn = @next_length.get(place.used) is some(length)
     and (minutes == length or (minutes % piece_minutes == 0 and length - minutes >= piece_minutes))
   if is_in_turn and @best_from(Place { ..place, used: place.used + minutes }) is some(later) {
-    found.push(Staying { ..later, breaks: [stop] + later.breaks })
+    found.push(Kept { ..later, breaks: [stop] + later.breaks })
   }
 
   found
