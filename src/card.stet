@@ -94,11 +94,16 @@ pub spec fn keeps_rules(
     and every i in 0..=breaks.size { stretch_before(agent.shift, breaks, i) <= max_stretch }
 }
 
+// The breaks that planning starts from.
+pub fn starting_breaks(old_breaks: [Span], held: Held?) -> List<Span> {
+  if held is some(handed) { handed.breaks } else { old_breaks }
+}
+
 // The breaks that the report calls old.
 pub fn Card.replaced_breaks(self) -> List<Span> {
   claim result == (@held?.breaks else @old_breaks)
 
-  if @held is some(held) { held.breaks } else { @old_breaks }
+  starting_breaks(@old_breaks, @held)
 }
 
 // Whether the breaks are in order, inside the shift, and include the pinned ones.

@@ -16,11 +16,6 @@ pub data Member {
   held: Held? = none,
 }
 
-// The breaks that planning starts from.
-pub fn Member.starting_breaks(self) -> [Span] {
-  if @held is some(held) { held.breaks } else { @old_breaks }
-}
-
 pub fn Member.taken(self) -> List<Span> {
   held = @held else return []
   held.breaks.filter(rest => rest.start < held.now)

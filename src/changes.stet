@@ -6,7 +6,7 @@ import ./handout { Entry, Handout, same_times, within }
 import ./roster { Agent }
 
 // The breaks that went, in the file's order, and the new ones, in the card's.
-pub data Change { was: List<Span>, now: List<Span> }
+pub data Change { removed: List<Span>, added: List<Span> }
 
 // Returns none if the card has just the breaks that were handed out.
 pub fn of_card(card: Card, handed: [Span]) -> Change? {
@@ -19,9 +19,9 @@ pub fn of_card(card: Card, handed: [Span]) -> Change? {
       })
 
   shift = card.agent.shift
-  was = handed.filter(rest => not (within(shift, rest) is some(kept) and card.breaks.has(kept)))
-  now = card.breaks.filter(rest => not handed.any(given => within(shift, given) == rest))
-  if was.is_empty() and now.is_empty() { none } else { Change { was, now } }
+  removed = handed.filter(rest => not (within(shift, rest) is some(kept) and card.breaks.has(kept)))
+  added = card.breaks.filter(rest => not handed.any(given => within(shift, given) == rest))
+  if removed.is_empty() and added.is_empty() { none } else { Change { removed, added } }
 }
 
 // The file's rows for those who are no longer on the roster, in its order.

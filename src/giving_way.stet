@@ -19,6 +19,7 @@ fn best_of(found: [Kept]) -> Kept? {
   )
 }
 
+// How far the walk has come.
 data Place {
   passed: Size,  // how many of the stops are behind
   used: Size,    // the minutes that are off the front of the lengths, or were placed from them

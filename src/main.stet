@@ -69,18 +69,18 @@ fn refuse_slip(now: Now, agents: [Agent]) {
 
 fn run(options: Options) {
   // The limits are the ones that were asked for, and what's printed is the report of that plan.
-  claim before planner.replan(_, limits) {
+  claim before planner.make_plan(_, limits) {
     limits.max_stretch == options.max_stretch
       and limits.min_stretch == options.min_stretch
       and limits.prayer_wait == options.prayer_wait
   }
 
-  claim before planner.replan(everyone, _) {
+  claim before planner.make_plan(everyone, _) {
     any roster.parse(_) returned listed { everyone.members.map(member => member.agent) == listed }
   }
 
   claim before report.render(shown, limits, _) {
-    any planner.replan(_, used) returned planned { planned == shown and used == limits }
+    any planner.make_plan(_, used) returned planned { planned == shown and used == limits }
   }
 
   // A replan is planned and reported from the cards that were read, with the time and the notice
@@ -115,7 +115,7 @@ fn run(options: Options) {
   // A run only succeeds if everyone has a card, and a mistake in the input prints and saves
   // nothing.
   claim if succeeds {
-    every planner.replan(_, _) returned planned { planned.left_out.is_empty() }
+    every planner.make_plan(_, _) returned planned { planned.left_out.is_empty() }
   }
 
   claim if fails Failure.bad_input(_) { io.printed() == "".bytes and io.save never called }
@@ -145,7 +145,7 @@ fn run(options: Options) {
     prayer_wait: options.prayer_wait,
   }
 
-  plan = planner.replan(center, policy)
+  plan = planner.make_plan(center, policy)
   output = report.render(plan, policy, handed_out)
   io.with_stdout(printer => printer(output)) catch e {
     fail Failure.lost_output("the output is incomplete: {e.text()}")

@@ -1,5 +1,6 @@
-// Replans each agent's whole day against everyone else's, until nobody's day can be improved.
-import ./card { Card }
+// Makes a first plan or a replan. It plans each agent's whole day against everyone else's, over and
+// over, until nobody's day can be improved.
+import ./card { Card, starting_breaks }
 import ./center { Center, Member, holds_legal_card }
 import ./clock { Span }
 import ./cost { Cost, Policy, Prices }
@@ -14,7 +15,7 @@ pub data Plan {
   cards: List<Card>,       // one for each of that center's members, in order
 }
 
-pub fn replan(everyone: Center, policy: Policy) -> Plan {
+pub fn make_plan(everyone: Center, policy: Policy) -> Plan {
   claim terminates
 
   // Everyone gets one card or is left out, never both and never neither.
@@ -118,7 +119,7 @@ fn cards_for(center: Center, policy: Policy, leeways: [Leeway]) -> List<Card> {
 
 fn best_days(center: Center, policy: Policy, leeways: [Leeway]) -> List<List<Span>> {
   // Starting from the old plan means that a break only moves for a reason.
-  var days = center.members.map(member => copy member.starting_breaks())
+  var days = center.members.map(member => starting_breaks(member.old_breaks, member.held))
   var coverage = Coverage.empty(center)
   for i, member in center.members { coverage.add_day(member.team, member.agent.shift, days[i]) }
 

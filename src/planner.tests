@@ -19,13 +19,13 @@ fn total_shortage(center: Center, days: [List<Span>]) -> Int {
 fn old_days(center: Center) -> List<List<Span>> { center.members.map(member => member.old_breaks) }
 
 fn new_days(center: Center, policy: Policy = usual) -> List<List<Span>> {
-  plan = replan(center, policy)
+  plan = make_plan(center, policy)
   expect plan.left_out.is_empty()
   plan.cards.map(card => card.breaks)
 }
 
 fn refused(center: Center, policy: Policy) -> List<Text> {
-  replan(center, policy).left_out.map(member => member.agent.name)
+  make_plan(center, policy).left_out.map(member => member.agent.name)
 }
 
 test "a shift with one agent to spare stops going to lunch together" {
@@ -93,7 +93,7 @@ test "everyone whose stretch can't be kept is named" {
     [],
   )
   expect refused(center, usual) == ["a", "c"]
-  expect replan(center, usual).cards.map(card => card.agent.name) == ["b"]
+  expect make_plan(center, usual).cards.map(card => card.agent.name) == ["b"]
 }
 
 fn random_center(edit rng: random.Rng, has_requests: Bool) -> Center {
@@ -432,7 +432,7 @@ fn check_small_replan(seed: u64, notice: Int = 0) -> Set<Text> {
   morning = small_center(edit rng, size: 1 + rng.below(5))
   policy = with_limit_met(morning, small_policy(edit rng))
   everyone = midway(edit rng, morning, notice)
-  plan = replan(everyone, policy)
+  plan = make_plan(everyone, policy)
   expect plan.left_out == everyone.members.filter(
     member => not model.can_keep_notice(member, policy.max_stretch)
       and model.days_despite_notice(member, policy.max_stretch).is_empty()
@@ -552,7 +552,7 @@ fn check_lost_breaks(seed: u64) {
   given = holding(center, [handed], now: shift.start + rng.below(5), notice: 1 + rng.below(200))
   holder = given.members[0]
   legal_days = model.days_by_choice(holder, policy.max_stretch).flat_map(days => days)
-  [card] = replan(given, policy).cards else {
+  [card] = make_plan(given, policy).cards else {
     expect legal_days.is_empty()
     return
   }
@@ -611,7 +611,7 @@ test "replanning from a replan's own cards with the same notice changes nothing"
 fn check_replanning_again(seed: u64, is_small: Bool, notice: Int) {
   (center, policy) = drawn_replan(seed, is_small, notice)
   now = center.members[0].held?.now else panic("everyone holds a card")
-  plan = replan(center, policy)
+  plan = make_plan(center, policy)
   days = plan.cards.map(card => card.breaks)
   expect new_days(holding(plan.center, days, now, notice), policy) == days
 }
@@ -623,7 +623,7 @@ test "a notice costs nobody their card, and what happens in it doesn't depend on
 ) {
   notice = 1 + Int(minutes) % if is_small { 60 } else { 256 }
   (center, policy) = drawn_replan(seed, is_small, notice)
-  plan = replan(center, policy)
+  plan = make_plan(center, policy)
   without = refused(drawn_replan(seed, is_small, notice: 0).0, policy)
   expect plan.left_out.all(member => without.has(member.agent.name))
 

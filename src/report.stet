@@ -77,7 +77,7 @@ fn changes_text(plan: Plan, handout: Handout) -> Text {
 }
 
 fn change_line(name: Str, change: Change) -> Text {
-  "  {printf.replace_control_chars(name)}: was {listed(change.was)}; now {listed(change.now)}\n"
+  "  {printf.replace_control_chars(name)}: was {listed(change.removed)}; now {listed(change.added)}\n"
 }
 
 fn listed(breaks: [Span]) -> Text {
@@ -89,8 +89,13 @@ fn cards_and_tables(center: Center, cards: [Card], prayer_wait: Minute) -> Text 
   claim every card in cards { result.contains(card_text(card, prayer_wait)) }
 
   // Both tables show the shortages of the very breaks that the cards have.
-  claim before quarters_table(_, was, now) { are_shortages_of(center, cards, was, now) }
-  claim before totals_table(_, was, now, _, _) { are_shortages_of(center, cards, was, now) }
+  claim before quarters_table(_, old_short, new_short) {
+    are_shortages_of(center, cards, old_short, new_short)
+  }
+
+  claim before totals_table(_, old_short, new_short, _, _) {
+    are_shortages_of(center, cards, old_short, new_short)
+  }
 
   before = Shortages(center, cards.map(card => card.replaced_breaks()))
   after = Shortages(center, cards.map(card => card.breaks))

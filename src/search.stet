@@ -18,9 +18,11 @@ data Path { progress: Progress = Progress {}, cost: Cost = Cost {}, last: Step? 
 
 data Progress { pieces_taken: Size = 0, prayers_settled: Size = 0 }
 
-// A break, and where to find the path that led to it.
-data Step { rest: Span, from: Place }
-data Place { resumed: Minute, index: Size }
+// A break, and the path that led to it.
+data Step { rest: Span, from: PathId }
+
+// Where to find a path among a search's paths.
+data PathId { resumed: Minute, index: Size }
 
 type Search {
   shift: Span,
@@ -119,7 +121,7 @@ pub fn best_day(
   spec is_possible = grid == 1 and left.is_of(member) and has_day(member, policy.max_stretch)
   proof a_day_can_be_finished(member, left, search.task())
 
-  var best: (Cost, Place)? = none
+  var best: (Cost, PathId)? = none
   for resumed in agent.shift.start..agent.shift.end + 1 {
     invariant if is_possible and best is none { has_hope(search.task(), search.paths, resumed) }
 
@@ -128,15 +130,15 @@ pub fn best_day(
       invariant search.has_task_of(fresh) and search.paths[resumed - agent.shift.start] == here
       invariant if is_possible and best is none { search.has_hope_from(resumed, here, index) }
 
-      place = Place { resumed, index }
-      search.try_next_breaks(place)
-      cost = search.cost_to_finish(place) else continue
-      if best is not some((lowest, _)) or cost < lowest { best = (cost, place) }
+      id = PathId { resumed, index }
+      search.try_next_breaks(id)
+      cost = search.cost_to_finish(id) else continue
+      if best is not some((lowest, _)) or cost < lowest { best = (cost, id) }
     }
   }
 
-  (_, place) = try best
-  search.breaks_before(place)
+  (_, id) = try best
+  search.breaks_before(id)
 }
 
 fn pieces_of(lengths: [Int]) -> List<Piece> {
@@ -162,14 +164,14 @@ fn pieces_of(lengths: [Int]) -> List<Piece> {
   pieces
 }
 
-fn Search.path_at(self, place: Place) -> Path { @paths[place.resumed - @shift.start][place.index] }
+fn Search.path_at(self, id: PathId) -> Path { @paths[id.resumed - @shift.start][id.index] }
 
 fn Search.next_fixed(self, resumed: Minute) -> Span? {
   @fixed.first_where(rest => rest.start >= resumed)
 }
 
 // Extends a path by each break that could come next: the next fixed one, or some pieces before it.
-fn Search.try_next_breaks(edit self, from: Place) {
+fn Search.try_next_breaks(edit self, from: PathId) {
   claim @only_grew_after(old self, from.resumed)
   claim if @grid == 1 and can_go_on(@task(), from.resumed, @path_at(from).progress.pieces_taken) {
     has_hope(@task(), @paths, from.resumed + 1)
@@ -207,7 +209,7 @@ fn Search.try_next_breaks(edit self, from: Place) {
   }
 }
 
-fn Search.extend(edit self, from: Place, rest: Span, pieces_taken: Size, splits: Int) {
+fn Search.extend(edit self, from: PathId, rest: Span, pieces_taken: Size, splits: Int) {
   proved require from.resumed <= rest.start
   claim @only_grew_after(old self, from.resumed)
   claim if can_finish(@task(), rest.end, pieces_taken) {
@@ -240,7 +242,7 @@ fn Search.extend(edit self, from: Place, rest: Span, pieces_taken: Size, splits:
 }
 
 // The whole day's cost if the agent works from here to the end, or none if that's not allowed.
-fn Search.cost_to_finish(self, from: Place) -> Cost? {
+fn Search.cost_to_finish(self, from: PathId) -> Cost? {
   claim (result is not none) == is_done(@task(), from.resumed, @path_at(from).progress.pieces_taken)
 
   path = @path_at(from)
@@ -255,13 +257,13 @@ fn Search.cost_to_finish(self, from: Place) -> Cost? {
   cost
 }
 
-fn Search.breaks_before(self, end: Place) -> List<Span> {
-  var breaks = List<Span>(), place = end
-  while @path_at(place).last is some(step) {
-    decreases place.resumed
+fn Search.breaks_before(self, end: PathId) -> List<Span> {
+  var breaks = List<Span>(), id = end
+  while @path_at(id).last is some(step) {
+    decreases id.resumed
 
     breaks.push(step.rest)
-    place = step.from
+    id = step.from
   }
 
   breaks.reversed()
