@@ -6,7 +6,8 @@
 // that's kept to the next.
 import ./card { total_minutes }
 import ./clock { Minute, Span }
-import ./remainder { Remainder, piece_minutes }
+import ./cutting
+import ./remainder { Remainder }
 
 // A break is usually kept by having its minutes come off the front. It can also be kept by being
 // just what the old module's order has next, and some days are only legal that way.
@@ -31,6 +32,7 @@ type Walk {
   left: read Remainder,
   max_stretch: Int,
   stops: List<Span>,       // the fixed breaks and those that may be kept, in order
+  minutes_to_use: Int,     // of all the lengths together
   next_length: List<Int>,  // of the next break to place, by the minutes that are used
   known: Map<Place, Kept?> = Map(),
 }
@@ -44,11 +46,12 @@ pub fn breaks_to_keep(shift: Span, left: Remainder, in_notice: [Span], max_stret
     left,
     max_stretch,
     stops: (left.fixed + possible).sorted_by(rest => rest.start),
+    minutes_to_use: left.lengths.sum(),
     next_length: left.lengths.flat_map(length => List.filled_by(length, used => length - used)),
   }
 
   var found = List<Kept>()
-  for total in 0..=min(total_minutes(possible), walk.next_length.size) {
+  for total in 0..=min(total_minutes(possible), walk.minutes_to_use) {
     if walk.best_from(Place { passed: 0, used: total, owed: total }) is some(kept) {
       found.push(kept)
     }
@@ -67,7 +70,7 @@ fn Walk.best_from(edit self, place: Place) -> Kept? {
   var found = List<Kept>()
   for next in place.passed..=@stops.size {
     if next == @stops.size {
-      can_finish = @ways_to_cross(resumed, @shift.end, place.used).has(@next_length.size)
+      can_finish = @ways_to_cross(resumed, @shift.end, place.used).has(@minutes_to_use)
       if can_finish and place.owed == 0 { found.push(Kept {}) }
       break
     }
@@ -102,7 +105,7 @@ fn Walk.ways_to_take(edit self, stop: Span, place: Place) -> List<Kept> {
   }
 
   is_in_turn = @next_length.get(place.used) is some(length)
-    and (minutes == length or (minutes % piece_minutes == 0 and length - minutes >= piece_minutes))
+    and (minutes == length or cutting.can_cut(length, minutes))
   if is_in_turn and @best_from(Place { ..place, used: place.used + minutes }) is some(later) {
     found.push(Kept { ..later, breaks: [stop] + later.breaks })
   }
@@ -119,9 +122,9 @@ fn Walk.ways_to_cross(self, resumed: Minute, until: Minute, used: Size) -> List<
   earliest = max(resumed, @left.earliest)
   if earliest - resumed > @max_stretch { return ways }
 
-  for pieces in 1..=@next_length.size {
+  for pieces in 1..=@minutes_to_use {
     length = @next_length.get(used + placed) else break
-    placed += if length >= 2 * piece_minutes { piece_minutes } else { length }
+    placed += cutting.first_piece(length)
     if earliest + placed > until { break }
     if until - resumed - placed <= (pieces + 1) * @max_stretch { ways.push(used + placed) }
   }

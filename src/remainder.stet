@@ -6,9 +6,6 @@ import ./card { total_minutes }
 import ./center { Member }
 import ./clock { Span }
 
-// A break is never split into pieces shorter than this.
-pub const piece_minutes = 15
-
 pub data Remainder {
   fixed: List<Span>,   // in order
   lengths: List<Int>,  // of the breaks that are still to be placed, in order

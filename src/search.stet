@@ -6,8 +6,9 @@ import ./card { Card, is_alike_until }
 import ./center { Member }
 import ./clock { Minute, Span }
 import ./cost { Cost, Policy, Prices }
+import ./cutting
 import ./prayer { PrayerTime }
-import ./remainder { Remainder, kept_by, lengths_left, lengths_of, piece_minutes }
+import ./remainder { Remainder, kept_by, lengths_left, lengths_of }
 
 // A break that can move is made of pieces, which are usually taken together.
 data Piece { minutes: Int, ends_break: Bool }
@@ -150,12 +151,13 @@ fn pieces_of(lengths: [Int]) -> List<Piece> {
     invariant pieces + cut_up(lengths[at..]) == cut_up(lengths)
 
     var left = length
-    while left >= 2 * piece_minutes {
+    while cutting.first_piece(left) < left {
       invariant left > 0
       invariant pieces + cut_up([left] + lengths[at + 1..]) == cut_up(lengths)
 
-      pieces.push(Piece { minutes: piece_minutes, ends_break: false })
-      left -= piece_minutes
+      minutes = cutting.first_piece(left)
+      pieces.push(Piece { minutes, ends_break: false })
+      left -= minutes
     }
 
     pieces.push(Piece { minutes: left, ends_break: true })
