@@ -1,5 +1,6 @@
 // What makes one agent's day better than another that also keeps the rules.
-import ./clock { Minute, Span, minutes_per_day }
+import ./clock { Minute, Span }
+import ./notice { Notice, Upset }
 import ./prayer
 import ./roster { Agent }
 
@@ -11,7 +12,7 @@ pub data Policy {
 
 // Costs compare field by field, so no saving in a later field makes up for an earlier one.
 pub data Cost {
-  in_notice: Int = 0,  // if the notice gives way, what's lost from it and the others before its end
+  upset: Upset = Upset {},  // only where a notice gives way
   missed_prayers: Int = 0,
   splits: Int = 0,    // how many more breaks there are than the old module gave
   crowding: Int = 0,  // how many stretches of work are shorter than `min_stretch`
@@ -20,10 +21,6 @@ pub data Cost {
 }
 
 Cost is Ordered
-
-// Losing a break that could stay in the notice costs more than any number of new ones in it. This
-// isn't a field of its own, since a larger Cost slows every search.
-const lost_break = minutes_per_day
 
 // Whether to give up a day that keeps the rules for one that has this cost. Spacing is only a
 // preference, so it's no reason to leave the center shorter than it was.
@@ -48,8 +45,7 @@ pub type Prices {
   start: Minute,
   shortage: List<Int>,
   pressure: List<Int>,
-  notice_end: Int = 0,
-  staying_ends: List<Int> = [],  // by minute, when a break to keep that starts then ends, or 0
+  notice: Notice? = none,  // only where one gives way
 }
 
 // `gaps` has, for each minute of the shift, the largest gap that this agent could narrow.
@@ -69,24 +65,24 @@ pub fn Prices.new(shift: Span, gaps: [Int]) -> Prices {
 pub fn Prices.free(shift: Span) -> Prices { Prices(shift, List.filled(shift.minutes(), 0)) }
 
 // The prices for giving as much warning as possible. They know nothing of the queues: a break costs
-// more the longer before `notice_end` it comes. `staying` are the breaks in the notice to keep.
-pub fn Prices.for_notice(shift: Span, notice_end: Int, staying: [Span]) -> Prices {
+// more the longer before `notice_end` it comes. `kept` are the breaks in the notice to keep.
+pub fn Prices.for_notice(shift: Span, notice_end: Int, kept: [Span]) -> Prices {
   gaps = List.filled_by(shift.minutes(), at => max(notice_end - (shift.start + at), 0))
-  var staying_ends = List.filled(shift.minutes(), 0)
-  for rest in staying { staying_ends[rest.start - shift.start] = rest.end }
-  Prices { ..Prices(shift, gaps), notice_end, staying_ends }
+  Prices { ..Prices(shift, gaps), notice: Notice(shift, notice_end, kept) }
 }
 
-// This is in the search's innermost loop, and a loop in here makes fine grids up to 40% slower.
-pub fn Prices.charge(self, edit cost: Cost, rest: Span) {
+// Charges for working from `resumed`, and then taking `rest`.
+pub fn Prices.charge(self, edit cost: Cost, resumed: Minute, rest: Span) {
   from = rest.start - @start
   to = rest.end - @start
-  if rest.start < @notice_end {
-    cost.in_notice += if @staying_ends[from] == rest.end { -lost_break } else { 1 }
-  }
-
   cost.shortage += @shortage[to] - @shortage[from]
   cost.pressure += @pressure[to] - @pressure[from]
+  if @notice is some(given) { given.charge(edit cost.upset, resumed, rest) }
+}
+
+// Charges for working from `resumed` to the end of the shift.
+pub fn Prices.charge_last_stretch(self, edit cost: Cost, resumed: Minute) {
+  if @notice is some(given) { given.charge_last_stretch(edit cost.upset, resumed) }
 }
 
 pub fn of_day(
@@ -97,19 +93,15 @@ pub fn of_day(
   prices: Prices,
 ) -> Cost {
   missed_prayers = prayer.missed(agent, breaks, policy.prayer_wait).size
-  var cost = Cost {
-    in_notice: prices.staying_ends.count(end => end > 0) * lost_break,  // until each is found
-    missed_prayers,
-    splits: breaks.size - old_breaks.size,
-  }
-
+  var cost = Cost { missed_prayers, splits: breaks.size - old_breaks.size }
   var resumed = agent.shift.start
   for rest in breaks {
     cost.crowding += policy.crowding(rest.start - resumed)
-    prices.charge(edit cost, rest)
+    prices.charge(edit cost, resumed, rest)
     resumed = rest.end
   }
 
   cost.crowding += policy.crowding(agent.shift.end - resumed)
+  prices.charge_last_stretch(edit cost, resumed)
   cost
 }

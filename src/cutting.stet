@@ -4,7 +4,7 @@ const piece_minutes = 15
 
 // Whether a break that has `length` minutes left may be cut after `minutes` of them.
 pub fn can_cut(length: Int, minutes: Int) -> Bool {
-  minutes % piece_minutes == 0 and length - minutes >= piece_minutes
+  minutes % piece_minutes == 0 and minutes + piece_minutes <= length
 }
 
 // The shortest piece that such a break may start with, which is all of it if it can't be cut.

@@ -32,7 +32,7 @@ type Walk {
   left: read Remainder,
   max_stretch: Int,
   stops: List<Span>,       // the fixed breaks and those that may be kept, in order
-  minutes_to_use: Int,     // of all the lengths together
+  minutes_to_use: Size,    // of all the lengths together
   next_length: List<Int>,  // of the next break to place, by the minutes that are used
   known: Map<Place, Kept?> = Map(),
 }

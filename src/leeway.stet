@@ -4,6 +4,7 @@ import ./card { Card, Held }
 import ./center { Member, holds_legal_card }
 import ./clock { Span }
 import ./cost { Policy, Prices }
+import ./notice { Upset }
 import ./remainder { Remainder }
 import ./search
 import ./giving_way
@@ -85,15 +86,17 @@ fn choose_grid(
 ) -> (Int, List<Span>)? {
   claim if left.is_of(member) and search.has_day(member, policy.max_stretch) { result is not none }
 
-  var outcomes = List<((Int, List<Span>), (Int, Int, Int))>()
+  var outcomes = List<((Int, List<Span>), (Upset, Int, Int))>()
   for grid in grids {
     day = search.best_day(member, left, policy, prices, grid) else continue
     found = cost.of_day(member.agent, member.old_breaks, day, policy, prices)
-    if found.in_notice == 0 and found.missed_prayers == 0 and day.size == left.fewest_breaks() {
+    if (found.upset == Upset {})
+        and found.missed_prayers == 0
+        and day.size == left.fewest_breaks() {
       return (grid, day)
     }
 
-    outcomes.push(((grid, day), (found.in_notice, found.missed_prayers, found.splits)))
+    outcomes.push(((grid, day), (found.upset, found.missed_prayers, found.splits)))
   }
 
   (try outcomes.min_by(outcome => outcome.1)).0

@@ -180,11 +180,12 @@ fn Search.try_next_breaks(edit self, from: PathId) {
   }
 
   latest_start = from.resumed + @policy.max_stretch
-  taken = @path_at(from).progress.pieces_taken
+  before = @path_at(from)
+  taken = before.progress.pieces_taken
   var latest_end = @shift.end
   if @next_fixed(from.resumed) is some(fixed) {
     latest_end = fixed.start
-    if fixed.start <= latest_start { @extend(from, fixed, pieces_taken: taken, splits: 0) }
+    if fixed.start <= latest_start { @extend(from, before, fixed, pieces_taken: taken, splits: 0) }
   }
 
   var minutes = 0
@@ -203,7 +204,7 @@ fn Search.try_next_breaks(edit self, from: PathId) {
     while start <= latest_start and start + minutes <= latest_end {
       invariant @has_tried(from.resumed, taken, i, start)
 
-      @extend(from, Span { start, end: start + minutes }, pieces_taken: i + 1, splits)
+      @extend(from, before, Span { start, end: start + minutes }, pieces_taken: i + 1, splits)
       start += @grid
     }
 
@@ -211,21 +212,28 @@ fn Search.try_next_breaks(edit self, from: PathId) {
   }
 }
 
-fn Search.extend(edit self, from: PathId, rest: Span, pieces_taken: Size, splits: Int) {
+// `before` is the path at `from`. Looking it up here, for each break, makes the search slower.
+fn Search.extend(
+  edit self,
+  from: PathId,
+  before: Path,
+  rest: Span,
+  pieces_taken: Size,
+  splits: Int,
+) {
   proved require from.resumed <= rest.start
   claim @only_grew_after(old self, from.resumed)
   claim if can_finish(@task(), rest.end, pieces_taken) {
     has_hope(@task(), @paths, from.resumed + 1)
   }
 
-  before = @path_at(from)
   var cost = before.cost, prayers_settled = before.progress.prayers_settled
   cost.splits += splits
   cost.crowding += @policy.crowding(rest.start - from.resumed)
-  @prices.charge(edit cost, rest)
+  @prices.charge(edit cost, from.resumed, rest)
 
   // A prayer is settled once a break honors it, or once no later break could.
-  for time in @prayers[prayers_settled..] {
+  while @prayers.get(prayers_settled) is some(time) {
     if not prayer.is_honored_by(rest, time, @policy.prayer_wait) {
       if time + @policy.prayer_wait >= rest.end { break }
       cost.missed_prayers += 1
@@ -256,6 +264,7 @@ fn Search.cost_to_finish(self, from: PathId) -> Cost? {
   var cost = path.cost
   cost.missed_prayers += @prayers.size - path.progress.prayers_settled
   cost.crowding += @policy.crowding(worked)
+  @prices.charge_last_stretch(edit cost, from.resumed)
   cost
 }
 
