@@ -3,7 +3,7 @@
 import ./card { Card, Held }
 import ./center { Member, holds_legal_card }
 import ./clock { Span }
-import ./cost { Policy, Prices }
+import ./cost { Cost, Policy, Prices }
 import ./notice { Upset }
 import ./remainder { Remainder }
 import ./search
@@ -50,8 +50,8 @@ pub fn Leeway.of(member: Member, policy: Policy) -> Leeway? {
 }
 
 fn leeway_in(member: Member, left: Remainder, policy: Policy) -> Leeway? {
-  (grid, _) = try choose_grid(member, left, policy, Prices.free(member.agent.shift))
-  Leeway { left, grid }
+  draft = try best_draft(member, left, policy, Prices.free(member.agent.shift))
+  Leeway { left, grid: draft.grid }
 }
 
 // A legal day for someone who has none that keeps the notice. Each break in the notice is kept if
@@ -69,37 +69,42 @@ fn least_sudden_day(member: Member, held: Held, policy: Policy) -> List<Span>? {
   // Spacing is only a preference, so it's no reason to give less warning.
   limits = Policy { ..policy, min_stretch: 0 }
   prices = Prices.for_notice(shift, held.notice_end(), kept.breaks)
-  if kept.breaks.is_empty() { return (try choose_grid(unbound, left, limits, prices)).1 }
+  if kept.breaks.is_empty() {
+    return (try best_draft(unbound, left, limits, prices)).breaks
+  }
 
   less_kept = Remainder.after(unbound, member.taken() + kept.off_the_front, held.now)
     else panic("a legal day has the kept breaks")
-  (choose_grid(unbound, less_kept, limits, prices) else panic("so the search finds one")).1
+  draft = best_draft(unbound, less_kept, limits, prices) else panic("so the search finds one")
+  draft.breaks
 }
 
-// Returns the coarsest grid that upsets the notice no more, misses no more prayers and splits no
-// more breaks than any other, with its best day. It's none if no grid has a legal day.
-fn choose_grid(
-  member: Member,
-  left: Remainder,
-  policy: Policy,
-  prices: Prices,
-) -> (Int, List<Span>)? {
+// The best day on one grid.
+data Draft { grid: Int, breaks: List<Span>, faults: Faults }
+
+// The parts of a day's cost that are worth a finer grid. They compare in this order.
+data Faults { upset: Upset, missed_prayers: Int, splits: Int }
+
+Faults is Ordered
+
+// Returns the draft with the fewest faults, on the coarsest grid that has so few. It's none if no
+// grid has a legal day.
+fn best_draft(member: Member, left: Remainder, policy: Policy, prices: Prices) -> Draft? {
   claim if left.is_of(member) and search.has_day(member, policy.max_stretch) { result is not none }
 
-  var outcomes = List<((Int, List<Span>), (Upset, Int, Int))>()
+  unavoidable_splits = left.fewest_breaks() - member.old_breaks.size
+  fewest_possible = Faults { upset: Upset {}, missed_prayers: 0, splits: unavoidable_splits }
+  var drafts = List<Draft>()
   for grid in grids {
-    day = search.best_day(member, left, policy, prices, grid) else continue
-    found = cost.of_day(member.agent, member.old_breaks, day, policy, prices)
-    if (found.upset == Upset {})
-        and found.missed_prayers == 0
-        and day.size == left.fewest_breaks() {
-      return (grid, day)
-    }
-
-    outcomes.push(((grid, day), (found.upset, found.missed_prayers, found.splits)))
+    breaks = search.best_day(member, left, policy, prices, grid) else continue
+    Cost { upset, missed_prayers, splits, .. } =
+      cost.of_day(member.agent, member.old_breaks, breaks, policy, prices)
+    draft = Draft { grid, breaks, faults: Faults { upset, missed_prayers, splits } }
+    if draft.faults == fewest_possible { return draft }
+    drafts.push(draft)
   }
 
-  (try outcomes.min_by(outcome => outcome.1)).0
+  try drafts.min_by(draft => draft.faults)
 }
 
 // The card keeps the notice if any legal day does. Either way, its breaks before the notice ends
