@@ -1,8 +1,8 @@
 // How a replan's cards differ from the ones that were handed out.
 import unicode
 import ./card { Card }
-import ./clock { Span }
-import ./handout { Entry, Handout, same_times, within }
+import ./clock { Span, same_times, within }
+import ./handout { Entry, Handout }
 import ./roster { Agent }
 
 // The breaks that went, in the file's order, and the new ones, in the card's.

@@ -33,6 +33,26 @@ pub fn next_at(time: TimeOfDay, earliest: TimeOfDay) -> Minute {
   if time >= earliest { time } else { time + minutes_per_day }
 }
 
+// A shift starts on the first day and is shorter than one, so it passes each time of day at most
+// once.
+pub type Shift = Span where it.start < minutes_per_day and it.end - it.start < minutes_per_day
+
+// Whether the clock shows the same when both breaks start, and they're as long as each other.
+pub spec fn same_times(one: Span, other: Span) -> Bool {
+  one.start % 1440 == other.start % 1440 and one.end - one.start == other.end - other.start
+}
+
+// Returns the break that has these times in the shift, or none if it isn't wholly inside.
+pub fn within(shift: Shift, rest: Span) -> Span? {
+  claim every found: Span {
+    (result == found) == (shift.encloses(found) and same_times(found, rest))
+  }
+
+  start = next_at(time_of_day(rest.start), shift.start)
+  end = start + rest.minutes()
+  if end <= shift.end { Span { start, end } } else { none }
+}
+
 // Reads a time such as 9:05 or 17:30. Midnight may be written as 24:00.
 pub fn parse(text: Str) -> TimeOfDay? {
   if text == "24:00" { return 0 }
@@ -52,21 +72,22 @@ fn parse_two_days(text: Str) -> Minute? {
 
 pub fn format(minute: Int) -> Text { format_two_days(time_of_day(minute)) }
 
-fn format_two_days(minute: Minute) -> Text {
+// Counts on past midnight, as the time of a replan does, so 26:00 is two the next morning.
+pub fn format_two_days(minute: Minute) -> Text {
   "{(minute / 60).zero_pad(2)}:{(minute % 60).zero_pad(2)}"
 }
 
-// The time of a replan. It counts on past midnight, so 26:00 is two the next morning.
-pub data Now { minute: Minute, is_bare: Bool = false }
+// The time of a replan, as it was typed after --now.
+pub data TypedNow { minute: Minute, is_bare: Bool }
 
-pub Now is Shown {
+pub TypedNow is Shown {
   fn text(self) -> Text { format_two_days(@minute) }
 }
 
-pub Now is FromText {
+pub TypedNow is FromText {
   misfit = "must be a time from 0:00 to 47:59"
 
-  fn read(text: Str) -> Now? {
-    Now { minute: try parse_two_days(text), is_bare: is_bare(text) }
+  fn read(text: Str) -> TypedNow? {
+    TypedNow { minute: try parse_two_days(text), is_bare: is_bare(text) }
   }
 }

@@ -15,6 +15,7 @@ test "a printed time reads back" {
 
 test "the time of a replan counts on to 47:59" {
   (text, minute) = each(("00:00", 0), ("09:10", 550), ("24:00", 1440), ("47:59", 2879))
-  expect Now.read(text) == Now { minute } and "{Now { minute }}" == text
-  expect Now.read(each("", "9", "48:00", "26:60", "-1:00", "26:5")) is none
+  now = TypedNow { minute, is_bare: false }
+  expect TypedNow.read(text) == now and "{now}" == text
+  expect TypedNow.read(each("", "9", "48:00", "26:60", "-1:00", "26:5")) is none
 }

@@ -1,7 +1,6 @@
 // What makes one agent's day better than another that also keeps the rules.
 import ./clock { Minute, Span }
 import ./notice { Notice, Upset }
-import ./prayer
 import ./roster { Agent }
 
 pub data Policy {
@@ -92,7 +91,7 @@ pub fn of_day(
   policy: Policy,
   prices: Prices,
 ) -> Cost {
-  missed_prayers = prayer.missed(agent, breaks, policy.prayer_wait).size
+  missed_prayers = agent.missed_prayers(breaks, policy.prayer_wait).size
   var cost = Cost { missed_prayers, splits: breaks.size - old_breaks.size }
   var resumed = agent.shift.start
   for rest in breaks {

@@ -2,8 +2,8 @@
 import csv
 import unicode
 import ./card { Card, Held }
-import ./clock { Minute, Now, Span, minutes_per_day }
-import ./roster { Agent, Shift }
+import ./clock { Minute, Shift, Span, minutes_per_day }
+import ./roster { Agent }
 import ./sheet { Row }
 import ./slip
 
@@ -14,7 +14,7 @@ pub data Entry { name: Text, breaks: List<Span> }
 pub type Entries = Map<Text, Entry>
 
 // What a replan starts from.
-pub data Handout { entries: Entries, now: Now, notice: Minute = 0 }
+pub data Handout { entries: Entries, now: Minute, notice: Minute = 0 }
 
 // An agent with no row was handed no breaks.
 pub fn Handout.breaks_of(self, agent: Agent) -> [Span] {
@@ -25,30 +25,15 @@ pub fn Handout.breaks_of(self, agent: Agent) -> [Span] {
 pub fn Handout.held_by(self, agent: Agent) -> Held {
   // Just the breaks that aren't wholly inside the shift are dropped.
   claim every rest: Span {
-    result.breaks.has(rest) == any given in @breaks_of(agent) { within(agent.shift, given) == rest }
+    result.breaks.has(rest)
+      == any given in @breaks_of(agent) { clock.within(agent.shift, given) == rest }
   }
 
   claim every i in 1..result.breaks.size { result.breaks[i - 1].start <= result.breaks[i].start }
-  claim result.now == @now.minute and result.notice == @notice
+  claim result.now == @now and result.notice == @notice
 
-  breaks = @breaks_of(agent).filter_map(rest => within(agent.shift, rest))
-  Held { breaks: breaks.sorted_by(rest => rest.start), now: @now.minute, notice: @notice }
-}
-
-// Whether the clock shows the same when both breaks start, and they're as long as each other.
-pub spec fn same_times(one: Span, other: Span) -> Bool {
-  one.start % 1440 == other.start % 1440 and one.end - one.start == other.end - other.start
-}
-
-// Returns the break that has these times in the shift, or none if it isn't wholly inside.
-pub fn within(shift: Shift, rest: Span) -> Span? {
-  claim every found: Span {
-    (result == found) == (shift.encloses(found) and same_times(found, rest))
-  }
-
-  start = clock.next_at(clock.time_of_day(rest.start), shift.start)
-  end = start + rest.minutes()
-  if end <= shift.end { Span { start, end } } else { none }
+  breaks = @breaks_of(agent).filter_map(rest => clock.within(agent.shift, rest))
+  Held { breaks: breaks.sorted_by(rest => rest.start), now: @now, notice: @notice }
 }
 
 pub fn parse(text: Str, agents: [Agent]) -> Entries {

@@ -50,7 +50,7 @@ test "breaks are refused just when two of them share a minute of the clock" (
 
 test "an agent holds the breaks that are wholly inside their present shift, in order" {
   entries = parse(header + "HALA,5:45-6:00;21:50-22:05;23:50-0:05;12:00-12:15\nNour,5:46-6:01", [])
-  handout = Handout { entries, now: Now { minute: 1560 } }
+  handout = Handout { entries, now: 1560 }
   agent = Agent { name: "Hala", languages: ["Arabic"], shift: span(1320, 480) }
   expect handout.held_by(agent) == Held { breaks: [span(1430, 15), span(1785, 15)], now: 1560 }
   expect handout.held_by(Agent { ..agent, name: each("Nour", "Sara") }).breaks.is_empty()

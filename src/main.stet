@@ -5,7 +5,7 @@ import cli
 import io
 import system
 import ./center { Center }
-import ./clock { Minute, Now }
+import ./clock { Minute, TypedNow }
 import ./cost { Policy }
 import ./forecast
 import ./handout { Handout }
@@ -25,7 +25,7 @@ data Options {
   prayer_wait: Minute = 30,   // how long after its time a prayer may start
   save: cli.File?,            // also write the cards to this CSV
   cards: cli.File?,           // replan from these cards, a CSV of agent, breaks
-  now: Now?,                  // the time of the replan, where 26:00 is two the next morning
+  now: TypedNow?,             // the time of the replan, where 26:00 is two the next morning
   notice: Minute?,            // how long from --now breaks are left alone, or 0 if it's not given
 }
   where notice is none or cards is not none, "--notice can only be given with --cards",
@@ -55,14 +55,14 @@ fn would_replace(save: cli.File, input: cli.File) -> Bool {
   io.is_same_file(save.path(), input.path()) catch _ { false }
 }
 
-fn refuse_slip(now: Now, agents: [Agent]) {
+fn refuse_slip(now: TypedNow, agents: [Agent]) {
   meant = slip.of_now(now, agents)
   if meant.is_empty() { return }
 
-  padded = Now { minute: now.minute }
+  padded = TypedNow { ..now, is_bare: false }
   question = slip.question(
-    meant.map(time => "{time}").join(" or "),
-    if slip.of_now(padded, agents).is_empty() { "{padded}" } else { none },
+    meant.map(time => clock.format_two_days(time)).join(" or "),
+    if slip.of_now(padded, agents).is_empty() { clock.format_two_days(now.minute) } else { none },
   )
   fail Failure.bad_input("every shift starts after --now; {question}")
 }
@@ -88,7 +88,7 @@ fn run(options: Options) {
   claim before Center.new(_, _, given) {
     (given is none) == (options.cards is none)
       and if given is some(cards) {
-        options.now == cards.now
+        options.now?.minute == cards.now
           and cards.notice == (options.notice else 0)
           and any handout.parse(_, _) returned entries { entries == cards.entries }
       }
@@ -130,7 +130,7 @@ fn run(options: Options) {
   needs = read(options.forecast, forecast.parse)
   handed_out: Handout? = if options.cards is some(file) and options.now is some(now) {
     entries = read(file, text => handout.parse(text, agents))
-    Handout { entries, now, notice: options.notice else 0 }
+    Handout { entries, now: now.minute, notice: options.notice else 0 }
   } else {
     none
   }

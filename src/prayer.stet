@@ -1,6 +1,5 @@
 // What it takes to honor a requested prayer time.
-import ./clock { Minute, Span, TimeOfDay, minutes_per_day }
-import ./roster { Agent, Shift }
+import ./clock { Minute, Shift, Span, TimeOfDay, minutes_per_day }
 
 const minutes_to_pray = 10
 
@@ -80,10 +79,4 @@ pub fn outcome(shift: Span, breaks: [Span], time: PrayerTime, wait: Minute) -> O
   }
 
   if needs_break(shift, time, wait) { :missed } else { :off_shift }
-}
-
-pub fn missed(agent: Agent, breaks: [Span], wait: Minute) -> List<PrayerTime> {
-  claim result == agent.prayers.filter(time => is_missed(agent.shift, breaks, time, wait))
-
-  agent.prayers.filter(time => outcome(agent.shift, breaks, time, wait) is :missed)
 }

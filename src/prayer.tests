@@ -1,4 +1,5 @@
 import random
+import ./roster
 import ./samples { roster_header, span }
 
 const nine_to_five = span(540, 480)
@@ -56,7 +57,7 @@ test "a prayer is missed exactly when the shift leaves no time for it, at any ti
   row = "Mona,Arabic,{clock.format(shift.start)},{clock.format(shift.end)},,"
   for time in 0..1440 {
     agent = roster.parse("{roster_header}\n{row}{clock.format(time)}")[0]
-    expect missed(agent, breaks, wait).size
+    expect agent.missed_prayers(breaks, wait).size
       == [time - 1440, time, time + 1440].count(at => not has_time_to_pray(shift, breaks, at, wait))
   }
 }

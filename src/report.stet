@@ -5,7 +5,7 @@ import unicode
 import ./card { Card, longest_stretch, total_minutes }
 import ./center { Center, Member }
 import ./changes { Change }
-import ./clock { Minute, Now, Span, minutes_per_quarter }
+import ./clock { Minute, Span, minutes_per_quarter }
 import ./cost { Policy }
 import ./floor { Queue }
 import ./handout { Handout }
@@ -36,7 +36,7 @@ fn no_card_text(member: Member, max_stretch: Minute) -> Text {
   allowed = total_minutes(member.old_breaks)
   if member.held is some(held) {
     return heading
-      + "  No legal day is left at {Now { minute: held.now }}.\n"
+      + "  No legal day is left at {clock.format_two_days(held.now)}.\n"
       + "  Break minutes: {total_minutes(member.taken())} taken, {allowed} allowed.\n"
   }
 
@@ -73,7 +73,7 @@ fn changes_text(plan: Plan, handout: Handout) -> Text {
   if lines.is_empty() { lines.push("  None.\n") }
   proof join_keeps_lines(lines)
   notice = if handout.notice > 0 { " ({handout.notice}-minute notice)" } else { "" }
-  "CHANGES, as of {handout.now}{notice}\n" + lines.join("")
+  "CHANGES, as of {clock.format_two_days(handout.now)}{notice}\n" + lines.join("")
 }
 
 fn change_line(name: Str, change: Change) -> Text {
@@ -144,7 +144,7 @@ fn card_text(card: Card, prayer_wait: Minute) -> Text {
     text += "\n"
   }
 
-  text += prayer.missed(agent, card.breaks, prayer_wait).map(time => missed_line(time)).join("")
+  text += agent.missed_prayers(card.breaks, prayer_wait).map(time => missed_line(time)).join("")
 
   off_shift = outcomes.filter(each => each.1 is :off_shift).map(each => clock.format(each.0))
   if not off_shift.is_empty() {
@@ -235,8 +235,8 @@ fn totals_table(
   rows.push(
     totals_row(
       "Prayer times missed",
-      cards.sum(card => prayer.missed(card.agent, card.replaced_breaks(), prayer_wait).size),
-      cards.sum(card => prayer.missed(card.agent, card.breaks, prayer_wait).size),
+      cards.sum(card => card.agent.missed_prayers(card.replaced_breaks(), prayer_wait).size),
+      cards.sum(card => card.agent.missed_prayers(card.breaks, prayer_wait).size),
     )
   )
   rows.push(

@@ -1,13 +1,9 @@
 // Who works when, and what they've asked for.
 import unicode
-import ./clock { Minute, Span, minutes_per_day }
+import ./clock { Minute, Shift, Span, minutes_per_day }
 import ./prayer { PrayerTime }
 import ./sheet { Row }
 import ./slip
-
-// A shift starts on the first day and is shorter than one, so it passes each time of day at most
-// once.
-pub type Shift = Span where it.start < minutes_per_day and it.end - it.start < minutes_per_day
 
 pub type Pins = List<Span> where every i in 1..it.size { it[i - 1].end <= it[i].start }
 
@@ -17,6 +13,12 @@ pub data Agent {
   shift: Shift,
   pinned: Pins = [],
   prayers: List<PrayerTime> = [],  // in order, and some may be just before the shift, or after it
+}
+
+pub fn Agent.missed_prayers(self, breaks: [Span], wait: Minute) -> List<PrayerTime> {
+  claim result == @prayers.filter(time => prayer.is_missed(@shift, breaks, time, wait))
+
+  @prayers.filter(time => prayer.outcome(@shift, breaks, time, wait) is :missed)
 }
 
 pub fn parse(text: Str) -> List<Agent> {

@@ -3,9 +3,8 @@
 part proofs/shortage
 
 import ./center { Center }
-import ./clock { Span, TimeOfDay, minutes_per_day, minutes_per_quarter }
+import ./clock { Shift, Span, TimeOfDay, minutes_per_day, minutes_per_quarter }
 import ./floor { Queue }
-import ./roster { Shift }
 
 // The agents that each queue lacks, by minute of the day and then by queue.
 pub type Shortages { by_minute: List<List<Int>> }

@@ -3,7 +3,6 @@ import unicode
 import ./card { Card }
 import ./clock { Minute, minutes_per_quarter, quarters_per_day }
 import ./forecast { Need }
-import ./prayer
 import ./roster { Agent }
 
 const long_shift_hours = 12
@@ -67,7 +66,7 @@ fn staffed_by_language(agents: [Agent]) -> Map<Text, Staffed> {
 
 pub fn about_prayers(cards: [Card], prayer_wait: Minute) -> List<Text> {
   cards.flat_map(
-    card => prayer.missed(card.agent, card.breaks, prayer_wait)
+    card => card.agent.missed_prayers(card.breaks, prayer_wait)
       .map(time => "{card.agent.name} has no break for the {clock.format(time)} prayer")
   )
 }
