@@ -51,33 +51,22 @@ pub fn parse(text: Str, agents: [Agent]) -> Entries {
   entries
 }
 
-// A break as it was typed, as it's read, and as it may have been meant.
-data TypedBreak { text: Str, rest: Span, meant: Span? }
-
 // Someone who's no longer on the roster has no shift.
 fn parse_breaks(row: Row, shift: Shift?) -> List<Span> {
-  typed = row.items("breaks").map(item => parse_break(row, item, shift))
-  breaks = typed.map(each => each.rest)
+  typed = row.items("breaks").map(item => row.parse_span(item, "a break", earliest: 0))
+  breaks = typed.map(each => each.span)
   overlap = first_overlap(breaks)
 
   // A slip is reported first, since 12:45-1:15 is read as long enough to overlap any later break.
-  for TypedBreak { text, rest, meant } in typed {
-    later = meant else continue
-    question = slip.question("{later}", padded: if overlap is none { "{rest}" } else { none })
-    fail row.mistake("{text} is outside the shift; {question}")
+  if shift is some(present) {
+    for each in typed {
+      message = slip.about_break(each, present, has_overlap: overlap is not none) else continue
+      fail row.mistake(message)
+    }
   }
 
   if overlap is some((rest, next)) { fail row.mistake("the breaks {rest} and {next} overlap") }
   breaks
-}
-
-fn parse_break(row: Row, text: Str, shift: Shift?) -> TypedBreak {
-  (before, some(after)) =
-    text.cut('-') else fail row.mistake("expected a break such as 13:00-13:30, but got \"{text}\"")
-  (from, to) = (before.trim(), after.trim())
-  rest = roster.parse_span(row, from, to, earliest: 0)
-  meant = if shift is some(present) { slip.of_break(from, to, rest, present) } else { none }
-  TypedBreak { text, rest, meant }
 }
 
 fn first_overlap(breaks: [Span]) -> (Span, Span)? {

@@ -56,15 +56,8 @@ fn would_replace(save: cli.File, input: cli.File) -> Bool {
 }
 
 fn refuse_slip(now: TypedNow, agents: [Agent]) {
-  meant = slip.of_now(now, agents)
-  if meant.is_empty() { return }
-
-  padded = TypedNow { ..now, is_bare: false }
-  question = slip.question(
-    meant.map(time => clock.format_two_days(time)).join(" or "),
-    if slip.of_now(padded, agents).is_empty() { clock.format_two_days(now.minute) } else { none },
-  )
-  fail Failure.bad_input("every shift starts after --now; {question}")
+  shifts = agents.map(agent => agent.shift)
+  if slip.about_now(now, shifts) is some(message) { fail Failure.bad_input(message) }
 }
 
 fn run(options: Options) {

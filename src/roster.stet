@@ -1,6 +1,6 @@
 // Who works when, and what they've asked for.
 import unicode
-import ./clock { Minute, Shift, Span, minutes_per_day }
+import ./clock { Minute, Shift, Span }
 import ./prayer { PrayerTime }
 import ./sheet { Row }
 import ./slip
@@ -44,7 +44,7 @@ fn parse_agent(row: Row) -> Agent {
   languages: List<Text> = row.items("languages").map(language => "{language}")
   if languages.is_empty() { fail row.mistake("{name} has no language") }
 
-  shift = parse_span(row, row.cell("start"), row.cell("end"), earliest: 0)
+  shift = row.parse_times(row.cell("start"), row.cell("end"), earliest: 0)
   Agent {
     name,
     languages,
@@ -54,24 +54,10 @@ fn parse_agent(row: Row) -> Agent {
   }
 }
 
-// Reads the first span with these times that starts at `earliest` or later.
-pub fn parse_span(row: Row, from: Str, to: Str, earliest: clock.TimeOfDay) -> Span {
-  start = clock.next_at(row.parse_time(from), earliest)
-  minutes = (row.parse_time(to) - start).floor_mod(minutes_per_day)
-  if minutes == 0 {
-    fail row.mistake("{from}-{to} starts and ends at the same time")
-  }
-
-  end = Minute.of(start + minutes) else fail row.mistake("{from}-{to} is outside the shift")
-  Span { start, end }
-}
-
 fn parse_pinned(row: Row, shift: Span) -> List<Span> {
   var pinned = List<Span>()
   for item in row.items("pinned") {
-    (from, some(to)) = item.cut('-')
-      else fail row.mistake("expected a pinned break such as 13:00-13:30, but got \"{item}\"")
-    pin = parse_span(row, from.trim(), to.trim(), earliest: shift.start)
+    pin = row.parse_span(item, "a pinned break", earliest: shift.start).span
     if not shift.encloses(pin) { fail row.mistake("{pin} is outside the shift") }
     pinned.push(pin)
   }
@@ -90,11 +76,7 @@ fn parse_prayers(row: Row, shift: Shift) -> List<PrayerTime> {
   var prayers = List<PrayerTime>()
   for item in row.items("prayers") {
     time = row.parse_time(item)
-    if slip.of_prayer(item, time, shift) is some(meant) {
-      question = slip.question(clock.format(meant), padded: clock.format(time))
-      fail row.mistake("the {item} prayer is outside the shift; {question}")
-    }
-
+    if slip.about_prayer(item, time, shift) is some(message) { fail row.mistake(message) }
     for at in prayer.times_for(shift, time) { prayers.push_unique(at) }
   }
 

@@ -1,7 +1,7 @@
 // Reads the CSV files that team leaders save from their spreadsheets.
 import csv
 import unicode
-import ./clock { TimeOfDay }
+import ./clock { Minute, Span, TimeOfDay, minutes_per_day }
 
 // A mistake in an input file.
 pub data Mistake { line: Int, message: Text }
@@ -88,4 +88,27 @@ pub fn Row.items(self, column: Str) -> List<Str> {
 
 pub fn Row.parse_time(self, text: Str) -> TimeOfDay {
   clock.parse(text) else fail @mistake("expected a time such as 13:30, but got \"{text}\"")
+}
+
+// Reads the first span with these times that starts at `earliest` or later.
+pub fn Row.parse_times(self, from: Str, to: Str, earliest: TimeOfDay) -> Span {
+  start = clock.next_at(@parse_time(from), earliest)
+  minutes = (@parse_time(to) - start).floor_mod(minutes_per_day)
+  if minutes == 0 {
+    fail @mistake("{from}-{to} starts and ends at the same time")
+  }
+
+  end = Minute.of(start + minutes) else fail @mistake("{from}-{to} is outside the shift")
+  Span { start, end }
+}
+
+// An item such as 13:00-13:30: all that was typed, each of its times, and how it's read.
+pub data TypedSpan { text: Str, from: Str, to: Str, span: Span }
+
+// `noun` is what a mistake calls the item, such as "a break".
+pub fn Row.parse_span(self, text: Str, noun: Str, earliest: TimeOfDay) -> TypedSpan {
+  (before, some(after)) =
+    text.cut('-') else fail @mistake("expected {noun} such as 13:00-13:30, but got \"{text}\"")
+  (from, to) = (before.trim(), after.trim())
+  TypedSpan { text, from, to, span: @parse_times(from, to, earliest) }
 }
