@@ -7,7 +7,7 @@ import system
 import ./center { Center }
 import ./clock { Minute, TypedNow }
 import ./cost { Policy }
-import ./forecast
+import ./forecast { Need }
 import ./handout { Handout }
 import ./planner { Plan }
 import ./report
@@ -43,22 +43,14 @@ Options is cli.Cli {
   notice as "--notice MINUTES"
 }
 
+fn Options.policy(self) -> Policy {
+  Policy { max_stretch: @max_stretch, min_stretch: @min_stretch, prayer_wait: @prayer_wait }
+}
+
 type Failure = left_out(Text) | bad_input(Text) | lost_output(Text) | not_saved(Text)
 
-fn read<T: Owned>(file: cli.File, parse: fn(Str) -> T fails Mistake) -> T {
-  text = io.read_text(file.path()) catch e { fail Failure.bad_input(e.unquoted()) }
-  parse(text) catch e { fail Failure.bad_input("{file}: line {e.line}: {e.message}") }
-}
-
-// If the file can't be looked at, saving it will fail too, and that's reported in its turn.
-fn would_replace(save: cli.File, input: cli.File) -> Bool {
-  io.is_same_file(save.path(), input.path()) catch _ { false }
-}
-
-fn refuse_slip(now: TypedNow, agents: [Agent]) {
-  shifts = agents.map(agent => agent.shift)
-  if slip.about_now(now, shifts) is some(message) { fail Failure.bad_input(message) }
-}
+// The three files, as they were read. `handed_out` is none in a first plan.
+data Inputs { agents: List<Agent>, needs: List<Need>, handed_out: Handout? }
 
 fn run(options: Options) {
   // The limits are the ones that were asked for, and what's printed is the report of that plan.
@@ -113,13 +105,44 @@ fn run(options: Options) {
 
   claim if fails Failure.bad_input(_) { io.printed() == "".bytes and io.save never called }
 
-  if options.save is some(file)
-      and (would_replace(file, options.roster) or would_replace(file, options.forecast)) {
-    fail Failure.bad_input("{file}: --save can't replace the roster or the forecast")
+  refuse_saving_over_input(options)
+  inputs = read_inputs(options)
+  policy = options.policy()
+  plan = planner.make_plan(center_from(inputs), policy)
+  print_report(report.render(plan, policy, inputs.handed_out))
+  print_warnings(inputs, plan, policy)
+  left_out = about_left_out(plan, options)
+
+  // This comes after the report, so that the file never has cards that nobody was shown.
+  if options.save is some(file) {
+    io.save(file.path(), handout.file_for(inputs.agents, plan.cards, inputs.handed_out)) catch e {
+      if left_out is some(message) { Log.line("breaks: {system.unquoted_line(message)}") }
+      fail Failure.not_saved("the cards weren't saved: {e.unquoted()}")
+    }
   }
 
+  if left_out is some(message) { fail Failure.left_out(message) }
+}
+
+fn refuse_saving_over_input(options: Options) {
+  file = options.save else return
+  if would_replace(file, options.roster) or would_replace(file, options.forecast) {
+    fail Failure.bad_input("{file}: --save can't replace the roster or the forecast")
+  }
+}
+
+// If the file can't be looked at, saving it will fail too, and that's reported in its turn.
+fn would_replace(save: cli.File, input: cli.File) -> Bool {
+  io.is_same_file(save.path(), input.path()) catch _ { false }
+}
+
+fn read_inputs(options: Options) -> Inputs {
   agents = read(options.roster, roster.parse)
-  if options.now is some(now) { refuse_slip(now, agents) }
+  if options.now is some(now)
+      and slip.about_now(now, agents.map(agent => agent.shift)) is some(message) {
+    fail Failure.bad_input(message)
+  }
+
   needs = read(options.forecast, forecast.parse)
   handed_out: Handout? = if options.cards is some(file) and options.now is some(now) {
     entries = read(file, text => handout.parse(text, agents))
@@ -128,41 +151,33 @@ fn run(options: Options) {
     none
   }
 
-  center = Center(agents, needs, handed_out) catch e {
+  Inputs { agents, needs, handed_out }
+}
+
+fn read<T: Owned>(file: cli.File, parse: fn(Str) -> T fails Mistake) -> T {
+  text = io.read_text(file.path()) catch e { fail Failure.bad_input(e.unquoted()) }
+  parse(text) catch e { fail Failure.bad_input("{file}: line {e.line}: {e.message}") }
+}
+
+fn center_from(inputs: Inputs) -> Center {
+  Center(inputs.agents, inputs.needs, inputs.handed_out) catch e {
     fail Failure.bad_input("the old module couldn't place the breaks of {e.agent}: {e.reason}")
   }
+}
 
-  policy = Policy {
-    max_stretch: options.max_stretch,
-    min_stretch: options.min_stretch,
-    prayer_wait: options.prayer_wait,
-  }
-
-  plan = planner.make_plan(center, policy)
-  output = report.render(plan, policy, handed_out)
-  io.with_stdout(printer => printer(output)) catch e {
+fn print_report(text: Str) {
+  io.with_stdout(printer => printer(text)) catch e {
     fail Failure.lost_output("the output is incomplete: {e.text()}")
   }
+}
 
-  for warning in warnings.about_shifts(agents)
-      + warnings.about_forecast(plan.cards.map(card => card.agent), needs)
+fn print_warnings(inputs: Inputs, plan: Plan, policy: Policy) {
+  for warning in warnings.about_shifts(inputs.agents)
+      + warnings.about_forecast(plan.cards.map(card => card.agent), inputs.needs)
       + warnings.about_prayers(plan.cards, policy.prayer_wait)
       + warnings.about_notice(plan.cards) {
     Log.line("breaks: warning: {system.unquoted_line(warning)}")
   }
-
-  // This comes after the report, so that the file never has cards that nobody was shown.
-  if options.save is some(file) {
-    io.save(file.path(), handout.file_for(agents, plan.cards, handed_out)) catch e {
-      if about_left_out(plan, options) is some(message) {
-        Log.line("breaks: {system.unquoted_line(message)}")
-      }
-
-      fail Failure.not_saved("the cards weren't saved: {e.unquoted()}")
-    }
-  }
-
-  if about_left_out(plan, options) is some(message) { fail Failure.left_out(message) }
 }
 
 fn about_left_out(plan: Plan, options: Options) -> Text? {
