@@ -15,7 +15,25 @@ pub data Plan {
   cards: List<Card>,       // one for each of that center's members, in order
 }
 
+// No new day is legal at any minutes, with the notice or without it. Nor is the card in hand.
+spec fn has_no_legal_day(member: Member, max_stretch: Int) -> Bool {
+  not search.has_day(member, max_stretch)
+    and not search.has_day(member.without_notice(), max_stretch)
+    and not holds_legal_card(member, max_stretch)
+}
+
+// The card was checked against this member's own shift, old breaks and card in hand, and against
+// this stretch. The rules that it then keeps are the claims on Card.
+spec fn is_made_for(card: Card, member: Member, max_stretch: Int) -> Bool {
+  card.agent == member.agent
+    and card.old_breaks == member.old_breaks
+    and card.held == member.held
+    and card.max_stretch == max_stretch
+}
+
+// Every claim here but the last is a promise to users.
 pub fn make_plan(everyone: Center, policy: Policy) -> Plan {
+  // Planning ends.
   claim terminates
 
   // Everyone gets one card or is left out, never both and never neither.
@@ -25,41 +43,27 @@ pub fn make_plan(everyone: Center, policy: Policy) -> Plan {
       == everyone.members.count(member => member.agent == agent)
   }
 
-  // Nobody is left out who has a day, at any minutes at all, whoever else is on the roster. That
-  // includes a day that doesn't keep the notice.
+  // Nobody is left out who has a legal day.
   claim every member in result.left_out {
-    everyone.members.has(member)
-      and not search.has_day(member, policy.max_stretch)
-      and not search.has_day(member.without_notice(), policy.max_stretch)
+    everyone.members.has(member) and has_no_legal_day(member, policy.max_stretch)
   }
 
-  // Nor is anyone whose card has their minutes and their pins, and keeps the stretch.
-  claim every member in result.left_out { not holds_legal_card(member, policy.max_stretch) }
-
-  // A queue is never a reason to change a break during the notice.
+  // Each card is someone's own, and no queue is a reason to change it during their notice.
   claim every card in result.cards {
     any member in everyone.members {
-      card.agent == member.agent
-        and card.held == member.held
-        and respects_notice(member, policy, card)
+      is_made_for(card, member, policy.max_stretch) and respects_notice(member, policy, card)
     }
   }
 
   // Both lists are in roster order, and which one an agent is in depends on nobody else.
   claim result.left_out == everyone.members.filter(member => Leeway.of(member, policy) is none)
-  claim result.cards.map(card => card.agent)
-    == everyone.members
-      .filter(member => Leeway.of(member, policy) is not none)
-      .map(member => member.agent)
+    and result.cards.map(card => card.agent)
+      == everyone.members
+        .filter(member => Leeway.of(member, policy) is not none)
+        .map(member => member.agent)
 
+  // This only serves another proof: report.render requires the cards to line up with the members.
   claim result.cards.map(card => card.agent) == result.center.members.map(member => member.agent)
-  claim every card in result.cards {
-    card.max_stretch == policy.max_stretch and any member in everyone.members {
-      card.agent == member.agent
-        and card.old_breaks == member.old_breaks
-        and card.held == member.held
-    }
-  }
 
   var planned = List<Member>(), leeways = List<Leeway>(), left_out = List<Member>()
   for at, member in everyone.members {
@@ -87,10 +91,7 @@ pub fn make_plan(everyone: Center, policy: Policy) -> Plan {
   }
 
   prove every i, card in cards {
-    everyone.members.has(planned[i])
-      and card.agent == planned[i].agent
-      and card.held == planned[i].held
-      and card.old_breaks == planned[i].old_breaks
+    everyone.members.has(planned[i]) and is_made_for(card, planned[i], policy.max_stretch)
   }
 
   Plan { left_out, center, cards }
@@ -98,10 +99,7 @@ pub fn make_plan(everyone: Center, policy: Policy) -> Plan {
 
 fn cards_for(center: Center, policy: Policy, leeways: [Leeway]) -> List<Card> {
   claim result.size == center.members.size and every i, card in result {
-    card.agent == center.members[i].agent
-      and card.old_breaks == center.members[i].old_breaks
-      and card.held == center.members[i].held
-      and card.max_stretch == policy.max_stretch
+    is_made_for(card, center.members[i], policy.max_stretch)
       and leeways[i].left.is_respected_by(card.breaks)
   }
 
