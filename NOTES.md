@@ -68,8 +68,8 @@ In a replan, these cover the whole shift, its past included.
 - The cards are saved after the report is printed. If the report is lost, nothing is saved, since the
   next replan couldn't list those changes again.
 - `--save` may not name the roster or the forecast. That's a mistake in the input.
-- The saved file has only names and breaks. Other columns are lost, and options such as `--max-stretch`
-  have to be given again. `--save` without `--cards` replaces the file with a first plan.
+- The saved file has only names and breaks. Other columns are lost, and `--save` without `--cards`
+  replaces the file with a first plan.
 - The row that's saved for an agent with NO CARD still has its dropped breaks, and they get no row if
   they had none. Names that are no longer on the roster aren't saved again.
 
