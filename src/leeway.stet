@@ -80,31 +80,31 @@ fn least_sudden_day(member: Member, held: Held, policy: Policy) -> List<Span>? {
 }
 
 // The best day on one grid.
-data Draft { grid: Int, breaks: List<Span>, faults: Faults }
+data Draft { grid: Int, breaks: List<Span>, cost: GridCost }
 
 // The parts of a day's cost that are worth a finer grid. They compare in this order.
-data Faults { upset: Upset, missed_prayers: Int, splits: Int }
+data GridCost { upset: Upset, missed_prayers: Int, splits: Int }
 
-Faults is Ordered
+GridCost is Ordered
 
-// Returns the draft with the fewest faults, on the coarsest grid that has so few. It's none if no
-// grid has a legal day.
+// Returns the cheapest draft, and in a tie the one on the coarsest grid. It's none if no grid has a
+// legal day.
 fn best_draft(member: Member, left: Remainder, policy: Policy, prices: Prices) -> Draft? {
   claim if left.is_of(member) and search.has_day(member, policy.max_stretch) { result is not none }
 
   unavoidable_splits = left.fewest_breaks() - member.old_breaks.size
-  fewest_possible = Faults { upset: Upset {}, missed_prayers: 0, splits: unavoidable_splits }
+  lowest_possible = GridCost { upset: Upset {}, missed_prayers: 0, splits: unavoidable_splits }
   var drafts = List<Draft>()
   for grid in grids {
     breaks = search.best_day(member, left, policy, prices, grid) else continue
     Cost { upset, missed_prayers, splits, .. } =
       cost.of_day(member.agent, member.old_breaks, breaks, policy, prices)
-    draft = Draft { grid, breaks, faults: Faults { upset, missed_prayers, splits } }
-    if draft.faults == fewest_possible { return draft }
+    draft = Draft { grid, breaks, cost: GridCost { upset, missed_prayers, splits } }
+    if draft.cost == lowest_possible { return draft }
     drafts.push(draft)
   }
 
-  try drafts.min_by(draft => draft.faults)
+  try drafts.min_by(draft => draft.cost)
 }
 
 // The card keeps the notice if any legal day does. Either way, its breaks before the notice ends

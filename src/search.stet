@@ -193,8 +193,10 @@ fn Search.try_next_breaks(edit self, from: PathId) {
     invariant @only_grew_after(old self, from.resumed)
     invariant i > @pieces.size or minutes == @pieces[taken..i].sum(piece => piece.minutes)
 
-    // The pieces so far are one break, and every shorter break has been tried at every start.
+    // The pieces so far are one break.
     invariant every earlier in taken..i { not @pieces[earlier].ends_break }
+
+    // Every shorter break has been tried at every start.
     invariant @has_tried(from.resumed, taken, i, from.resumed)
 
     piece = @pieces[i]
